@@ -1,0 +1,51 @@
+// These tests run the real main on a simulated network and clock.
+import server/scenarios { checkpoint, send_sigterm, write_bytes }
+import ./requests
+
+with scenarios
+
+fn with_server(scenario: fn()) {
+  scenarios.run(main, settings: ["--listen", "127.0.0.1:8090"], scenario)
+}
+
+// Sends a line on the named connection, which stays open, and returns the lines that then arrive.
+fn send(connection: Str, line: Str) -> Text { exchange(connection, "{line}\n") }
+
+fn receive(connection: Str) -> Text { exchange(connection, "") }
+
+fn exchange(connection: Str, text: Str) -> Text {
+  write_bytes(connection, text, 1s).bytes().utf8_lossy().trim_suffix("\n")
+}
+
+test "a publish is acknowledged, and a malformed one leaves the connection open" {
+  with_server(() => {
+    expect send("editor", `publish story:1 ["Rain"]`)
+      == "error malformed the fields aren't an object"
+    expect send("editor", `publish story:1 {"title":"Rain"}`) == "ok"
+  })
+}
+
+test "a line that isn't a command closes the connection, and the lines after it aren't run" {
+  with_server(() => {
+    reply = write_bytes("stranger", "HELLO\npublish s \{}\n", 1s)
+    expect reply.bytes() == "error unknown_command that isn't a command\n"
+    expect reply.is_closed()
+  })
+}
+
+test "a line that's too long closes the connection" {
+  with_server(() => {
+    expect send("client", "x".repeat(requests.max_line_size + 1)) == "bye line_too_long"
+  })
+}
+
+test "a shutdown doesn't wait for an idle client" {
+  with_server(() => {
+    expect send("editor", `publish s {}`) == "ok"
+    since = checkpoint()
+    send_sigterm()
+    expect since.exit_codes() == [0]
+    expect checkpoint().at - since.at < 1000
+    expect receive("editor") == "bye stopping"
+  })
+}

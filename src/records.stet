@@ -1,0 +1,55 @@
+// The records that editors publish. A record is just its fields, so one that was never published
+// reads the same as one whose fields are all null.
+import shared_state { Table, Visitor }
+import ./refusal
+
+pub const max_fields = 256
+pub const max_id_size = 128
+pub const max_name_size = 64
+
+pub const id_bytes = ascii_set_where(c => c.is_letter() or c.is_digit() or "_-.:/".has(c))
+
+// None of these needs an escape in a JSON string or a JSON Pointer.
+pub const name_bytes = ascii_set_where(c => c.is_letter() or c.is_digit() or c is '_' | '-')
+
+pub type Id = Text where 1 <= it.size <= max_id_size and it.bytes.all(c => id_bytes.has(c))
+pub type Name = Text where 1 <= it.size <= max_name_size and it.bytes.all(c => name_bytes.has(c))
+
+// A string, a number or a Boolean, as JSON text. Every result that shows it shares this one copy.
+pub type Scalar = Frozen<Text>
+
+pub type Value = null | scalar(Scalar) | link(Id) | links(Frozen<List<Id>>)
+
+// One field of one record.
+pub data Address { id: Id, name: Name }
+
+// The new values of some of a record's fields. Null removes a field.
+pub type Edits = Map<Name, Value>
+
+pub type Records { rows: Table<Id, Map<Name, Value>> = Table() }
+
+pub fn Records.new() -> Records { Records {} }
+
+pub fn Records.visit_tables(edit self, edit visitor: Visitor) { @rows.visit(edit visitor) }
+
+pub fn Records.get(self, id: Id, name: Name) -> Value {
+  fields = @rows.get(id) else return :null
+  fields.get(name) else :null
+}
+
+// Makes all of the edits or none, and returns the fields whose values changed.
+pub fn Records.publish(edit self, id: Id, edits: Edits) -> List<Address> {
+  var fields = @rows.get(id) else Map<Name, Value>(), changed = List<Address>()
+  for name, value in edits {
+    if value == @get(id, name) { continue }
+    if value is :null { fields.swap_remove(name) } else { fields[name] = value }
+    changed.push(Address { id, name })
+  }
+
+  if fields.size > max_fields {
+    fail refusal.too_large("a record can have at most {max_fields} fields")
+  }
+
+  if fields.is_empty() { @rows.remove(id) } else { @rows.put(id, fields) }
+  changed
+}

@@ -1,0 +1,33 @@
+import ./refusal { Refusal }
+
+fn number(n: Int) -> Value { :scalar(Frozen.of("{n}")) }
+
+test "a publish changes just the fields that it names, and reports those that differ" {
+  var records = Records()
+  _ = records.publish("s", Map.of_pairs([("a", number(1)), ("b", number(2)), ("c", number(3))]))
+  changed = records.publish("s", Map.of_pairs([("a", number(1)), ("b", :null), ("d", :link("t"))]))
+  expect changed == [Address { id: "s", name: "b" }, Address { id: "s", name: "d" }]
+  expect records.get("s", "b") == :null
+  expect records.get("s", "c") == number(3)
+  expect records.get("s", "d") == :link("t")
+  expect records.get("t", "a") == :null
+}
+
+test "a record with no fields left takes no room" {
+  var records = Records()
+  _ = records.publish("s", Map.of_pairs([("a", number(1))]))
+  _ = records.publish("s", Map.of_pairs([("a", :null)]))
+  expect records.rows.is_empty()
+}
+
+test "a publish that would leave too many fields changes nothing" {
+  var records = Records(), edits = Map<Name, Value>()
+  for i in 0..max_fields { edits["f{i}"] = number(i) }
+  _ = records.publish("s", edits)
+
+  one_more: Edits = Map.of_pairs([("f0", number(-1)), ("extra", number(1))])
+  expect records.publish("s", one_more) fails Refusal { code: :too_large, .. }
+  expect records.get("s", "f0") == number(0)
+
+  expect records.publish("s", Map.of_pairs([("extra", number(1)), ("f0", :null)])).size == 2
+}

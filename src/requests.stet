@@ -1,0 +1,89 @@
+// Parses a client's line into a request.
+import json
+import ./records { Edits, Id, Name, Value }
+import ./refusal { Refusal }
+
+pub const max_line_size = 256 << 10
+pub const max_scalar_size = 16 << 10
+pub const max_links = 1_000
+
+pub type Request = publish(Id, Edits)
+
+pub fn parse(line: [u8]) -> Request fails Refusal {
+  text = line.utf8() else fail unknown_command()
+  match first_word(text) {
+    ("publish", rest) => {
+      (id, fields) = first_word(rest)
+      :publish(parse_id(id), parse_edits(fields))
+    }
+    else => fail unknown_command()
+  }
+}
+
+fn unknown_command() -> Refusal {
+  Refusal { code: :unknown_command, detail: "that isn't a command" }
+}
+
+// Returns the first word, and all that follows it.
+fn first_word(text: Str) -> (Str, Str) {
+  (word, rest) = text.trim().cut(' ')
+  (word, (rest else "").trim_start())
+}
+
+fn parse_id(text: Str) -> Id {
+  Id.of(text)
+    else fail refusal.malformed("an id is 1 to {records.max_id_size} letters, digits or _-.:/")
+}
+
+fn parse_name(text: Str) -> Name {
+  Name.of(text)
+    else fail refusal.malformed("a name is 1 to {records.max_name_size} letters, digits or _-")
+}
+
+fn parse_edits(text: Str) -> Edits {
+  document = json.parse(text) catch e { fail refusal.malformed("the fields aren't JSON: {e}") }
+  members = document.root().as_object() else fail refusal.malformed("the fields aren't an object")
+
+  var edits = Map<Name, Value>()
+  for member in members {
+    name = parse_name(member.name)
+    edits[name] = parse_value(member.value) catch e {
+      fail Refusal { ..e, detail: "{name}: {e.detail}" }
+    }
+  }
+
+  edits
+}
+
+fn parse_value(node: json.Node) -> Value {
+  match node.value() {
+    :null => :null
+    :bool(_) | :number(_) | :text(_) => parse_scalar(node)
+    :object(members) if members.count() == 1 => parse_links(node)
+    else => fail not_a_value()
+  }
+}
+
+fn parse_scalar(node: json.Node) -> Value {
+  text = node.json()
+  if text.size > max_scalar_size {
+    fail refusal.too_large("a value can take at most {max_scalar_size} bytes")
+  }
+
+  :scalar(Frozen.of(text))
+}
+
+// Reads {"link": ID} or {"links": [ID, …]}.
+fn parse_links(node: json.Node) -> Value {
+  if node.at("link").as_text() is some(id) { return :link(parse_id(id)) }
+  items = node.at("links").as_list() else fail not_a_value()
+  if items.count() > max_links {
+    fail refusal.too_large("a list can have at most {max_links} links")
+  }
+
+  :links(Frozen.of(items.map(item => parse_id(item.as_text() else fail not_a_value()))))
+}
+
+fn not_a_value() -> Refusal {
+  refusal.malformed(`expected a string, a number, a Boolean, null, {"link":ID} or {"links":[ID]}`)
+}

@@ -1,0 +1,56 @@
+fn published(value: Str) -> Value {
+  :publish(_, edits) = parse("publish s \{\"f\": {value}}") else panic("it's a publish")
+  edits["f"]
+}
+
+fn links_to(count: Int) -> Text { "\{\"links\":{json.encode(List.filled(count, "s"))}}" }
+
+test "each kind of value is read" {
+  expect published("null") == :null
+  expect published("true") == :scalar(Frozen.of("true"))
+  expect published("12345678901234567890.50") == :scalar(Frozen.of("12345678901234567890.50"))
+  expect published(`"caf\u00e9\n"`) == :scalar(Frozen.of(`"café\n"`))
+  expect published(`{"link": "person:ann"}`) == :link("person:ann")
+  expect published(`{"links": ["a", "b", "a"]}`) == :links(Frozen.of(["a", "b", "a"]))
+  expect published(`{"links": []}`) == :links(Frozen.of([]))
+}
+
+test "anything else isn't a value" {
+  value = each(
+    "[1]",
+    "\{}",
+    `{"link": 1}`,
+    `{"link": null}`,
+    `{"link": ""}`,
+    `{"link": "a b"}`,
+    `{"links": "a"}`,
+    `{"links": [null]}`,
+    `{"link": "a", "links": []}`,
+  )
+  expect published(value) fails Refusal { code: :malformed, .. }
+}
+
+test "a publish needs an id and an object with distinct names" {
+  rest = each("", "s", "s []", `{"a":1}`, `s {"a/b":1}`, `s {"":1}`, `s {"a":1,"a":2}`, `s {} x`)
+  expect parse("publish {rest}") fails Refusal { code: :malformed, .. }
+}
+
+test "values and lists are accepted right up to their limits" {
+  expect published(json.quote("x".repeat(max_scalar_size - 2))) is :scalar(_)
+  expect published(json.quote("x".repeat(max_scalar_size - 1))) fails Refusal {
+    code: :too_large,
+    ..,
+  }
+
+  expect published(links_to(max_links)) is :links(_)
+  expect published(links_to(max_links + 1)) fails Refusal { code: :too_large, .. }
+}
+
+test "a refusal is one line, whatever was sent" (name: Text, rest: Text) {
+  quoted = json.quote(name)
+  line = each("publish s \{{quoted}:{rest}}", "publish s \{{quoted}:1,{quoted}:2}", "{name} {rest}")
+  _ = parse(line) catch e {
+    expect not e.detail.has('\n') and not e.detail.has('\r')
+    return
+  }
+}
