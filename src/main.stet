@@ -1,9 +1,10 @@
-// broker --listen HOST:PORT
+// EDITOR_TOKENS=NAME:TOKEN,… broker --listen HOST:PORT
 //
 // A broker for subscriptions to nested shapes of linked records. README.md has its protocol.
 import cli
 import net
 import tasks
+import server/config
 import server/listener
 import ./broker { Shared }
 import ./talk
@@ -12,16 +13,17 @@ data Options is cli.Cli {
   listen: net.Address,  // where clients connect
 }
 
-// The exit code is 2 for a bad option, and 1 for any other failure.
+// The exit code is 2 for a bad option or setting, and 1 for any other failure.
 fn main() {
   Options { listen: address } = cli.read<Options>("broker")
+  tokens = config.tokens_from_env("EDITOR_TOKENS")
   with Shared = broker.new_shared() {
     has_listened = listener.serve(
       address.host,
       address.port,
       talk.options,
       port => Console.line("listening on {address.line_with_port(port)}"),
-      connection => talk.handle_connection(edit connection),
+      connection => talk.handle_connection(edit connection, tokens),
       talk.send_goodbye,
     )
     if not has_listened { tasks.quit(1) }

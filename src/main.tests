@@ -1,11 +1,21 @@
 // These tests run the real main on a simulated network and clock.
-import server/scenarios { checkpoint, send_sigterm, write_bytes }
+import server/scenarios { checkpoint, send_sigterm, wait, write_bytes }
 import ./requests
 
 with scenarios
 
+const token = "0123456789abcdef0123456789abcdef"
+
+// Starts the server, and signs in the connection named "editor".
 fn with_server(scenario: fn()) {
-  scenarios.run(main, settings: ["--listen", "127.0.0.1:8090"], scenario)
+  scenarios.run(
+    main,
+    settings: ["--listen", "127.0.0.1:8090", "EDITOR_TOKENS=desk:{token}"],
+    () => {
+      expect send("editor", "editor {token}") == "ok"
+      scenario()
+    },
+  )
 }
 
 // Sends a line on the named connection, which stays open, and returns the lines that then arrive.
@@ -22,6 +32,32 @@ test "a publish is acknowledged, and a malformed one leaves the connection open"
     expect send("editor", `publish story:1 ["Rain"]`)
       == "error malformed the fields aren't an object"
     expect send("editor", `publish story:1 {"title":"Rain"}`) == "ok"
+  })
+}
+
+test "only an editor can publish or delete" {
+  with_server(() => {
+    for line in [`publish story:1 {"title":"Rain"}`, "delete story:1"] {
+      expect send("reader", line) == "error not_an_editor send `editor TOKEN` first"
+      expect send("editor", line) == "ok"
+    }
+  })
+}
+
+test "a wrong token closes the connection" {
+  with_server(() => {
+    reply = write_bytes("guesser", "editor {each("", "desk", token[1..])}\ndelete s\n", 1s)
+    expect reply.bytes() == "error bad_token that isn't an editor's token\n"
+    expect reply.is_closed()
+  })
+}
+
+test "an editor may stay silent, but a stranger may not" {
+  with_server(() => {
+    expect receive("stranger") == ""
+    wait(5m)
+    expect receive("stranger") == "bye idle"
+    expect send("editor", "delete s") == "ok"
   })
 }
 

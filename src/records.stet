@@ -53,3 +53,9 @@ pub fn Records.publish(edit self, id: Id, edits: Edits) -> List<Address> {
   if fields.is_empty() { @rows.remove(id) } else { @rows.put(id, fields) }
   changed
 }
+
+// Returns the edits that would leave the record with no fields.
+pub fn Records.edits_to_delete(self, id: Id) -> Edits {
+  fields = @rows.get(id) else return Map()
+  Map.of(fields.keys(), name => (name, Value.null))
+}

@@ -13,10 +13,11 @@ test "a publish changes just the fields that it names, and reports those that di
   expect records.get("t", "a") == :null
 }
 
-test "a record with no fields left takes no room" {
+test "deleting a record changes each of its fields, and then it takes no room" {
   var records = Records()
-  _ = records.publish("s", Map.of_pairs([("a", number(1))]))
-  _ = records.publish("s", Map.of_pairs([("a", :null)]))
+  _ = records.publish("s", Map.of_pairs([("a", number(1)), ("b", :link("s"))]))
+  expect records.publish("s", records.edits_to_delete("s")).size == 2
+  expect records.edits_to_delete("s").is_empty()
   expect records.rows.is_empty()
 }
 

@@ -3,6 +3,8 @@
 // The word that follows `error` in a reply.
 pub type Code =
   | unknown_command
+  | bad_token
+  | not_an_editor
   | malformed
   | too_large  // The request is over a limit, and will be however often it's sent.
 
@@ -12,3 +14,7 @@ pub data Refusal { code: Code, detail: Text }
 pub fn malformed(detail: Str) -> Refusal { Refusal { code: :malformed, detail } }
 
 pub fn too_large(detail: Str) -> Refusal { Refusal { code: :too_large, detail } }
+
+// After these, the client may be speaking some other protocol, or guessing at tokens, so its later
+// lines mustn't run.
+pub fn Refusal.ends_connection(self) -> Bool { @code is :unknown_command | :bad_token }

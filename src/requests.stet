@@ -7,15 +7,17 @@ pub const max_line_size = 256 << 10
 pub const max_scalar_size = 16 << 10
 pub const max_links = 1_000
 
-pub type Request = publish(Id, Edits)
+pub type Request = sign_in(token: Text) | publish(Id, Edits) | delete(Id)
 
 pub fn parse(line: [u8]) -> Request fails Refusal {
   text = line.utf8() else fail unknown_command()
   match first_word(text) {
+    ("editor", token) => :sign_in(token)
     ("publish", rest) => {
       (id, fields) = first_word(rest)
       :publish(parse_id(id), parse_edits(fields))
     }
+    ("delete", id) => :delete(parse_id(id))
     else => fail unknown_command()
   }
 }

@@ -1,8 +1,11 @@
 // Handles one connection: it reads each line, carries out its request, and sends the reply.
 import net
 import shared_state
+import server/auth_throttle
+import server/config
 import server/listener
 import ./broker { Shared }
+import ./records { Edits, Id, Records }
 import ./refusal { Refusal }
 import ./requests { Request }
 
@@ -12,15 +15,18 @@ pub const options: listener.Options = listener.Options {
   files_per_connection: 0,
 }
 
-pub fn handle_connection(edit connection: listener.Connection) {
+// What the server remembers about one connection.
+type Session { is_editor: Bool = false }
+
+pub fn handle_connection(edit connection: listener.Connection, tokens: config.Tokens) {
+  var session = Session {}
   loop {
+    connection.idle_timeout = if session.may_stay_silent() { forever } else { options.idle_timeout }
     connection.mark_idle()
     line = connection.read_line(requests.max_line_size)
-    reply = run(requests.parse(line)) catch e {
+    reply = session.run(requests.parse(line), connection.socket, tokens) catch e {
       connection.send("error {e.code.name} {e.detail}\n")
-
-      // The client may be speaking some other protocol, so its later lines mustn't run.
-      if e.code is :unknown_command { return }
+      if e.ends_connection() { return }
       continue
     }
 
@@ -28,12 +34,38 @@ pub fn handle_connection(edit connection: listener.Connection) {
   }
 }
 
-fn run(request: Request) -> Text fails Refusal {
+// TCP keepalive drops such a client if it has died.
+fn Session.may_stay_silent(self) -> Bool { @is_editor }
+
+fn Session.run(edit self, request: Request, socket: net.Conn, tokens: config.Tokens) -> Text
+    fails Refusal {
   match request {
-    :publish(id, edits) => shared_state.change(Shared, (broker, _) => broker.publish(id, edits))
+    :sign_in(token) => {
+      check_token(socket, token, tokens)
+      @is_editor = true
+    }
+    :publish(id, edits) => @publish(id, _ => edits)
+    :delete(id) => @publish(id, records => records.edits_to_delete(id))
   }
 
   "ok\n"
+}
+
+fn check_token(socket: net.Conn, token: Str, tokens: config.Tokens) {
+  match auth_throttle.verify_token_text(socket, token, tokens) {
+    :valid(_) => {}
+    :invalid => fail Refusal { code: :bad_token, detail: "that isn't an editor's token" }
+    :try_later => fail Refusal { code: :bad_token, detail: "too many wrong tokens, so try later" }
+  }
+}
+
+// Every change to a record goes through here.
+fn Session.publish(self, id: Id, edits_for: pure fn(Records) -> Edits) fails Refusal {
+  if not @is_editor {
+    fail Refusal { code: :not_an_editor, detail: "send `editor TOKEN` first" }
+  }
+
+  shared_state.change(Shared, (broker, _) => broker.publish(id, edits_for(broker.records)))
 }
 
 // The listener calls this whenever a connection ends, unless handle_connection returned normally.
