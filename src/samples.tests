@@ -1,0 +1,29 @@
+// Records and shapes that several modules' tests use.
+import ./records { Edits, Id, Records }
+import ./requests
+
+pub const headline_box = `page:front { lead { title author { name } related[3] { title } } }`
+
+// Each is what follows `publish` in a request.
+pub const front_page: List<Text> = [
+  `page:front {"lead":{"link":"story:1"}}`,
+  `story:1 {"title":"Rain","author":{"link":"ann"},"related":{"links":["story:2"]},"words":300}`,
+  `story:2 {"title":"Floods","author":{"link":"bo"}}`,
+  `ann {"name":"Ann"}`,
+  `bo {"name":"Bo"}`,
+]
+
+pub fn parse_publish(line: Str) -> (Id, Edits) {
+  :publish(id, edits) = requests.parse("publish {line}") else panic("it's a publish")
+  (id, edits)
+}
+
+pub fn records_of(lines: [Text]) -> Records {
+  var all = Records()
+  for line in lines {
+    (id, edits) = parse_publish(line)
+    _ = all.publish(id, edits)
+  }
+
+  all
+}

@@ -1,0 +1,15 @@
+// The result of evaluating a shape.
+import ./records { Scalar }
+
+// A branch is an object or a list. Its shape says which, and has the names of an object's members.
+pub type Tree = null | scalar(Scalar) | branch(List<Tree>)
+
+// The number of JSON values in the tree.
+pub spec fn size_of(tree: Tree) -> Int {
+  claim result >= 1
+
+  match tree {
+    :branch(children) => 1 + children.sum(child => size_of(child))
+    else => 1
+  }
+}
