@@ -1,6 +1,7 @@
 // These tests run the real main on a simulated network and clock.
 import server/scenarios { checkpoint, send_sigterm, wait, write_bytes }
 import ./requests
+import ./samples { front_page, headline_box }
 
 with scenarios
 
@@ -25,6 +26,32 @@ fn receive(connection: Str) -> Text { exchange(connection, "") }
 
 fn exchange(connection: Str, text: Str) -> Text {
   write_bytes(connection, text, 1s).bytes().utf8_lossy().trim_suffix("\n")
+}
+
+fn publish(lines: [Text]) {
+  for line in lines { expect send("editor", "publish {line}") == "ok" }
+}
+
+const first_box = `{"lead":{"author":{"name":"Ann"},"related":[{"title":"Floods"}],"title":"Rain"}}`
+
+test "anyone can get a shape's result as it is now" {
+  with_server(() => {
+    expect send("reader", "get {headline_box}") == `result {"lead":null}`
+    publish(front_page)
+    expect send("reader", "get {headline_box}") == "result {first_box}"
+
+    expect send("editor", "delete story:1") == "ok"
+    expect send("reader", "get {headline_box}")
+      == `result {"lead":{"author":null,"related":null,"title":null}}`
+  })
+}
+
+test "a publish that's refused changes none of its fields" {
+  with_server(() => {
+    expect send("editor", `publish s {"a":1,"b":[]}`).starts_with("error malformed b: expected")
+    expect send("reader", `publish s {"a":2}`).starts_with("error not_an_editor")
+    expect send("reader", `get s { a }`) == `result {"a":null}`
+  })
 }
 
 test "a publish is acknowledged, and a malformed one leaves the connection open" {

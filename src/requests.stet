@@ -2,12 +2,14 @@
 import json
 import ./records { Edits, Id, Name, Value }
 import ./refusal { Refusal }
+import ./selection
+import ./shapes { Query }
 
 pub const max_line_size = 256 << 10
 pub const max_scalar_size = 16 << 10
 pub const max_links = 1_000
 
-pub type Request = sign_in(token: Text) | publish(Id, Edits) | delete(Id)
+pub type Request = sign_in(token: Text) | publish(Id, Edits) | delete(Id) | get(Query)
 
 pub fn parse(line: [u8]) -> Request fails Refusal {
   text = line.utf8() else fail unknown_command()
@@ -18,6 +20,7 @@ pub fn parse(line: [u8]) -> Request fails Refusal {
       :publish(parse_id(id), parse_edits(fields))
     }
     ("delete", id) => :delete(parse_id(id))
+    ("get", shape) => :get(selection.parse(shape))
     else => fail unknown_command()
   }
 }

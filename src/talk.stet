@@ -5,6 +5,8 @@ import server/auth_throttle
 import server/config
 import server/listener
 import ./broker { Shared }
+import ./evaluation
+import ./messages { Message }
 import ./records { Edits, Id, Records }
 import ./refusal { Refusal }
 import ./requests { Request }
@@ -25,19 +27,25 @@ pub fn handle_connection(edit connection: listener.Connection, tokens: config.To
     connection.mark_idle()
     line = connection.read_line(requests.max_line_size)
     reply = session.run(requests.parse(line), connection.socket, tokens) catch e {
-      connection.send("error {e.code.name} {e.detail}\n")
+      send(edit connection, :error(e))
       if e.ends_connection() { return }
       continue
     }
 
-    connection.send(reply)
+    send(edit connection, reply)
   }
+}
+
+fn send(edit connection: listener.Connection, message: Message) {
+  connection.reserve_memory(2 * message.estimated_size())  // A text grows by doubling.
+  connection.send(message.line())
+  connection.mark_idle()
 }
 
 // TCP keepalive drops such a client if it has died.
 fn Session.may_stay_silent(self) -> Bool { @is_editor }
 
-fn Session.run(edit self, request: Request, socket: net.Conn, tokens: config.Tokens) -> Text
+fn Session.run(edit self, request: Request, socket: net.Conn, tokens: config.Tokens) -> Message
     fails Refusal {
   match request {
     :sign_in(token) => {
@@ -46,9 +54,13 @@ fn Session.run(edit self, request: Request, socket: net.Conn, tokens: config.Tok
     }
     :publish(id, edits) => @publish(id, _ => edits)
     :delete(id) => @publish(id, records => records.edits_to_delete(id))
+    :get(query) => {
+      tree = shared_state.read(Shared, broker => evaluation.evaluate(broker.records, query).tree)
+      return :result(Frozen.of(query), Frozen.of(tree))
+    }
   }
 
-  "ok\n"
+  :ok
 }
 
 fn check_token(socket: net.Conn, token: Str, tokens: config.Tokens) {
