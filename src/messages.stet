@@ -1,9 +1,15 @@
 // The lines that the server sends.
+import ./changes { Change }
+import ./records { Name }
 import ./refusal { Refusal }
 import ./shapes { Query, Shape }
 import ./trees { Tree }
 
-pub type Message = ok | error(Refusal) | result(Frozen<Query>, Frozen<Tree>)
+pub type Message =
+  | ok
+  | error(Refusal)
+  | result(Frozen<Query>, Frozen<Tree>)
+  | update(Name, Frozen<Query>, Frozen<List<Change>>)
 
 pub fn Message.line(self) -> Text {
   var out = ""
@@ -13,6 +19,10 @@ pub fn Message.line(self) -> Text {
     :result(query, tree) => {
       out.add("result ")
       write_tree(edit out, query.shape, tree.value)
+    }
+    :update(name, query, changes) => {
+      out.add("update {name} ")
+      write_patch(edit out, query.shape, changes.value)
     }
   }
 
@@ -25,6 +35,8 @@ pub fn Message.estimated_size(self) -> Int {
   match self {
     :ok | :error(_) => 0
     :result(_, tree) => estimated_tree_size(tree.value)
+    :update(_, _, changes) =>
+      changes.sum(change => usual_name_size * change.path.size + estimated_tree_size(change.value))
   }
 }
 
@@ -62,5 +74,37 @@ fn write_tree(edit out: Text, shape: Shape, tree: Tree) {
       out.push(']')
     }
     (:scalar, :branch(_)) => panic("a tree comes from evaluating its shape")
+  }
+}
+
+// Writes a JSON Patch (RFC 6902). Every path is in the subscriber's result already, so each
+// operation is a `replace`.
+fn write_patch(edit out: Text, shape: Shape, changes: [Change]) {
+  out.push('[')
+  for at, change in changes {
+    if at > 0 { out.push(',') }
+    out.add(`{"op":"replace","path":"`)
+    inner = write_path(edit out, shape, change.path)
+    out.add(`","value":`)
+    write_tree(edit out, inner, change.value)
+    out.push('}')
+  }
+
+  out.push(']')
+}
+
+// Returns the part of the shape that the path leads to.
+fn write_path(edit out: Text, shape: Shape, path: [Size]) -> read Shape {
+  at = path.first() else return shape
+  match shape {
+    :record(fields) => {
+      out.add("/{fields[at].name}")
+      write_path(edit out, fields[at].shape, path[1..])
+    }
+    :list(_, item) => {
+      out.add("/{at}")
+      write_path(edit out, item, path[1..])
+    }
+    :scalar => panic("a path comes from a result of its shape")
   }
 }
