@@ -117,9 +117,7 @@ pub proof fn only_reached_fields_matter(
   shape: Shape,
 ) {
   require every address: Address {
-    if reaches(before, value, shape, address) {
-      after.get(address.id, address.name) == before.get(address.id, address.name)
-    }
+    if reaches(before, value, shape, address) { after.at(address) == before.at(address) }
   }
 
   claim looks_the_same(before, after, value, shape)

@@ -37,10 +37,42 @@ pub fn Records.get(self, id: Id, name: Name) -> Value {
   fields.get(name) else :null
 }
 
+pub spec fn Records.at(self, address: Address) -> Value { @get(address.id, address.name) }
+
 // Makes all of the edits or none, and returns the fields whose values changed.
 pub fn Records.publish(edit self, id: Id, edits: Edits) -> List<Address> {
+  claim if fails { identical(self, old self) }
+
+  // The named fields get their new values, and no other field of any record changes.
+  claim if succeeds {
+    every address: Address {
+      @at(address)
+        == if address.id == id and edits.get(address.name) is some(value) {
+          value
+        } else {
+          (old self).at(address)
+        }
+    }
+  }
+
+  claim if succeeds {
+    every address: Address {
+      result.has(address) == (@at(address) != (old self).at(address))
+    }
+  }
+
   var fields = @rows.get(id) else Map<Name, Value>(), changed = List<Address>()
   for name, value in edits {
+    invariant every each: Name {
+      (fields.get(each) else :null)
+        == if not _rest.has(each) and edits.get(each) is some(new) { new } else { @get(id, each) }
+    }
+
+    invariant every address: Address {
+      changed.has(address)
+        == (address.id == id and (fields.get(address.name) else :null) != @at(address))
+    }
+
     if value == @get(id, name) { continue }
     if value is :null { fields.swap_remove(name) } else { fields[name] = value }
     changed.push(Address { id, name })
