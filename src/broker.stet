@@ -1,16 +1,74 @@
-// The state that all connections share. A change runs on a draft, so if it fails or panics, the
-// state stays as it was and the other connections carry on.
-import shared_state { SharedState, Visitor }
-import ./records { Edits, Id, Records }
+// The state that all connections share: the catalog, and who is watching each of its views. A
+// change runs on a draft, so if it fails or panics, the state stays as it was and the other
+// connections carry on.
+import shared_state { SharedState, Table, Tx, Visitor }
+import tasks
+import ./catalog { Catalog, ViewId }
+import ./records { Edits, Id }
+import ./relations { Relation }
+import ./shapes { Query }
 
 pub shared port Shared = SharedState<Broker>
 
-pub type Broker { pub readonly records: Records = Records() }
+pub type ClientId = Int
 
-pub fn Broker.new() -> Broker { Broker {} }
+const view_revised = tasks.Notify.new()
 
-fn Broker.visit_tables(edit self, edit visitor: Visitor) { @records.visit_tables(edit visitor) }
+// This is woken when a view that the client watches has a new revision.
+pub fn news_for(client: ClientId) -> tasks.Notify { view_revised.derive(client) }
 
-pub fn new_shared() -> SharedState<Broker> { shared_state.new(Broker(), Broker.visit_tables) }
+pub type Broker {
+  pub readonly catalog: Catalog = Catalog(),
+  view_ids: Table<Query, ViewId> = Table(),  // Equal queries have one view between them.
+  watchers: Relation<ViewId> = Relation(),   // The clients that watch each view.
+  watched: Relation<ClientId> = Relation(),  // The views that each client watches.
+  next_client: ClientId = 0,
+}
 
-pub fn Broker.publish(edit self, id: Id, edits: Edits) { _ = @records.publish(id, edits) }
+fn Broker.visit_tables(edit self, edit visitor: Visitor) {
+  @catalog.visit_tables(edit visitor)
+  @view_ids.visit(edit visitor)
+  @watchers.visit_tables(edit visitor)
+  @watched.visit_tables(edit visitor)
+}
+
+pub fn new_shared() -> SharedState<Broker> { shared_state.new(Broker {}, Broker.visit_tables) }
+
+pub fn Broker.publish(edit self, edit tx: Tx, id: Id, edits: Edits) {
+  var clients = Set<ClientId>()
+  for view in @catalog.publish(id, edits) { clients.extend(@watchers.members(view)) }
+  for client in clients { tx.wake_all(news_for(client)) }
+}
+
+pub fn Broker.join(edit self) -> ClientId {
+  @next_client += 1
+  @next_client
+}
+
+// A client watches a view once, however many of its subscriptions have that shape.
+pub fn Broker.watch(edit self, client: ClientId, query: Query) -> ViewId {
+  view = @view_ids.get(query) else @open_view(query)
+  @watchers.add(view, client)
+  @watched.add(client, view)
+  view
+}
+
+fn Broker.open_view(edit self, query: Query) -> ViewId {
+  view = @catalog.open(Frozen.of(query))
+  @view_ids.put(query, view)
+  view
+}
+
+// A view closes when its last watcher goes.
+pub fn Broker.unwatch(edit self, client: ClientId, view: ViewId) {
+  @watched.remove(client, view)
+  @watchers.remove(view, client)
+  if @watchers.has_key(view) { return }
+  @view_ids.remove(@catalog.view(view).query.value)
+  @catalog.close(view)
+}
+
+// It's safe to repeat this.
+pub fn Broker.leave(edit self, client: ClientId) {
+  for view in @watched.members(client) { @unwatch(client, view) }
+}

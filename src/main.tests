@@ -46,6 +46,75 @@ test "anyone can get a shape's result as it is now" {
   })
 }
 
+fn update(name: Str, path: Str, value: Str) -> Text {
+  "update {name} [\{\"op\":\"replace\",\"path\":\"{path}\",\"value\":{value}}]"
+}
+
+test "a subscriber gets a snapshot, and then the paths that change" {
+  with_server(() => {
+    publish(front_page)
+    expect send("page", "subscribe box {headline_box}") == "snapshot box {first_box}"
+
+    publish([`ann {"name":"Anne","age":40}`])
+    expect receive("page") == update("box", "/lead/author/name", `"Anne"`)
+
+    publish([`ann {"name":"Anne","age":41}`])
+    expect receive("page") == ""
+
+    wait(1h)
+    expect send("editor", "delete story:2") == "ok"
+    expect receive("page") == update("box", "/lead/related/0/title", "null")
+  })
+}
+
+test "once a link moves, edits come from its new target and not its old one" {
+  with_server(() => {
+    publish(front_page)
+    _ = send("page", "subscribe box {headline_box}")
+    publish([`story:1 {"author":{"link":"bo"}}`])
+    expect receive("page") == update("box", "/lead/author/name", `"Bo"`)
+
+    publish([`ann {"name":"Anne"}`])
+    expect send("page", "sync") == "ok"
+
+    publish([`bo {"name":"Bob"}`])
+    expect receive("page") == update("box", "/lead/author/name", `"Bob"`)
+  })
+}
+
+test "a shape that could be too large is refused, though it's empty now" {
+  with_server(() => {
+    expect send("page", `subscribe box r { a[40] { b[40] { x } } }`)
+      == "error too_large the shape could have more than 1000 values"
+    publish([`r {"a":{"links":["r"]}}`])
+    expect send("page", "unsubscribe box")
+      == "error no_such_name you have no subscription named box"
+  })
+}
+
+test "a name is one subscription's until it unsubscribes" {
+  with_server(() => {
+    for name in ["one", "two"] { _ = send("page", "subscribe {name} r \{ x }") }
+    expect send("page", `subscribe one r { y }`).starts_with("error name_in_use")
+    expect send("page", "unsubscribe one") == "ok"
+    expect send("page", `subscribe one r { y }`) == `snapshot one {"y":null}`
+
+    publish([`r {"x":1}`])
+    expect receive("page") == update("two", "/x", "1")
+  })
+}
+
+test "updates come before the next reply, and while a request is half sent" {
+  with_server(() => {
+    _ = send("editor", `subscribe own r { x }`)
+    _ = send("page", `subscribe box r { x }`)
+    expect exchange("page", "sy") == ""
+    expect send("editor", `publish r {"x":1}` + "\nsync") == "ok\n{update("own", "/x", "1")}\nok"
+    expect receive("page") == update("box", "/x", "1")
+    expect send("page", "nc") == "ok"
+  })
+}
+
 test "a publish that's refused changes none of its fields" {
   with_server(() => {
     expect send("editor", `publish s {"a":1,"b":[]}`).starts_with("error malformed b: expected")

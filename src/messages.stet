@@ -9,6 +9,7 @@ pub type Message =
   | ok
   | error(Refusal)
   | result(Frozen<Query>, Frozen<Tree>)
+  | snapshot(Name, Frozen<Query>, Frozen<Tree>)
   | update(Name, Frozen<Query>, Frozen<List<Change>>)
 
 pub fn Message.line(self) -> Text {
@@ -18,6 +19,10 @@ pub fn Message.line(self) -> Text {
     :error(refusal) => out.add("error {refusal.code.name} {refusal.detail}")
     :result(query, tree) => {
       out.add("result ")
+      write_tree(edit out, query.shape, tree.value)
+    }
+    :snapshot(name, query, tree) => {
+      out.add("snapshot {name} ")
       write_tree(edit out, query.shape, tree.value)
     }
     :update(name, query, changes) => {
@@ -34,7 +39,7 @@ pub fn Message.line(self) -> Text {
 pub fn Message.estimated_size(self) -> Int {
   match self {
     :ok | :error(_) => 0
-    :result(_, tree) => estimated_tree_size(tree.value)
+    :result(_, tree) | :snapshot(_, _, tree) => estimated_tree_size(tree.value)
     :update(_, _, changes) =>
       changes.sum(change => usual_name_size * change.path.size + estimated_tree_size(change.value))
   }

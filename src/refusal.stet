@@ -6,6 +6,8 @@ pub type Code =
   | bad_token
   | not_an_editor
   | malformed
+  | name_in_use
+  | no_such_name
   | too_large  // The request is over a limit, and will be however often it's sent.
 
 // `detail` is for a person to read, and is one line.

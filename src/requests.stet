@@ -9,7 +9,14 @@ pub const max_line_size = 256 << 10
 pub const max_scalar_size = 16 << 10
 pub const max_links = 1_000
 
-pub type Request = sign_in(token: Text) | publish(Id, Edits) | delete(Id) | get(Query)
+pub type Request =
+  | sign_in(token: Text)
+  | publish(Id, Edits)
+  | delete(Id)
+  | get(Query)
+  | subscribe(Name, Query)
+  | unsubscribe(Name)
+  | sync
 
 pub fn parse(line: [u8]) -> Request fails Refusal {
   text = line.utf8() else fail unknown_command()
@@ -21,6 +28,12 @@ pub fn parse(line: [u8]) -> Request fails Refusal {
     }
     ("delete", id) => :delete(parse_id(id))
     ("get", shape) => :get(selection.parse(shape))
+    ("subscribe", rest) => {
+      (name, shape) = first_word(rest)
+      :subscribe(parse_name(name), selection.parse(shape))
+    }
+    ("unsubscribe", name) => :unsubscribe(parse_name(name))
+    ("sync", "") => :sync
     else => fail unknown_command()
   }
 }

@@ -1,4 +1,5 @@
-// Handles one connection: it reads each line, carries out its request, and sends the reply.
+// Handles one connection: it reads each line, carries out its request, and sends the reply. Between
+// replies, it sends the updates that are due.
 import net
 import shared_state
 import server/auth_throttle
@@ -10,6 +11,7 @@ import ./messages { Message }
 import ./records { Edits, Id, Records }
 import ./refusal { Refusal }
 import ./requests { Request }
+import ./subscriptions { Subscriptions }
 
 pub const options: listener.Options = listener.Options {
   request_read_timeout: 30s,
@@ -18,14 +20,19 @@ pub const options: listener.Options = listener.Options {
 }
 
 // What the server remembers about one connection.
-type Session { is_editor: Bool = false }
+type Session { is_editor: Bool = false, subscriptions: Subscriptions = Subscriptions() }
 
 pub fn handle_connection(edit connection: listener.Connection, tokens: config.Tokens) {
   var session = Session {}
   loop {
     connection.idle_timeout = if session.may_stay_silent() { forever } else { options.idle_timeout }
     connection.mark_idle()
-    line = connection.read_line(requests.max_line_size)
+    arrived = session.read_line_or_news(edit connection)
+
+    // Updates go first, so no reply overtakes a publish that was acknowledged before its request.
+    for update in session.subscriptions.take_updates() { send(edit connection, update) }
+
+    line = arrived else continue
     reply = session.run(requests.parse(line), connection.socket, tokens) catch e {
       send(edit connection, :error(e))
       if e.ends_connection() { return }
@@ -36,6 +43,12 @@ pub fn handle_connection(edit connection: listener.Connection, tokens: config.To
   }
 }
 
+// Returns none if updates are due before a line has arrived.
+fn Session.read_line_or_news(self, edit connection: listener.Connection) -> List<u8>? {
+  news = @subscriptions.news() else return connection.read_line(requests.max_line_size)
+  connection.read_line_or(requests.max_line_size, news, () => @subscriptions.are_behind())
+}
+
 fn send(edit connection: listener.Connection, message: Message) {
   connection.reserve_memory(2 * message.estimated_size())  // A text grows by doubling.
   connection.send(message.line())
@@ -43,7 +56,7 @@ fn send(edit connection: listener.Connection, message: Message) {
 }
 
 // TCP keepalive drops such a client if it has died.
-fn Session.may_stay_silent(self) -> Bool { @is_editor }
+fn Session.may_stay_silent(self) -> Bool { @is_editor or @subscriptions.news() is not none }
 
 fn Session.run(edit self, request: Request, socket: net.Conn, tokens: config.Tokens) -> Message
     fails Refusal {
@@ -55,9 +68,13 @@ fn Session.run(edit self, request: Request, socket: net.Conn, tokens: config.Tok
     :publish(id, edits) => @publish(id, _ => edits)
     :delete(id) => @publish(id, records => records.edits_to_delete(id))
     :get(query) => {
-      tree = shared_state.read(Shared, broker => evaluation.evaluate(broker.records, query).tree)
+      tree =
+        shared_state.read(Shared, broker => evaluation.evaluate(broker.catalog.records, query).tree)
       return :result(Frozen.of(query), Frozen.of(tree))
     }
+    :subscribe(name, query) => return @subscriptions.add(name, query)
+    :unsubscribe(name) => @subscriptions.remove(name)
+    :sync => {}
   }
 
   :ok
@@ -77,7 +94,10 @@ fn Session.publish(self, id: Id, edits_for: pure fn(Records) -> Edits) fails Ref
     fail Refusal { code: :not_an_editor, detail: "send `editor TOKEN` first" }
   }
 
-  shared_state.change(Shared, (broker, _) => broker.publish(id, edits_for(broker.records)))
+  shared_state.change(
+    Shared,
+    (broker, tx) => broker.publish(edit tx, id, edits_for(broker.catalog.records)),
+  )
 }
 
 // The listener calls this whenever a connection ends, unless handle_connection returned normally.
