@@ -1,5 +1,6 @@
 // The records, and the open views of them. A publish refreshes just the views that reached a field
 // which it changed, and their interests then follow the links as they are now.
+import json { Json }
 import shared_state { Table, Visitor }
 import ./records { Address, Edits, Id, Records }
 import ./relations { Relation }
@@ -10,7 +11,7 @@ pub type ViewId = Int
 
 pub type Catalog {
   pub readonly records: Records = Records(),
-  pub readonly evaluations: Int = 0,  // How often a view has been evaluated.
+  evaluations: Int = 0,  // How often a view has been evaluated.
   views: Table<ViewId, View> = Table(),
   interests: Relation<Address> = Relation(),  // The views that reached each field.
   next_id: ViewId = 0,
@@ -26,10 +27,16 @@ pub fn Catalog.visit_tables(edit self, edit visitor: Visitor) {
 
 pub fn Catalog.view(self, id: ViewId) -> read View { @views.at(id) }
 
-pub fn Catalog.view_count(self) -> Size { @views.size() }
+pub data Stats is Json { records: Size, shapes: Size, watched_fields: Size, evaluations: Int }
 
-// The number of fields that some view has reached.
-pub fn Catalog.interest_count(self) -> Size { @interests.key_count() }
+pub fn Catalog.stats(self) -> Stats {
+  Stats {
+    records: @records.count(),
+    shapes: @views.size(),
+    watched_fields: @interests.key_count(),
+    evaluations: @evaluations,
+  }
+}
 
 pub fn Catalog.open(edit self, query: Frozen<Query>) -> ViewId {
   id = @next_id

@@ -48,5 +48,5 @@ test "a closed view leaves nothing behind, and takes nothing from another" {
   expect catalog.edit_record(`story:1 {"title":"Sun"}`) == (1, [title])
 
   catalog.close(title)
-  expect catalog.view_count() == 0 and catalog.interest_count() == 0
+  expect catalog.stats() is Stats { shapes: 0, watched_fields: 0, .. }
 }

@@ -1,5 +1,8 @@
 // These tests run the real main on a simulated network and clock.
-import server/scenarios { checkpoint, send_sigterm, wait, write_bytes }
+import json
+import tasks
+import server/scenarios { checkpoint, close, send_sigterm, wait, write_bytes }
+import ./catalog { Stats }
 import ./requests
 import ./samples { front_page, headline_box }
 
@@ -112,6 +115,54 @@ test "updates come before the next reply, and while a request is half sent" {
     expect send("editor", `publish r {"x":1}` + "\nsync") == "ok\n{update("own", "/x", "1")}\nok"
     expect receive("page") == update("box", "/x", "1")
     expect send("page", "nc") == "ok"
+  })
+}
+
+fn stats() -> Stats {
+  json.decode<Stats>(send("editor", "stats").trim_prefix("stats "))
+}
+
+test "identical shapes are evaluated once between them, however they're written" {
+  with_server(() => {
+    _ = send("a", `subscribe first r { x y }`)
+    _ = send("a", `subscribe second r{y,x}`)
+    _ = send("b", `subscribe other r { y x }`)
+    expect send("editor", "stats")
+      == `stats {"records":0,"shapes":1,"watched_fields":2,"evaluations":1}`
+
+    publish([`r {"x":1}`])
+    expect stats().evaluations == 2
+    expect receive("a") == update("first", "/x", "1") + "\n" + update("second", "/x", "1")
+    expect receive("b") == update("other", "/x", "1")
+  })
+}
+
+test "a shared shape lasts until its last subscriber goes, however each one leaves" {
+  with_server(() => {
+    for client in ["closes", "garbles", "stays"] { _ = send(client, `subscribe box r { x }`) }
+    close("closes")
+    _ = send("garbles", "nonsense")
+    publish([`r {"x":1}`])
+    expect receive("stays") == update("box", "/x", "1")
+
+    expect send("stays", "unsubscribe box") == "ok"
+    expect stats() is Stats { shapes: 0, watched_fields: 0, .. }
+  })
+}
+
+test "a shape can be closed and opened again by clients at the same time" {
+  with_server(() => {
+    _ = send("leaver", `subscribe box r { x }`)
+    simulate(only: [], () => {
+      _ = tasks.all(
+        () => send("leaver", "unsubscribe box"),
+        () => send("joiner", `subscribe box r { x }`),
+      )
+    })
+
+    publish([`r {"x":1}`])
+    expect receive("joiner") == update("box", "/x", "1")
+    expect receive("leaver") == ""
   })
 }
 

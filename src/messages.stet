@@ -1,4 +1,6 @@
 // The lines that the server sends.
+import json
+import ./catalog { Stats }
 import ./changes { Change }
 import ./records { Name }
 import ./refusal { Refusal }
@@ -8,6 +10,7 @@ import ./trees { Tree }
 pub type Message =
   | ok
   | error(Refusal)
+  | stats(Stats)
   | result(Frozen<Query>, Frozen<Tree>)
   | snapshot(Name, Frozen<Query>, Frozen<Tree>)
   | update(Name, Frozen<Query>, Frozen<List<Change>>)
@@ -17,6 +20,7 @@ pub fn Message.line(self) -> Text {
   match self {
     :ok => out.add("ok")
     :error(refusal) => out.add("error {refusal.code.name} {refusal.detail}")
+    :stats(stats) => out.add("stats {json.encode(stats)}")
     :result(query, tree) => {
       out.add("result ")
       write_tree(edit out, query.shape, tree.value)
@@ -38,7 +42,7 @@ pub fn Message.line(self) -> Text {
 // About how many bytes `line` has, which can be megabytes.
 pub fn Message.estimated_size(self) -> Int {
   match self {
-    :ok | :error(_) => 0
+    :ok | :error(_) | :stats(_) => 0
     :result(_, tree) | :snapshot(_, _, tree) => estimated_tree_size(tree.value)
     :update(_, _, changes) =>
       changes.sum(change => usual_name_size * change.path.size + estimated_tree_size(change.value))

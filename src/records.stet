@@ -32,6 +32,8 @@ pub fn Records.new() -> Records { Records {} }
 
 pub fn Records.visit_tables(edit self, edit visitor: Visitor) { @rows.visit(edit visitor) }
 
+pub fn Records.count(self) -> Size { @rows.size() }
+
 pub fn Records.get(self, id: Id, name: Name) -> Value {
   fields = @rows.get(id) else return :null
   fields.get(name) else :null

@@ -17,6 +17,7 @@ pub type Request =
   | subscribe(Name, Query)
   | unsubscribe(Name)
   | sync
+  | stats
 
 pub fn parse(line: [u8]) -> Request fails Refusal {
   text = line.utf8() else fail unknown_command()
@@ -34,6 +35,7 @@ pub fn parse(line: [u8]) -> Request fails Refusal {
     }
     ("unsubscribe", name) => :unsubscribe(parse_name(name))
     ("sync", "") => :sync
+    ("stats", "") => :stats
     else => fail unknown_command()
   }
 }

@@ -75,6 +75,7 @@ fn Session.run(edit self, request: Request, socket: net.Conn, tokens: config.Tok
     :subscribe(name, query) => return @subscriptions.add(name, query)
     :unsubscribe(name) => @subscriptions.remove(name)
     :sync => {}
+    :stats => return :stats(shared_state.read(Shared, broker => broker.catalog.stats()))
   }
 
   :ok
