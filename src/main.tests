@@ -3,6 +3,7 @@ import json
 import tasks
 import server/scenarios { checkpoint, close, send_sigterm, wait, write_bytes }
 import ./catalog { Stats }
+import ./reference { Page, parse_json }
 import ./requests
 import ./samples { front_page, headline_box }
 
@@ -163,6 +164,60 @@ test "a shape can be closed and opened again by clients at the same time" {
     publish([`r {"x":1}`])
     expect receive("joiner") == update("box", "/x", "1")
     expect receive("leaver") == ""
+  })
+}
+
+test "pages that subscribe while editors are publishing all end up with the fresh result" {
+  with_server(() => {
+    publish(front_page)
+    scripts: List<List<Text>> = [
+      ["subscribe box {headline_box}", "sync"],
+      ["sync", "subscribe box {headline_box}"],
+      ["editor {token}\n" + `publish page:front {"lead":{"link":"story:2"}}`, "delete story:1"],
+      ["editor {token}\n" + `publish bo {"name":"Bob"}`, `publish story:2 {"title":"Dry"}`],
+    ]
+
+    heard = simulate(only: [], () => tasks.map_index(scripts.size, i => {
+      scripts[i].map(line => send("client-{i}", line)).join("\n")
+    }))
+
+    for i in 0..2 {
+      var page = Page {}
+      page.receive(heard[i])
+      page.receive(receive("client-{i}"))
+      expect page.results["box"].json()
+        == `{"lead":{"author":{"name":"Bob"},"related":null,"title":"Dry"}}`
+    }
+  })
+}
+
+test "a page that stops reading holds up nobody, and later catches up in fewer updates" {
+  with_server(() => {
+    var stalled = Page {}, quick = Page {}
+    stalled.receive(send("stalled", `subscribe box r { body }`))
+    quick.receive(send("quick", `subscribe box r { body }`))
+    for i in 0..30 {
+      publish(["r " + json.object().put("body", "{i}".pad_end(16_000)).finish()])
+      quick.receive(receive("quick"))
+      expect quick.results["box"].at("body").text().trim() == "{i}"
+    }
+
+    backlog = receive("stalled")
+    expect backlog.lines().size < 10
+    stalled.receive(backlog)
+    expect stalled == quick
+  })
+}
+
+test "a page that never reads again is dropped, along with its shape" {
+  with_server(() => {
+    _ = send("stalled", `subscribe box r { body }`)
+    for i in 0..10 {
+      publish(["r " + json.object().put("body", "{i}".pad_end(16_000)).finish()])
+    }
+
+    wait(5m)
+    expect stats().shapes == 0
   })
 }
 

@@ -1,0 +1,72 @@
+// A subscriber as README.md describes one, and a slow, plain way to work out what it should have.
+// These call none of the broker's code.
+import json { Tree }
+
+pub fn parse_json(text: Str) -> Tree { Tree.read_json(text) else panic("not JSON: {text}") }
+
+// What a page has for each of its subscriptions.
+pub data Page { results: Map<Text, Tree> = Map() }
+
+pub fn Page.receive(edit self, lines: Str) {
+  for line in lines.lines() {
+    (kind, rest) = line.cut(' ')
+    (name, body) = (rest else "").cut(' ')
+    match kind {
+      "snapshot" => @results[name] = parse_json(body else "")
+      "update" => apply_patch(edit @results[name], parse_json(body else ""))
+      else => expect line == "ok"
+    }
+  }
+}
+
+fn apply_patch(edit result: Tree, patch: Tree) {
+  :list(operations) = patch else panic("a patch is a list")
+  expect not operations.is_empty()
+  for operation in operations {
+    expect operation.at("op").as_text() == "replace"
+    pointer = operation.at("path").as_text() else panic("an operation has a path")
+    value = operation.get("value") else panic("an operation has a value")
+    previous =
+      result.edit_at(pointer.split('/').list()[1..], place => replace(edit place, copy value))
+    expect previous is some(found) and found != value
+  }
+}
+
+// A field of a shape. With no fields of its own it's a scalar, and with a count it's a list.
+pub data Pick { name: Text, count: Int? = none, fields: List<Pick> = [] }
+
+pub fn selection_text(picks: [Pick]) -> Text {
+  words = picks.map(pick => {
+    count = if pick.count is some(n) { "[{n}]" } else { "" }
+    if pick.fields.is_empty() {
+      pick.name
+    } else {
+      "{pick.name}{count} {selection_text(pick.fields)}"
+    }
+  })
+
+  "\{ {words.join(" ")} }"
+}
+
+// The JSON that was last published for each record's each field.
+pub data Published { fields: Map<(Text, Text), Tree> = Map() }
+
+pub fn Published.result(self, id: Text, picks: [Pick]) -> Tree {
+  var members = json.from_members([])
+  for pick in picks { _ = members.put(pick.name, @value(id, pick)) }
+  members.sort()
+  members
+}
+
+fn Published.value(self, id: Text, pick: Pick) -> Tree {
+  value = @fields.get((id, pick.name)) else return :null
+  if pick.fields.is_empty() {
+    return if value is :object(_) { :null } else { value }
+  }
+
+  count = pick.count else return @result(value.at("link").as_text() else return :null, pick.fields)
+  targets = value.list_at("links") else return :null
+  :list(targets.first_items(count).map(target => {
+    @result(target.as_text() else panic("a link is an id"), pick.fields)
+  }))
+}

@@ -1,0 +1,117 @@
+// Runs random newsrooms through the broker, and compares each page with the plain reference.
+import json
+import random { Rng }
+import ./reference { Page, Pick, Published, parse_json, selection_text }
+import ./samples { parse_publish }
+import ./selection
+
+// With so few ids and names, links often form cycles and shapes often overlap.
+const ids: List<Text> = ["a", "b", "c"]
+const names: List<Text> = ["x", "y", "z"]
+
+fn one_of(edit rng: Rng, choices: [Text]) -> Text { choices[rng.below(choices.size)] }
+
+// Mostly x is a scalar, y is a link and z is a list, but any field can be of any kind.
+fn kind_for(edit rng: Rng, name: Text) -> Text {
+  if rng.below(6) == 0 { one_of(edit rng, names) } else { name }
+}
+
+fn random_value(edit rng: Rng, name: Text) -> Text {
+  if rng.below(8) == 0 { return "null" }
+  match kind_for(edit rng, name) {
+    "x" => one_of(edit rng, ["1", "false", `"a"`, `"\"\n"`])
+    "y" => json.object().put("link", one_of(edit rng, ids)).finish()
+    else => {
+      count = rng.below(4)
+      json.object().put("links", List.filled_by(count, _ => one_of(edit rng, ids))).finish()
+    }
+  }
+}
+
+fn random_picks(edit rng: Rng, depth: Int) -> List<Pick> {
+  var picks = List<Pick>()
+  for name in names {
+    if rng.below(3) == 0 and not picks.is_empty() { continue }
+    kind = if depth == 0 { "x" } else { kind_for(edit rng, name) }
+    count: Int? = if kind == "z" { 1 + rng.below(2) } else { none }
+    fields = if kind == "x" { [] } else { random_picks(edit rng, depth - 1) }
+    picks.push(Pick { name, count, fields })
+  }
+
+  picks
+}
+
+data Wanted { root: Text, picks: List<Pick> }
+
+type Client {
+  subscriptions: Subscriptions = Subscriptions(),
+  page: Page = Page {},
+  wanted: Map<Text, Wanted> = Map(),
+}
+
+fn Client.toggle(edit self, name: Text, wanted: Wanted) {
+  if @wanted.swap_remove(name) is not none {
+    @subscriptions.remove(name)
+    @page.results.swap_remove(name)
+    return
+  }
+
+  @wanted[name] = wanted
+  query = selection.parse("{wanted.root} {selection_text(wanted.picks)}")
+  @page.receive(@subscriptions.add(name, query).line())
+}
+
+fn Client.catch_up(edit self, published: Published) {
+  if @subscriptions.are_behind() {
+    for update in @subscriptions.take_updates() { @page.receive(update.line()) }
+  }
+
+  expect not @subscriptions.are_behind()
+  for name, wanted in @wanted {
+    expect @page.results[name] == published.result(wanted.root, wanted.picks)
+  }
+}
+
+fn publish_at_random(edit rng: Rng, edit published: Published) {
+  target = one_of(edit rng, ids)
+  var fields = json.object()
+  for name in names {
+    if rng.below(2) == 0 { continue }
+    value = random_value(edit rng, name)
+    fields = fields.raw(name, value)
+    published.fields[(target, name)] = parse_json(value)
+  }
+
+  (id, edits) = parse_publish("{target} {fields.finish()}")
+  shared_state.change(Shared, (broker, tx) => broker.publish(edit tx, id, edits))
+}
+
+fn stats() -> catalog.Stats { shared_state.read(Shared, broker => broker.catalog.stats()) }
+
+test "applying the updates always gives the result of evaluating afresh" (seed: u32)
+    with Shared = broker.new_shared() {
+  var rng = random.new(seed), published = Published {}
+  shapes = List.filled_by(4, depth => {
+    Wanted { root: one_of(edit rng, ids), picks: random_picks(edit rng, depth) }
+  })
+
+  var clients = List.filled_by(3, _ => Client {})
+  for _ in 0..60 {
+    edit client = clients[rng.below(clients.size)]
+    match rng.below(20) {
+      0 => client = Client {}  // It disconnects, and another takes its place.
+      1..=5 => client.toggle(one_of(edit rng, names), shapes[rng.below(shapes.size)])
+      6..=11 => client.catch_up(published)
+      else => publish_at_random(edit rng, edit published)
+    }
+
+    // The first client keeps up, and the others miss revisions.
+    clients[0].catch_up(published)
+    in_use = shapes.filter(shape => clients.any(each => each.wanted.values().has(shape)))
+    expect stats().shapes == Set.of(in_use).size
+  }
+
+  for edit client in clients { client.catch_up(published) }
+  clients.clear()
+  expect stats() is catalog.Stats { shapes: 0, watched_fields: 0, .. }
+}
