@@ -5,10 +5,15 @@ import shared_state { SharedState, Table, Tx, Visitor }
 import tasks
 import ./catalog { Catalog, ViewId }
 import ./records { Edits, Id }
+import ./refusal
 import ./relations { Relation }
 import ./shapes { Query }
 
 pub shared port Shared = SharedState<Broker>
+
+// The most that all open shapes' sizes may add up to. That bounds the work of one publish, and the
+// memory that views take when their links fill in.
+pub const max_total_size = 500_000
 
 pub type ClientId = Int
 
@@ -23,6 +28,7 @@ pub type Broker {
   watchers: Relation<ViewId> = Relation(),   // The clients that watch each view.
   watched: Relation<ClientId> = Relation(),  // The views that each client watches.
   next_client: ClientId = 0,
+  room: Size,  // What's left of the total size.
 }
 
 fn Broker.visit_tables(edit self, edit visitor: Visitor) {
@@ -32,7 +38,9 @@ fn Broker.visit_tables(edit self, edit visitor: Visitor) {
   @watched.visit_tables(edit visitor)
 }
 
-pub fn new_shared() -> SharedState<Broker> { shared_state.new(Broker {}, Broker.visit_tables) }
+pub fn new_shared(room: Size = max_total_size) -> SharedState<Broker> {
+  shared_state.new(Broker { room }, Broker.visit_tables)
+}
 
 pub fn Broker.publish(edit self, edit tx: Tx, id: Id, edits: Edits) {
   var clients = Set<ClientId>()
@@ -54,6 +62,8 @@ pub fn Broker.watch(edit self, client: ClientId, query: Query) -> ViewId {
 }
 
 fn Broker.open_view(edit self, query: Query) -> ViewId {
+  @room =
+    Size.of(@room - query.size) else fail refusal.full("the broker has no room for a new shape")
   view = @catalog.open(Frozen.of(query))
   @view_ids.put(query, view)
   view
@@ -64,7 +74,9 @@ pub fn Broker.unwatch(edit self, client: ClientId, view: ViewId) {
   @watched.remove(client, view)
   @watchers.remove(view, client)
   if @watchers.has_key(view) { return }
-  @view_ids.remove(@catalog.view(view).query.value)
+  query = copy @catalog.view(view).query
+  @room += query.size
+  @view_ids.remove(query.value)
   @catalog.close(view)
 }
 

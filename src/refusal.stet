@@ -8,12 +8,15 @@ pub type Code =
   | malformed
   | name_in_use
   | no_such_name
+  | full       // There's no room for it now, but there may be later.
   | too_large  // The request is over a limit, and will be however often it's sent.
 
 // `detail` is for a person to read, and is one line.
 pub data Refusal { code: Code, detail: Text }
 
 pub fn malformed(detail: Str) -> Refusal { Refusal { code: :malformed, detail } }
+
+pub fn full(detail: Str) -> Refusal { Refusal { code: :full, detail } }
 
 pub fn too_large(detail: Str) -> Refusal { Refusal { code: :too_large, detail } }
 

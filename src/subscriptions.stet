@@ -11,6 +11,10 @@ import ./refusal { Refusal }
 import ./shapes { Query }
 import ./views { Revision }
 
+// One connection's quotas, so that it can't take all of the broker's room.
+pub const max_count = 256
+pub const max_total_size = 20_000
+
 type Subscription { view: ViewId, query: Frozen<Query>, shown: Revision }
 
 fn Subscription.is_behind(self, catalog: Catalog) -> Bool {
@@ -35,6 +39,7 @@ pub fn Subscriptions.add(edit self, name: Name, query: Query) -> Message {
     fail Refusal { code: :name_in_use, detail: "you already have a subscription named {name}" }
   }
 
+  @check_quotas(query)
   client = @join()
   added = shared_state.change(Shared, (broker, _) => {
     id = broker.watch(client, query)
@@ -44,6 +49,16 @@ pub fn Subscriptions.add(edit self, name: Name, query: Query) -> Message {
 
   @by_name[name] = added
   :snapshot(name, added.query, added.shown.tree)
+}
+
+fn Subscriptions.check_quotas(self, query: Query) {
+  if @by_name.size >= max_count {
+    fail refusal.full("a connection can have at most {max_count} subscriptions")
+  }
+
+  if @by_name.map((_, each) => each.query.size).sum() + query.size > max_total_size {
+    fail refusal.full("a connection's shapes can have at most {max_total_size} values in all")
+  }
 }
 
 fn Subscriptions.join(edit self) -> ClientId {

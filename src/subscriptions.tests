@@ -115,3 +115,37 @@ test "applying the updates always gives the result of evaluating afresh" (seed: 
   clients.clear()
   expect stats() is catalog.Stats { shapes: 0, watched_fields: 0, .. }
 }
+
+// Its size is 1,000.
+fn largest(root: Int) -> Query { selection.parse("r{root} \{ all[499] \{ x } }") }
+
+test "a connection has a quota of subscriptions" with Shared = broker.new_shared() {
+  var mine = Subscriptions()
+  query = selection.parse(`r { x }`)
+  for i in 0..max_count { _ = mine.add("s{i}", query) }
+  expect mine.add("more", query) fails Refusal { code: :full, .. }
+
+  mine.remove("s0")
+  expect mine.add("more", query) is :snapshot(_, _, _)
+}
+
+test "a connection has a quota of size, which leaves room for others"
+    with Shared = broker.new_shared() {
+  var mine = Subscriptions(), theirs = Subscriptions()
+  for i in 0..20 { _ = mine.add("s{i}", largest(i)) }
+  expect mine.add("more", selection.parse(`r { x }`)) fails Refusal { code: :full, .. }
+  expect theirs.add("more", largest(20)) is :snapshot(_, _, _)
+}
+
+test "a full broker refuses a new shape until one closes, but still shares an open one"
+    with Shared = broker.new_shared(room: 2_000) {
+  var mine = Subscriptions(), theirs = Subscriptions()
+  for i in 0..2 { _ = mine.add("s{i}", largest(i)) }
+  expect theirs.add("new", largest(2)) fails Refusal { code: :full, .. }
+  expect theirs.add("shared", largest(0)) is :snapshot(_, _, _)
+
+  mine.remove("s0")
+  expect theirs.add("new", largest(2)) fails Refusal { code: :full, .. }
+  mine.remove("s1")
+  expect theirs.add("new", largest(2)) is :snapshot(_, _, _)
+}

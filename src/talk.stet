@@ -65,14 +65,20 @@ fn Session.run(edit self, request: Request, socket: net.Conn, tokens: config.Tok
       check_token(socket, token, tokens)
       @is_editor = true
     }
-    :publish(id, edits) => @publish(id, _ => edits)
+    :publish(id, edits) => {
+      if edits.any((_, value) => value is not :null) { check_memory() }
+      @publish(id, _ => edits)
+    }
     :delete(id) => @publish(id, records => records.edits_to_delete(id))
     :get(query) => {
       tree =
         shared_state.read(Shared, broker => evaluation.evaluate(broker.catalog.records, query).tree)
       return :result(Frozen.of(query), Frozen.of(tree))
     }
-    :subscribe(name, query) => return @subscriptions.add(name, query)
+    :subscribe(name, query) => {
+      check_memory()
+      return @subscriptions.add(name, query)
+    }
     :unsubscribe(name) => @subscriptions.remove(name)
     :sync => {}
     :stats => return :stats(shared_state.read(Shared, broker => broker.catalog.stats()))
@@ -87,6 +93,10 @@ fn check_token(socket: net.Conn, token: Str, tokens: config.Tokens) {
     :invalid => fail Refusal { code: :bad_token, detail: "that isn't an editor's token" }
     :try_later => fail Refusal { code: :bad_token, detail: "too many wrong tokens, so try later" }
   }
+}
+
+fn check_memory() {
+  if not config.has_memory_for_growth() { fail refusal.full("the broker is short of memory") }
 }
 
 // Every change to a record goes through here.
