@@ -1,0 +1,166 @@
+#!/usr/bin/env python3
+"""Runs the built broker at its limits, for what a simulation can't show: real sockets, speed and
+memory. It's also a client with a JSON parser that isn't the broker's."""
+import contextlib
+import json
+import os
+import socket
+import subprocess
+import time
+from concurrent.futures import ThreadPoolExecutor
+
+PORT = int(os.environ["PORT"])
+TOKEN = os.urandom(16).hex()
+MAX_TEXT = 16 * 1024 - 2  # The quotes count too.
+
+
+class Client:
+    def __init__(self):
+        self.socket = socket.create_connection(("127.0.0.1", PORT), timeout=60)
+        self.lines = self.socket.makefile("r", encoding="utf-8")
+        self.results = {}
+
+    def ask(self, request):
+        """Returns the reply, having applied the updates that came before it."""
+        self.socket.sendall(request.encode() + b"\n")
+        while (line := self.lines.readline()).startswith("update "):
+            _, name, patch = line.split(" ", 2)
+            for operation in json.loads(patch):
+                replace(self.results[name], operation["path"], operation["value"])
+        return line.rstrip("\n")
+
+    def do(self, request):
+        reply = self.ask(request)
+        assert reply == "ok", reply
+
+    def publish(self, record, fields):
+        self.do(f"publish {record} {json.dumps(fields)}")
+
+    def subscribe(self, name, shape):
+        kind, _, result = self.ask(f"subscribe {name} {shape}").split(" ", 2)
+        assert kind == "snapshot", result
+        self.results[name] = json.loads(result)
+
+    def query(self, request):
+        return json.loads(self.ask(request).split(" ", 1)[1])
+
+
+def replace(place, pointer, value):
+    for step in pointer.split("/")[1:]:
+        parent, key = place, int(step) if isinstance(place, list) else step
+        place = parent[key]
+    assert place != value
+    parent[key] = value
+
+
+@contextlib.contextmanager
+def broker(memory):
+    """Starts a broker, and yields a client who has signed in as an editor."""
+    server = subprocess.Popen(
+        [os.environ["PROGRAM"], "--listen", f"127.0.0.1:{PORT}"],
+        env={**os.environ, "EDITOR_TOKENS": f"desk:{TOKEN}", "STET_MEMORY": memory},
+        stdout=subprocess.PIPE,
+    )
+    try:
+        assert server.stdout.readline().startswith(b"listening")
+        yield new_editor()
+        server.terminate()
+        assert server.wait(10) == 0
+    finally:
+        server.kill()
+
+
+def new_editor():
+    editor = Client()
+    editor.do(f"editor {TOKEN}")
+    return editor
+
+
+def largest_result():
+    names = [f"{i:064}" for i in range(249)]
+    with broker("256M") as editor:
+        for record in "ab":
+            for name in names:
+                editor.publish(record, {name: record * MAX_TEXT})
+        editor.publish("r", {"all": {"links": ["a"] * 1000}})
+
+        page = Client()
+        shape = f"r {{ all[499] {{ {names[0]} }} }}"
+        page.subscribe("long", shape)
+        page.subscribe("wide", f"r {{ all[4] {{ {' '.join(names[1:])} }} }}")
+        editor.publish("r", {"all": {"links": ["b".ljust(128, "b")] + ["b"] * 999}})
+        page.do("sync")
+        assert page.results["long"] == page.query(f"get {shape}")
+        assert page.results["wide"]["all"] == [dict.fromkeys(names[1:])] + 3 * [
+            dict.fromkeys(names[1:], "b" * MAX_TEXT)
+        ]
+
+
+def many_pages_and_editors():
+    shape = "front { lead { title author { name } related[3] { title } } }"
+
+    def edit(story):
+        editor = new_editor()
+        for i in range(200):
+            related = [f"s{(story + step) % 4}" for step in range(i % 5)]
+            editor.publish(f"p{story}", {"name": f"Zoë {i}"})
+            editor.publish(f"s{story}", {"title": f"{story}/{i}", "related": {"links": related}})
+            editor.publish(f"s{story}", {"author": {"link": f"p{i % 4}"}})
+            editor.publish("front", {"lead": {"link": f"s{story}"}})
+
+    with broker("256M") as editor:
+        pages = [Client() for _ in range(300)]
+        for page in pages:
+            page.subscribe("box", shape)
+        with ThreadPoolExecutor(4) as pool:
+            list(pool.map(edit, range(4)))
+
+        fresh = editor.query(f"get {shape}")
+        for page in pages:
+            page.do("sync")
+            assert page.results["box"] == fresh
+        stats = editor.query("stats")
+        assert stats["shapes"] == 1 and stats["evaluations"] <= 1 + 4 * 200 * 4, stats
+
+
+def one_link_moves_a_full_broker():
+    """Each shape is as large as it can be, with long names that no other shape has."""
+    with broker("2G") as editor:
+        pages = [Client() for _ in range(25)]
+        for i in range(500):
+            names = " ".join(f"{i:032}{field:032}" for field in range(998))
+            pages[i // 20].subscribe(f"s{i}", f"r {{ lead {{ {names} }} }}")
+        assert Client().ask("subscribe more r { x }").startswith("error full")
+
+        for target in "ab":
+            started = time.monotonic()
+            editor.publish("r", {"lead": {"link": target * 128}})
+            print(f"  moving 500 shapes took {time.monotonic() - started:.2f}s")
+            assert editor.query("stats")["watched_fields"] == 1 + 500 * 998
+
+        editor.publish("a" * 128, {"0" * 64: "old"})
+        editor.publish("b" * 128, {"0" * 63 + "1": "new"})
+        for page in pages:
+            page.do("sync")
+        assert [value for value in pages[0].results["s0"]["lead"].values() if value] == ["new"]
+
+
+def memory_runs_short():
+    with broker("64M") as editor:
+        page = Client()
+        page.subscribe("box", "r0 { body }")
+        fields = json.dumps({"body": "x" * MAX_TEXT})
+        replies = (editor.ask(f"publish r{i} {fields}") for i in range(10_000))
+        assert next(reply for reply in replies if reply != "ok").startswith("error full")
+
+        for i in range(500):
+            editor.do(f"delete r{i}")
+        editor.publish("r0", {"body": "short"})
+        page.do("sync")
+        assert page.results["box"] == {"body": "short"}
+
+
+for check in largest_result, many_pages_and_editors, one_link_moves_a_full_broker, memory_runs_short:
+    started = time.monotonic()
+    check()
+    print(f"{check.__name__}: {time.monotonic() - started:.1f}s")
