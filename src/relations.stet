@@ -1,27 +1,56 @@
 // A many-to-many relation in the shared state.
 import shared_state { Table, Visitor }
 
+// Most keys have one member, and a few have thousands. A change copies each row that it edits,
+// which would be slow with those in a Set.
+type Members = one(Int) | many(Table<Int, ()>)
+
+fn Members.visit_tables(edit self, edit visitor: Visitor) {
+  if edit self is :many(all) { all.visit(edit visitor) }
+}
+
 // A key with no members has no row, so nothing is left behind.
-pub type Relation<K: Key + Copy + Owned> { rows: Table<K, Set<Int>> = Table() }
+pub type Relation<K: Key + Copy + Owned> { rows: Table<K, Members> = Table() }
 
 pub fn Relation.new<K: Key + Copy + Owned>() -> Relation<K> { Relation {} }
 
-pub fn Relation.visit_tables(edit self, edit visitor: Visitor) { @rows.visit(edit visitor) }
+pub fn Relation.visit_tables(edit self, edit visitor: Visitor) {
+  @rows.visit_with_rows(edit visitor, Members.visit_tables)
+}
 
 pub fn Relation.key_count(self) -> Size { @rows.size() }
 
-pub fn Relation.has(self, key: K, member: Int) -> Bool {
-  @rows.get(key) is some(members) and members.has(member)
-}
-
 pub fn Relation.has_key(self, key: K) -> Bool { @rows.has(key) }
 
-pub fn Relation.members(self, key: K) -> List<Int> { (@rows.get(key) else return []).keys() }
+pub fn Relation.members(self, key: K) -> List<Int> {
+  match @rows.get(key) else return [] {
+    :one(member) => [member]
+    :many(all) => all.keys()
+  }
+}
 
-pub fn Relation.add(edit self, key: K, member: Int) { @rows.get_or_insert(key, Set()).add(member) }
+pub fn Relation.add(edit self, key: K, member: Int) {
+  edit members = @rows.get_to_edit(key) else return @rows.put(key, :one(member))
+  match edit members {
+    :one(first) => {
+      var all = Table<Int, ()>()
+      all.put(first, ())
+      all.put(member, ())
+      members = :many(all)
+    }
+    :many(all) => all.put(member, ())
+  }
+}
 
 pub fn Relation.remove(edit self, key: K, member: Int) {
   edit members = @rows.get_to_edit(key) else return
-  members.swap_remove(member)
-  if members.is_empty() { @rows.remove(key) }
+  is_empty = match edit members {
+    :one(only) => only == member
+    :many(all) => {
+      all.remove(member)
+      all.is_empty()
+    }
+  }
+
+  if is_empty { @rows.remove(key) }
 }
