@@ -11,9 +11,18 @@ import ./shapes { Query }
 
 pub shared port Shared = SharedState<Broker>
 
-// The most that all open shapes' sizes may add up to. That bounds the work of one publish, and the
-// memory that views take when their links fill in.
-pub const max_total_size = 500_000
+// The most that all open shapes' sizes may add up to, which bounds the work of one publish.
+const max_room = 200_000
+
+// Measured with the longest ids and names, while one publish moves every interest.
+const worst_bytes_per_value = 2_500
+
+// A publish can fill in the links of every view at once. So the views get only as much room as fits
+// in a quarter of memory when they're full, or subscribers could make an editor's publish fail.
+pub fn room_for(memory_limit: Int?) -> Size {
+  limit = memory_limit else return max_room
+  min(max_room, Size(limit) / 4 / worst_bytes_per_value)
+}
 
 pub type ClientId = Int
 
@@ -28,7 +37,7 @@ pub type Broker {
   watchers: Relation<ViewId> = Relation(),   // The clients that watch each view.
   watched: Relation<ClientId> = Relation(),  // The views that each client watches.
   next_client: ClientId = 0,
-  room: Size,  // What's left of the total size.
+  room: Size,  // How much more the open shapes' sizes may add up to.
 }
 
 fn Broker.visit_tables(edit self, edit visitor: Visitor) {
@@ -38,7 +47,7 @@ fn Broker.visit_tables(edit self, edit visitor: Visitor) {
   @watched.visit_tables(edit visitor)
 }
 
-pub fn new_shared(room: Size = max_total_size) -> SharedState<Broker> {
+pub fn new_shared(room: Size = max_room) -> SharedState<Broker> {
   shared_state.new(Broker { room }, Broker.visit_tables)
 }
 

@@ -3,6 +3,7 @@
 // A broker for subscriptions to nested shapes of linked records. README.md has its protocol.
 import cli
 import net
+import runtime
 import tasks
 import server/config
 import server/listener
@@ -17,7 +18,7 @@ data Options is cli.Cli {
 fn main() {
   Options { listen: address } = cli.read<Options>("broker")
   tokens = config.tokens_from_env("EDITOR_TOKENS")
-  with Shared = broker.new_shared() {
+  with Shared = broker.new_shared(broker.room_for(runtime.read(:memory_limit))) {
     has_listened = listener.serve(
       address.host,
       address.port,

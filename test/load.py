@@ -123,26 +123,30 @@ def many_pages_and_editors():
         assert stats["shapes"] == 1 and stats["evaluations"] <= 1 + 4 * 200 * 4, stats
 
 
-def one_link_moves_a_full_broker():
+def one_link_moves_a_full_broker(memory="2G", shapes=200):
     """Each shape is as large as it can be, with long names that no other shape has."""
-    with broker("2G") as editor:
-        pages = [Client() for _ in range(25)]
-        for i in range(500):
+    with broker(memory) as editor:
+        pages = [Client() for _ in range(10)]
+        for i in range(shapes):
             names = " ".join(f"{i:032}{field:032}" for field in range(998))
             pages[i // 20].subscribe(f"s{i}", f"r {{ lead {{ {names} }} }}")
-        assert Client().ask("subscribe more r { x }").startswith("error full")
+        assert Client().ask("subscribe more r { all[499] { x } }").startswith("error full")
 
         for target in "ab":
             started = time.monotonic()
             editor.publish("r", {"lead": {"link": target * 128}})
-            print(f"  moving 500 shapes took {time.monotonic() - started:.2f}s")
-            assert editor.query("stats")["watched_fields"] == 1 + 500 * 998
+            print(f"  moving {shapes} shapes took {time.monotonic() - started:.2f}s")
+            assert editor.query("stats")["watched_fields"] == 1 + shapes * 998
 
         editor.publish("a" * 128, {"0" * 64: "old"})
         editor.publish("b" * 128, {"0" * 63 + "1": "new"})
         for page in pages:
             page.do("sync")
         assert [value for value in pages[0].results["s0"]["lead"].values() if value] == ["new"]
+
+
+def subscribers_cannot_crowd_out_an_editor():
+    one_link_moves_a_full_broker(memory="256M", shapes=26)
 
 
 def memory_runs_short():
@@ -160,7 +164,13 @@ def memory_runs_short():
         assert page.results["box"] == {"body": "short"}
 
 
-for check in largest_result, many_pages_and_editors, one_link_moves_a_full_broker, memory_runs_short:
+for check in [
+    largest_result,
+    many_pages_and_editors,
+    one_link_moves_a_full_broker,
+    subscribers_cannot_crowd_out_an_editor,
+    memory_runs_short,
+]:
     started = time.monotonic()
     check()
     print(f"{check.__name__}: {time.monotonic() - started:.1f}s")
