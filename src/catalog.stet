@@ -17,7 +17,29 @@ pub type Catalog {
   next_id: ViewId = 0,
 }
 
-pub fn Catalog.new() -> Catalog { Catalog {} }
+// Every open view has what evaluating its shape afresh would give, and is listed under exactly the
+// fields that its shape reaches now.
+pub spec fn Catalog.is_up_to_date(self) -> Bool {
+  @is_indexed() and every id: ViewId { @is_fresh(id) }
+}
+
+spec fn Catalog.is_fresh(self, id: ViewId) -> Bool {
+  if @views.get(id) is some(view) { view.is_fresh(@records) } else { true }
+}
+
+spec fn Catalog.is_indexed(self) -> Bool {
+  every id: ViewId {
+    (id < @next_id or not @views.has(id)) and every address: Address {
+      @interests.has(address, id) == (@views.get(id) is some(view) and view.reached.has(address))
+    }
+  }
+}
+
+pub fn Catalog.new() -> Catalog {
+  claim result.is_up_to_date()
+
+  Catalog {}
+}
 
 pub fn Catalog.visit_tables(edit self, edit visitor: Visitor) {
   @records.visit_tables(edit visitor)
@@ -39,6 +61,8 @@ pub fn Catalog.stats(self) -> Stats {
 }
 
 pub fn Catalog.open(edit self, query: Frozen<Query>) -> ViewId {
+  claim if (old self).is_up_to_date() { @is_up_to_date() }
+
   id = @next_id
   @next_id += 1
   view = View(@records, query)
@@ -49,6 +73,8 @@ pub fn Catalog.open(edit self, query: Frozen<Query>) -> ViewId {
 }
 
 pub fn Catalog.close(edit self, id: ViewId) {
+  claim if (old self).is_up_to_date() { @is_up_to_date() }
+
   view = copy @view(id)
   shift(edit @interests, id, view.reached.value, Set())
   @views.remove(id)
@@ -56,17 +82,54 @@ pub fn Catalog.close(edit self, id: ViewId) {
 
 // Returns the views whose results changed.
 pub fn Catalog.publish(edit self, id: Id, edits: Edits) -> List<ViewId> {
-  var affected = Set<ViewId>(), revised = List<ViewId>()
-  for address in @records.publish(id, edits) { affected.extend(@interests.members(address)) }
+  claim if (old self).is_up_to_date() { @is_up_to_date() }
+
+  spec before = self
+  changed = @records.publish(id, edits)
+  affected = @views_that_reached(changed)
+  prove every view: ViewId {
+    if before.is_up_to_date() and not affected.has(view) { @is_fresh(view) }
+  } by {
+    if @views.get(view) is some(open) {
+      prove before.is_fresh(view)
+      prove every address in open.reached.value {
+        @interests.has(address, view) and not changed.has(address)
+      }
+
+      views.unreached_edits_leave_it_fresh(open, before.records, @records)
+    }
+  }
+
+  var revised = List<ViewId>()
   for view in affected {
+    invariant if before.is_up_to_date() {
+      @is_indexed() and every each: ViewId { _rest.has(each) or @is_fresh(each) }
+    }
+
     if @refresh(view) { revised.push(view) }
   }
 
   revised
 }
 
+fn Catalog.views_that_reached(self, addresses: [Address]) -> Set<ViewId> {
+  claim every id: ViewId {
+    result.has(id) == any address in addresses { @interests.has(address, id) }
+  }
+
+  var found = Set<ViewId>()
+  for address in addresses { found.extend(@interests.members(address)) }
+  found
+}
+
 // Returns whether the view's result changed.
 fn Catalog.refresh(edit self, id: ViewId) -> Bool {
+  claim if (old self).is_indexed() { @is_indexed() }
+  claim @is_fresh(id)
+  claim every other: ViewId {
+    if (old self).is_fresh(other) { @is_fresh(other) }
+  }
+
   before = copy @view(id)
   var after = before
   after.refresh(@records)
@@ -79,11 +142,39 @@ fn Catalog.refresh(edit self, id: ViewId) -> Bool {
 
 // Moves a view's interests, and leaves alone those that it keeps.
 fn shift(edit interests: Relation<Address>, id: ViewId, from: Set<Address>, to: Set<Address>) {
+  claim every each: Address {
+    every view: ViewId {
+      interests.has(each, view)
+        == if view == id and from.has(each) != to.has(each) {
+          to.has(each)
+        } else {
+          (old interests).has(each, view)
+        }
+    }
+  }
+
   for address in from {
+    invariant every each: Address {
+      every view: ViewId {
+        interests.has(each, view)
+          == ((old interests).has(each, view)
+            and not (view == id and from.has(each) and not _rest.has(each) and not to.has(each)))
+      }
+    }
+
     if not to.has(address) { interests.remove(address, id) }
   }
 
+  spec kept = interests
   for address in to {
+    invariant every each: Address {
+      every view: ViewId {
+        interests.has(each, view)
+          == (kept.has(each, view)
+            or (view == id and to.has(each) and not _rest.has(each) and not from.has(each)))
+      }
+    }
+
     if not from.has(address) { interests.add(address, id) }
   }
 }

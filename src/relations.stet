@@ -18,18 +18,34 @@ pub fn Relation.visit_tables(edit self, edit visitor: Visitor) {
   @rows.visit_with_rows(edit visitor, Members.visit_tables)
 }
 
+pub spec fn Relation.has(self, key: K, member: Int) -> Bool {
+  members = @rows.get(key) else return false
+  match members {
+    :one(only) => only == member
+    :many(all) => all.has(member)
+  }
+}
+
 pub fn Relation.key_count(self) -> Size { @rows.size() }
 
 pub fn Relation.has_key(self, key: K) -> Bool { @rows.has(key) }
 
 pub fn Relation.members(self, key: K) -> List<Int> {
+  claim every member: Int { result.has(member) == @has(key, member) }
+
   match @rows.get(key) else return [] {
     :one(member) => [member]
-    :many(all) => all.keys()
+    :many(all) => keys_of(all)
   }
 }
 
 pub fn Relation.add(edit self, key: K, member: Int) {
+  claim every k: K {
+    every m: Int {
+      @has(k, m) == ((old self).has(k, m) or (k == key and m == member))
+    }
+  }
+
   edit members = @rows.get_to_edit(key) else return @rows.put(key, :one(member))
   match edit members {
     :one(first) => {
@@ -43,14 +59,28 @@ pub fn Relation.add(edit self, key: K, member: Int) {
 }
 
 pub fn Relation.remove(edit self, key: K, member: Int) {
+  claim every k: K {
+    every m: Int {
+      @has(k, m) == ((old self).has(k, m) and not (k == key and m == member))
+    }
+  }
+
   edit members = @rows.get_to_edit(key) else return
   is_empty = match edit members {
     :one(only) => only == member
     :many(all) => {
       all.remove(member)
-      all.is_empty()
+
+      // The prover can't tie a table's size to its keys.
+      all.is_empty() and keys_of(all).is_empty()
     }
   }
 
   if is_empty { @rows.remove(key) }
+}
+
+fn keys_of(all: Table<Int, ()>) -> List<Int> {
+  claim every member: Int { result.has(member) == all.has(member) }
+
+  all.keys()
 }
