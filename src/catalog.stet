@@ -5,6 +5,7 @@ import shared_state { Table, Visitor }
 import ./records { Address, Edits, Id, Records }
 import ./relations { Relation }
 import ./shapes { Query }
+import ./trees { Tree }
 import ./views { View }
 
 pub type ViewId = Int
@@ -26,6 +27,8 @@ pub spec fn Catalog.is_up_to_date(self) -> Bool {
 spec fn Catalog.is_fresh(self, id: ViewId) -> Bool {
   if @views.get(id) is some(view) { view.is_fresh(@records) } else { true }
 }
+
+spec fn Catalog.result_of(self, id: ViewId) -> Frozen<Tree>? { @views.get(id)?.revision.tree }
 
 spec fn Catalog.is_indexed(self) -> Bool {
   every id: ViewId {
@@ -84,6 +87,13 @@ pub fn Catalog.close(edit self, id: ViewId) {
 pub fn Catalog.publish(edit self, id: Id, edits: Edits) -> List<ViewId> {
   claim if (old self).is_up_to_date() { @is_up_to_date() }
 
+  // No change to a result goes unreported, so its subscribers can be woken.
+  claim if succeeds {
+    every view: ViewId {
+      result.has(view) or @result_of(view) == (old self).result_of(view)
+    }
+  }
+
   spec before = self
   changed = @records.publish(id, edits)
   affected = @views_that_reached(changed)
@@ -106,6 +116,10 @@ pub fn Catalog.publish(edit self, id: Id, edits: Edits) -> List<ViewId> {
       @is_indexed() and every each: ViewId { _rest.has(each) or @is_fresh(each) }
     }
 
+    invariant every each: ViewId {
+      revised.has(each) or @result_of(each) == before.result_of(each)
+    }
+
     if @refresh(view) { revised.push(view) }
   }
 
@@ -126,6 +140,10 @@ fn Catalog.views_that_reached(self, addresses: [Address]) -> Set<ViewId> {
 fn Catalog.refresh(edit self, id: ViewId) -> Bool {
   claim if (old self).is_indexed() { @is_indexed() }
   claim @is_fresh(id)
+  claim every each: ViewId {
+    (result and each == id) or @result_of(each) == (old self).result_of(each)
+  }
+
   claim every other: ViewId {
     if (old self).is_fresh(other) { @is_fresh(other) }
   }
