@@ -277,13 +277,14 @@ test "a line that's too long closes the connection" {
   })
 }
 
-test "a shutdown doesn't wait for an idle client" {
+test "a shutdown doesn't wait for an idle editor or subscriber" {
   with_server(() => {
     expect send("editor", `publish s {}`) == "ok"
+    _ = send("page", "subscribe box {headline_box}")
     since = checkpoint()
     send_sigterm()
     expect since.exit_codes() == [0]
     expect checkpoint().at - since.at < 1000
-    expect receive("editor") == "bye stopping"
+    for client in ["editor", "page"] { expect receive(client) == "bye stopping" }
   })
 }

@@ -17,6 +17,7 @@ pub const options: listener.Options = listener.Options {
   request_read_timeout: 30s,
   shutdown_timeout: 4s,
   files_per_connection: 0,
+  memory_per_connection: 64 << 10,  // Enough for a full quota of subscriptions.
 }
 
 // What the server remembers about one connection.
