@@ -12,3 +12,16 @@
 4. My result never outgrows the size limit. A shape that could is refused before it starts, and no other is refused for its size.
 5. Components that ask for the same shape share one evaluation, and none is disturbed when another leaves or stalls.
 6. Only an editor changes a record, and a publish happens whole or not at all.
+
+## Other rules
+- A record is only its fields. A link to one that was deleted or never published gives an object of nulls, which fills in when it's published.
+- Links may form cycles, and a list may link to a record twice. A shape only goes as deep as it's written.
+- An object's members are sorted by name, whatever order the shape gave. Shapes that differ only in that order, or in spaces and commas, are identical.
+- A shape can't select one field twice in the same braces, have empty braces, or ask for a list of 0.
+- A list that grows or shrinks is replaced whole. Otherwise it's compared position by position, so a link that moves to a look-alike record sends nothing.
+- Numbers are passed on as they were written, so changing `1` to `1.0` is a change.
+- Updates that are due together go out in the order of subscribing, and show the records at one moment.
+- A full broker still accepts a subscription to a shape that's already open. When it's short of memory it refuses all new subscriptions, and publishes that set a value, but not removals.
+- An editor or a subscriber may be silent indefinitely, and anyone else for a minute. A request has 30 seconds to arrive, and a client that reads nothing for a minute while output waits is dropped.
+- Closing the sending side of a connection ends its subscriptions. A blank line isn't a command, so it closes the connection.
+- A publish that gets no reply may or may not have happened, though never in part. Sending it again sets the same values.
