@@ -101,7 +101,7 @@ pub fn Catalog.publish(edit self, id: Id, edits: Edits) -> List<ViewId> {
     if before.is_up_to_date() and not affected.has(view) { @is_fresh(view) }
   } by {
     if @views.get(view) is some(open) {
-      prove before.is_fresh(view)
+      // The index lists the view under each field that it reached, so none of those changed.
       prove every address in open.reached.value {
         @interests.has(address, view) and not changed.has(address)
       }

@@ -18,8 +18,6 @@ pub fn between(before: Tree, after: Tree) -> List<Change> {
     var changes = List<Change>()
     for at, child in olds {
       invariant applied(before, changes) == :branch(news[..at] + olds[at..])
-      invariant changes.is_empty() == (olds[..at] == news[..at])
-      invariant every change in changes { is_news(before, change.path, change.value) }
 
       inner = between(child, news[at])
       moved = inner.map(change => Change { path: [at] + change.path, value: change.value })

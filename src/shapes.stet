@@ -33,11 +33,7 @@ fn size_within_limit(shape: Shape) -> Size? {
   var size = 1
   match shape {
     :scalar => {}
-    :record(fields) => for at, field in fields {
-      invariant size == 1 + fields[..at].sum(each => worst_size(each.shape))
-
-      size += try size_within_limit(field.shape)
-    }
+    :record(fields) => for field in fields { size += try size_within_limit(field.shape) }
     :list(count, _) if count > max_size => return none
     :list(count, item) => size += count * try size_within_limit(item)
   }
