@@ -28,6 +28,8 @@ spec fn Catalog.is_fresh(self, id: ViewId) -> Bool {
   if @views.get(id) is some(view) { view.is_fresh(@records) } else { true }
 }
 
+spec fn Catalog.query_of(self, id: ViewId) -> Frozen<Query>? { @views.get(id)?.query }
+
 spec fn Catalog.result_of(self, id: ViewId) -> Frozen<Tree>? { @views.get(id)?.revision.tree }
 
 spec fn Catalog.is_indexed(self) -> Bool {
@@ -65,6 +67,11 @@ pub fn Catalog.stats(self) -> Stats {
 
 pub fn Catalog.open(edit self, query: Frozen<Query>) -> ViewId {
   claim if (old self).is_up_to_date() { @is_up_to_date() }
+  claim if (old self).is_up_to_date() { (old self).query_of(result) is none }
+  claim @query_of(result) == query
+  claim every other: ViewId {
+    other == result or @query_of(other) == (old self).query_of(other)
+  }
 
   id = @next_id
   @next_id += 1
@@ -77,6 +84,10 @@ pub fn Catalog.open(edit self, query: Frozen<Query>) -> ViewId {
 
 pub fn Catalog.close(edit self, id: ViewId) {
   claim if (old self).is_up_to_date() { @is_up_to_date() }
+  claim @query_of(id) is none
+  claim every other: ViewId {
+    other == id or @query_of(other) == (old self).query_of(other)
+  }
 
   view = copy @view(id)
   shift(edit @interests, id, view.reached.value, Set())
@@ -86,6 +97,8 @@ pub fn Catalog.close(edit self, id: ViewId) {
 // Returns the views whose results changed.
 pub fn Catalog.publish(edit self, id: Id, edits: Edits) -> List<ViewId> {
   claim if (old self).is_up_to_date() { @is_up_to_date() }
+  claim if succeeds { @records.is_after_edits(old @records, id, edits) }
+  claim every view: ViewId { @query_of(view) == (old self).query_of(view) }
 
   // No change to a result goes unreported, so its subscribers can be woken.
   claim if succeeds {
@@ -116,6 +129,7 @@ pub fn Catalog.publish(edit self, id: Id, edits: Edits) -> List<ViewId> {
       @is_indexed() and every each: ViewId { _rest.has(each) or @is_fresh(each) }
     }
 
+    invariant every each: ViewId { @query_of(each) == before.query_of(each) }
     invariant every each: ViewId {
       revised.has(each) or @result_of(each) == before.result_of(each)
     }
@@ -140,6 +154,7 @@ fn Catalog.views_that_reached(self, addresses: [Address]) -> Set<ViewId> {
 fn Catalog.refresh(edit self, id: ViewId) -> Bool {
   claim if (old self).is_indexed() { @is_indexed() }
   claim @is_fresh(id)
+  claim every each: ViewId { @query_of(each) == (old self).query_of(each) }
   claim every each: ViewId {
     (result and each == id) or @result_of(each) == (old self).result_of(each)
   }

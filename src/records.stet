@@ -41,22 +41,23 @@ pub fn Records.get(self, id: Id, name: Name) -> Value {
 
 pub spec fn Records.at(self, address: Address) -> Value { @get(address.id, address.name) }
 
+// The named fields have their new values, and no other field of any record has changed.
+pub spec fn Records.is_after_edits(self, before: Records, id: Id, edits: Edits) -> Bool {
+  every address: Address {
+    @at(address)
+      == if address.id == id and edits.get(address.name) is some(value) {
+        value
+      } else {
+        before.at(address)
+      }
+  }
+}
+
 // Makes all of the edits or none, and returns the fields whose values changed.
 pub fn Records.publish(edit self, id: Id, edits: Edits) -> List<Address> {
   claim if fails { identical(self, old self) }
 
-  // The named fields get their new values, and no other field of any record changes.
-  claim if succeeds {
-    every address: Address {
-      @at(address)
-        == if address.id == id and edits.get(address.name) is some(value) {
-          value
-        } else {
-          (old self).at(address)
-        }
-    }
-  }
-
+  claim if succeeds { @is_after_edits(old self, id, edits) }
   claim if succeeds {
     every address: Address {
       result.has(address) == (@at(address) != (old self).at(address))
