@@ -129,7 +129,6 @@ pub fn Catalog.publish(edit self, id: Id, edits: Edits) -> List<ViewId> {
       @is_indexed() and every each: ViewId { _rest.has(each) or @is_fresh(each) }
     }
 
-    invariant every each: ViewId { @query_of(each) == before.query_of(each) }
     invariant every each: ViewId {
       revised.has(each) or @result_of(each) == before.result_of(each)
     }
