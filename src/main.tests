@@ -86,6 +86,40 @@ test "once a link moves, edits come from its new target and not its old one" {
   })
 }
 
+test "one publish reaches every page that waits in silence, whichever shape it has" {
+  with_server(() => {
+    pages = [("a", `r { x }`), ("b", `r { x y }`), ("c", `r { x y }`), ("d", `r { x z }`)]
+    for (page, shape) in pages { _ = send(page, "subscribe box {shape}") }
+    _ = send("other", `subscribe box r { y }`)
+
+    publish([`r {"x":1}`])
+    for (page, _) in pages { expect receive(page) == update("box", "/x", "1") }
+
+    expect send("editor", "delete r") == "ok"
+    for (page, _) in pages { expect receive(page) == update("box", "/x", "null") }
+    expect receive("other") == ""
+  })
+}
+
+test "updates go out in the order of subscribing, whoever has unsubscribed" {
+  with_server(() => {
+    // The order isn't that of the names, nor that in which their shapes were opened.
+    _ = send("earlier", `subscribe box r { x b }`)
+    names: List<Text> = ["d", "a", "c", "b"]
+    for name in names { _ = send("page", "subscribe {name} r \{ x {name} }") }
+
+    gone = names[each(0..4)]
+    expect send("page", "unsubscribe {gone}") == "ok"
+    kept = names.filter(name => name != gone)
+    publish([`r {"x":1}`])
+    expect receive("page") == kept.map(name => update(name, "/x", "1")).join("\n")
+
+    _ = send("page", "subscribe {gone} r \{ x }")
+    publish([`r {"x":2}`])
+    expect receive("page") == (kept + [gone]).map(name => update(name, "/x", "2")).join("\n")
+  })
+}
+
 test "a shape that could be too large is refused, though it's empty now" {
   with_server(() => {
     expect send("page", `subscribe box r { a[40] { b[40] { x } } }`)
