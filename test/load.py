@@ -12,6 +12,7 @@ from concurrent.futures import ThreadPoolExecutor
 PORT = int(os.environ["PORT"])
 TOKEN = os.urandom(16).hex()
 MAX_TEXT = 16 * 1024 - 2  # The quotes count too.
+SHORT_OF_MEMORY = "error full the broker is short of memory"
 
 
 class Client:
@@ -149,19 +150,41 @@ def subscribers_cannot_crowd_out_an_editor():
     one_link_moves_a_full_broker(memory="256M", shapes=26)
 
 
+def fill_memory(editor):
+    """A large publish can be refused while there's still room for a small one, so both are sent."""
+    stories = {"body": "x" * MAX_TEXT, "title": "Rain"}
+    for prefix, fields in [("r", stories), ("small", {"next": {"link": "r0"}})]:
+        replies = (editor.ask(f"publish {prefix}{i} {json.dumps(fields)}") for i in range(100_000))
+        assert next(reply for reply in replies if reply != "ok") == SHORT_OF_MEMORY
+
+
 def memory_runs_short():
     with broker("64M") as editor:
         page = Client()
         page.subscribe("box", "r0 { body }")
-        fields = json.dumps({"body": "x" * MAX_TEXT})
-        replies = (editor.ask(f"publish r{i} {fields}") for i in range(10_000))
-        assert next(reply for reply in replies if reply != "ok").startswith("error full")
+        page.subscribe("title", "r0 { title }")
+        fill_memory(editor)
+
+        # Whatever adds is refused, even a shape that's open or a publish that also removes.
+        assert page.ask("subscribe new r1 { title }") == SHORT_OF_MEMORY
+        assert page.ask("subscribe shared r0 { title }") == SHORT_OF_MEMORY
+        assert editor.ask('publish r0 {"body":null,"title":"Sun"}') == SHORT_OF_MEMORY
+        page.do("sync")
+        assert page.results == {"box": {"body": "x" * MAX_TEXT}, "title": {"title": "Rain"}}
+
+        # Reading and removing go on.
+        assert page.query("get r1 { title }") == {"title": "Rain"}
+        editor.publish("r0", {"title": None})
+        page.do("sync")
+        assert page.results["title"] == {"title": None}
+        page.do("unsubscribe title")
 
         for i in range(500):
             editor.do(f"delete r{i}")
         editor.publish("r0", {"body": "short"})
         page.do("sync")
         assert page.results["box"] == {"body": "short"}
+        page.subscribe("new", "r1 { title }")
 
 
 for check in [
