@@ -22,6 +22,7 @@
 - Numbers are passed on as they were written, so changing `1` to `1.0` is a change.
 - Updates that are due together go out in the order of subscribing, and show the records at one moment.
 - A full broker still accepts a subscription to a shape that's already open. When it's short of memory it refuses all new subscriptions, and publishes that set a value, but not removals.
+- Memory counts as short at 70% of the limit, less 2,500 bytes for each value that the open shapes could hold. That's kept free for a publish that changes all of them, and is at most a quarter of the limit.
 - An editor or a subscriber may be silent indefinitely, and anyone else for a minute. A request has 30 seconds to arrive, and a client that reads nothing for a minute while output waits is dropped.
 - Closing the sending side of a connection ends its subscriptions. A blank line isn't a command, so it closes the connection.
 - A publish that gets no reply may or may not have happened, though never in part. Sending it again sets the same values.

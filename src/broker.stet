@@ -37,7 +37,8 @@ pub type Broker {
   watchers: Relation<ViewId> = Relation(),   // The clients that watch each view.
   watched: Relation<ClientId> = Relation(),  // The views that each client watches.
   next_client: ClientId = 0,
-  room: Size,  // How much more the open shapes' sizes may add up to.
+  room: Size,           // The most that the open shapes' sizes may add up to.
+  open_size: Size = 0,  // What they add up to now.
 }
 
 fn Broker.visit_tables(edit self, edit visitor: Visitor) {
@@ -49,6 +50,12 @@ fn Broker.visit_tables(edit self, edit visitor: Visitor) {
 
 pub fn new_shared(room: Size = max_room) -> SharedState<Broker> {
   shared_state.new(Broker { room }, Broker.visit_tables)
+}
+
+// The bytes to keep free for a publish that changes every open shape, and one more of `new_size`.
+// Even a removal needs them, since it's made on a draft.
+pub fn Broker.memory_to_reserve(self, new_size: Size) -> Int {
+  (@open_size + new_size) * worst_bytes_per_value
 }
 
 pub fn Broker.publish(edit self, edit tx: Tx, id: Id, edits: Edits) {
@@ -71,8 +78,8 @@ pub fn Broker.watch(edit self, client: ClientId, query: Query) -> ViewId {
 }
 
 fn Broker.open_view(edit self, query: Query) -> ViewId {
-  @room =
-    Size.of(@room - query.size) else fail refusal.full("the broker has no room for a new shape")
+  if @open_size + query.size > @room { fail refusal.full("the broker has no room for a new shape") }
+  @open_size += query.size
   view = @catalog.open(Frozen.of(query))
   @view_ids.put(query, view)
   view
@@ -84,7 +91,7 @@ pub fn Broker.unwatch(edit self, client: ClientId, view: ViewId) {
   @watchers.remove(view, client)
   if @watchers.has_key(view) { return }
   query = copy @catalog.view(view).query
-  @room += query.size
+  @open_size -= query.size
   @view_ids.remove(query.value)
   @catalog.close(view)
 }

@@ -77,7 +77,7 @@ fn Session.run(edit self, request: Request, socket: net.Conn, tokens: config.Tok
       return :result(Frozen.of(query), Frozen.of(tree))
     }
     :subscribe(name, query) => {
-      check_memory()
+      check_memory(query.size)
       return @subscriptions.add(name, query)
     }
     :unsubscribe(name) => @subscriptions.remove(name)
@@ -96,8 +96,11 @@ fn check_token(socket: net.Conn, token: Str, tokens: config.Tokens) {
   }
 }
 
-fn check_memory() {
-  if not config.has_memory_for_growth() { fail refusal.full("the broker is short of memory") }
+fn check_memory(new_shape_size: Size = 0) {
+  reserved = shared_state.read(Shared, broker => broker.memory_to_reserve(new_shape_size))
+  if not config.has_memory_for_growth(reserved) {
+    fail refusal.full("the broker is short of memory")
+  }
 }
 
 // Every change to a record goes through here.

@@ -124,13 +124,18 @@ def many_pages_and_editors():
         assert stats["shapes"] == 1 and stats["evaluations"] <= 1 + 4 * 200 * 4, stats
 
 
-def one_link_moves_a_full_broker(memory="2G", shapes=200):
+def pages_with_largest_shapes(shapes):
     """Each shape is as large as it can be, with long names that no other shape has."""
+    pages = [Client() for _ in range(10)]
+    for i in range(shapes):
+        names = " ".join(f"{i:032}{field:032}" for field in range(998))
+        pages[i // 20].subscribe(f"s{i}", f"r {{ lead {{ {names} }} }}")
+    return pages
+
+
+def one_link_moves_a_full_broker(memory="2G", shapes=200):
     with broker(memory) as editor:
-        pages = [Client() for _ in range(10)]
-        for i in range(shapes):
-            names = " ".join(f"{i:032}{field:032}" for field in range(998))
-            pages[i // 20].subscribe(f"s{i}", f"r {{ lead {{ {names} }} }}")
+        pages = pages_with_largest_shapes(shapes)
         assert Client().ask("subscribe more r { all[499] { x } }").startswith("error full")
 
         for target in "ab":
@@ -187,12 +192,41 @@ def memory_runs_short():
         page.subscribe("new", "r1 { title }")
 
 
+def a_link_in_every_shape_is_removed_when_memory_is_short():
+    """Even a removal takes memory, to draft the change to every shape that followed the link."""
+    for removal in ['publish r {"lead":null}', "delete r"]:
+        with broker("256M") as editor:
+            pages = pages_with_largest_shapes(26)
+            editor.publish("r", {"lead": {"link": "a" * 128}})
+            fill_memory(editor)
+            editor.do(removal)
+            for page in pages:
+                page.do("sync")
+                assert all(result == {"lead": None} for result in page.results.values())
+
+
+def a_link_fills_every_shape_when_memory_is_nearly_short():
+    with broker("64M") as editor:
+        pages = pages_with_largest_shapes(6)
+        fill_memory(editor)
+        link = json.dumps({"lead": {"link": "a" * 128}})
+        deleted = 0
+        while (reply := editor.ask(f"publish r {link}")) == SHORT_OF_MEMORY:
+            editor.do(f"delete r{deleted}")
+            deleted += 1
+        assert reply == "ok", reply
+        pages[0].do("sync")
+        assert all(len(result["lead"]) == 998 for result in pages[0].results.values())
+
+
 for check in [
     largest_result,
     many_pages_and_editors,
     one_link_moves_a_full_broker,
     subscribers_cannot_crowd_out_an_editor,
     memory_runs_short,
+    a_link_in_every_shape_is_removed_when_memory_is_short,
+    a_link_fills_every_shape_when_memory_is_nearly_short,
 ]:
     started = time.monotonic()
     check()
