@@ -7,17 +7,17 @@ pub data Change { path: List<Size>, value: Tree }
 // Branches of one size are compared child by child, so a list that grew or shrank is replaced
 // whole.
 pub fn between(before: Tree, after: Tree) -> List<Change> {
-  // Applying the changes gives the new tree, and there are none if it's the same.
-  claim applied(before, result) == after
-  claim result.is_empty() == (before == after)
-
-  // Each change names a path that's there, and replaces its value with another.
-  claim every change in result { is_news(before, change.path, change.value) }
+  claim are_between(result, before, after)
 
   if before is :branch(olds) and after is :branch(news) and olds.size == news.size {
     var changes = List<Change>()
     for at, child in olds {
       invariant applied(before, changes) == :branch(news[..at] + olds[at..])
+      invariant every change in changes { change.path.size > 0 and change.path[0] < at }
+      invariant every change in changes { is_deepest_news(before, change.path, change.value) }
+      invariant every j in 0..changes.size {
+        every i in 0..j { changes[i].path != changes[j].path }
+      }
 
       inner = between(child, news[at])
       moved = inner.map(change => Change { path: [at] + change.path, value: change.value })
@@ -30,6 +30,17 @@ pub fn between(before: Tree, after: Tree) -> List<Change> {
   }
 
   if before == after { [] } else { [Change { path: [], value: after }] }
+}
+
+// Applying the changes gives the new tree, and there are none if it's the same. Each names a path
+// that's there, is as deep as it can be, and replaces its value with another. No path comes twice.
+pub spec fn are_between(changes: [Change], before: Tree, after: Tree) -> Bool {
+  applied(before, changes) == after
+    and changes.is_empty() == (before == after)
+    and every change in changes { is_deepest_news(before, change.path, change.value) }
+    and every j in 0..changes.size {
+      every i in 0..j { changes[i].path != changes[j].path }
+    }
 }
 
 // What a subscriber has once it has made these changes, in order.
@@ -45,12 +56,16 @@ spec fn replaced(tree: Tree, path: [Size], value: Tree) -> Tree {
   :branch(children.with_item_at(at, replaced(child, path[1..], value)))
 }
 
-// Whether the tree has this path, with some other value there.
-pub spec fn is_news(tree: Tree, path: [Size], value: Tree) -> Bool {
-  at = path.first() else return tree != value
+// Whether the tree has this path, with some other value there, which couldn't be turned into this
+// one by changing its children.
+spec fn is_deepest_news(tree: Tree, path: [Size], value: Tree) -> Bool {
+  at = path.first()
+    else return tree != value
+      and not (tree is :branch(olds) and value is :branch(news) and olds.size == news.size)
+
   :branch(children) = tree else return false
   child = children.get(at) else return false
-  is_news(child, path[1..], value)
+  is_deepest_news(child, path[1..], value)
 }
 
 proof fn applied_in_turn(tree: Tree, first: [Change], second: [Change]) {

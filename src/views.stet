@@ -1,5 +1,5 @@
 // A view is one shape's current result, which all of that shape's subscribers share.
-import ./changes { applied, Change }
+import ./changes { are_between, Change }
 import ./evaluation { evaluate, meaning, reaches }
 import ./records { Address, Records }
 import ./shapes { Query }
@@ -14,7 +14,7 @@ pub type Revision {
 }
   claim @earlier_trees.size == @number
   claim if @earlier_trees.last() is some(previous) {
-    applied(previous, @latest_changes.value) == @tree.value
+    are_between(@latest_changes.value, previous, @tree.value)
   }
 
 // Whether the same view had `other` at some time, up to and including this revision.
@@ -25,8 +25,8 @@ pub spec fn Revision.follows(self, other: Revision) -> Bool {
 // Subscribers who have kept up share one list of changes. One who has missed revisions goes
 // straight to this one, so nothing has to be queued for a slow client.
 pub fn Revision.changes_since(self, shown: Revision) -> Frozen<List<Change>> {
-  // However many revisions a subscriber has missed, applying these brings it up to date.
-  claim if @follows(shown) { applied(shown.tree.value, result.value) == @tree.value }
+  // However many revisions a subscriber has missed, these are just the paths that differ.
+  claim if @follows(shown) { are_between(result.value, shown.tree.value, @tree.value) }
 
   if shown.number + 1 == @number { return @latest_changes }
   Frozen.of(changes.between(shown.tree.value, @tree.value))
