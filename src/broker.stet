@@ -59,9 +59,25 @@ pub fn Broker.memory_to_reserve(self, new_size: Size) -> Int {
 }
 
 pub fn Broker.publish(edit self, edit tx: Tx, id: Id, edits: Edits) {
+  claim if succeeds {
+    @catalog.records.is_after_edits(old @catalog.records, id, edits)
+  }
+
+  claim if fails {
+    identical(self, old self) and @catalog.records.would_overfill(id, edits)
+  }
+
+  claim if records.only_removes(edits) { succeeds }
+
   var clients = Set<ClientId>()
   for view in @catalog.publish(id, edits) { clients.extend(@watchers.members(view)) }
   for client in clients { tx.wake_all(news_for(client)) }
+}
+
+pub fn Broker.delete(edit self, edit tx: Tx, id: Id) {
+  claim succeeds and @catalog.records.is_after_delete(old @catalog.records, id)
+
+  @publish(edit tx, id, @catalog.records.edits_to_delete(id))
 }
 
 pub fn Broker.join(edit self) -> ClientId {

@@ -98,6 +98,11 @@ pub fn Catalog.close(edit self, id: ViewId) {
 pub fn Catalog.publish(edit self, id: Id, edits: Edits) -> List<ViewId> {
   claim if (old self).is_up_to_date() { @is_up_to_date() }
   claim if succeeds { @records.is_after_edits(old @records, id, edits) }
+  claim if fails {
+    identical(self, old self) and @records.would_overfill(id, edits)
+  }
+
+  claim if records.only_removes(edits) { succeeds }
   claim every view: ViewId { @query_of(view) == (old self).query_of(view) }
 
   // No change to a result goes unreported, so its subscribers can be woken.

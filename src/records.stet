@@ -27,6 +27,12 @@ pub data Address { id: Id, name: Name }
 pub type Edits = Map<Name, Value>
 
 pub type Records { rows: Table<Id, Map<Name, Value>> = Table() }
+  // No record is over the limit, and what has been removed takes no room.
+  claim every id: Id {
+    if @rows.get(id) is some(fields) {
+      1 <= fields.size <= max_fields and every _, value in fields { value is not :null }
+    }
+  }
 
 pub fn Records.new() -> Records { Records {} }
 
@@ -53,9 +59,29 @@ pub spec fn Records.is_after_edits(self, before: Records, id: Id, edits: Edits) 
   }
 }
 
+// The record has no fields, and no other record has changed.
+pub spec fn Records.is_after_delete(self, before: Records, id: Id) -> Bool {
+  every address: Address {
+    @at(address) == if address.id == id { :null } else { before.at(address) }
+  }
+}
+
+// Whether the edits would leave the record with more fields than it may have.
+pub spec fn Records.would_overfill(self, id: Id, edits: Edits) -> Bool {
+  any fields: Map<Name, Value> {
+    fields.size > max_fields
+      and every name, _ in fields { (edits.get(name) else @get(id, name)) is not :null }
+  }
+}
+
+pub spec fn only_removes(edits: Edits) -> Bool {
+  every _, value in edits { value is :null }
+}
+
 // Makes all of the edits or none, and returns the fields whose values changed.
 pub fn Records.publish(edit self, id: Id, edits: Edits) -> List<Address> {
-  claim if fails { identical(self, old self) }
+  claim if fails { identical(self, old self) and @would_overfill(id, edits) }
+  claim if only_removes(edits) { succeeds }
 
   claim if succeeds { @is_after_edits(old self, id, edits) }
   claim if succeeds {
@@ -76,6 +102,9 @@ pub fn Records.publish(edit self, id: Id, edits: Edits) -> List<Address> {
         == (address.id == id and (fields.get(address.name) else :null) != @at(address))
     }
 
+    invariant every _, each in fields { each is not :null }
+    invariant if only_removes(edits) { fields.size <= max_fields }
+
     if value == @get(id, name) { continue }
     if value is :null { fields.swap_remove(name) } else { fields[name] = value }
     changed.push(Address { id, name })
@@ -91,6 +120,9 @@ pub fn Records.publish(edit self, id: Id, edits: Edits) -> List<Address> {
 
 // Returns the edits that would leave the record with no fields.
 pub fn Records.edits_to_delete(self, id: Id) -> Edits {
+  claim only_removes(result)
+  claim every name: Name { result.has(name) == (@get(id, name) is not :null) }
+
   fields = @rows.get(id) else return Map()
   Map.of(fields.keys(), name => (name, Value.null))
 }

@@ -1,14 +1,13 @@
 // Handles one connection: it reads each line, carries out its request, and sends the reply. Between
 // replies, it sends the updates that are due.
 import net
-import shared_state
+import shared_state { Tx }
 import server/auth_throttle
 import server/config
 import server/listener
-import ./broker { Shared }
+import ./broker { Broker, Shared }
 import ./evaluation
 import ./messages { Message }
-import ./records { Edits, Id, Records }
 import ./refusal { Refusal }
 import ./requests { Request }
 import ./subscriptions { Subscriptions }
@@ -68,9 +67,9 @@ fn Session.run(edit self, request: Request, socket: net.Conn, tokens: config.Tok
     }
     :publish(id, edits) => {
       if edits.any((_, value) => value is not :null) { check_memory() }
-      @publish(id, _ => edits)
+      @change_records((broker, tx) => broker.publish(edit tx, id, edits))
     }
-    :delete(id) => @publish(id, records => records.edits_to_delete(id))
+    :delete(id) => @change_records((broker, tx) => broker.delete(edit tx, id))
     :get(query) => {
       tree =
         shared_state.read(Shared, broker => evaluation.evaluate(broker.catalog.records, query).tree)
@@ -104,15 +103,12 @@ fn check_memory(new_shape_size: Size = 0) {
 }
 
 // Every change to a record goes through here.
-fn Session.publish(self, id: Id, edits_for: pure fn(Records) -> Edits) fails Refusal {
+fn Session.change_records(self, change: pure fn(edit Broker, edit Tx) fails Refusal) fails Refusal {
   if not @is_editor {
     fail Refusal { code: :not_an_editor, detail: "send `editor TOKEN` first" }
   }
 
-  shared_state.change(
-    Shared,
-    (broker, tx) => broker.publish(edit tx, id, edits_for(broker.catalog.records)),
-  )
+  shared_state.change(Shared, change)
 }
 
 // The listener calls this whenever a connection ends, unless handle_connection returned normally.
