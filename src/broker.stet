@@ -40,6 +40,21 @@ pub type Broker {
   room: Size,           // The most that the open shapes' sizes may add up to.
   open_size: Size = 0,  // What they add up to now.
 }
+  claim @catalog.is_up_to_date()
+  // Each open view is found by its shape, so no two have the same one.
+  claim every query: Query {
+    every view: ViewId {
+      (@view_ids.get(query) == view) == (@catalog.query_of(view)?.value == query)
+    }
+  }
+  // The two relations agree, and a view that's watched is open.
+  claim every view: ViewId {
+    every client: ClientId {
+      @watchers.has(view, client) == @watched.has(client, view)
+        and (not @watchers.has(view, client) or @catalog.query_of(view) is not none)
+    }
+  }
+  claim @open_size <= @room
 
 fn Broker.visit_tables(edit self, edit visitor: Visitor) {
   @catalog.visit_tables(edit visitor)
@@ -87,6 +102,20 @@ pub fn Broker.join(edit self) -> ClientId {
 
 // A client watches a view once, however many of its subscriptions have that shape.
 pub fn Broker.watch(edit self, client: ClientId, query: Query) -> ViewId {
+  claim if succeeds { @catalog.query_of(result)?.value == query }
+
+  // A shape that's open is shared, with no new evaluation. Another is refused only for want of
+  // room.
+  claim every open: ViewId {
+    if (old @catalog).query_of(open)?.value == query {
+      succeeds and result == open and identical(@catalog, old @catalog)
+    }
+  }
+
+  claim if fails {
+    identical(self, old self) and @open_size + query.size > @room
+  }
+
   view = @view_ids.get(query) else @open_view(query)
   @watchers.add(view, client)
   @watched.add(client, view)
@@ -94,6 +123,8 @@ pub fn Broker.watch(edit self, client: ClientId, query: Query) -> ViewId {
 }
 
 fn Broker.open_view(edit self, query: Query) -> ViewId {
+  proved require not @view_ids.has(query)
+
   if @open_size + query.size > @room { fail refusal.full("the broker has no room for a new shape") }
   @open_size += query.size
   view = @catalog.open(Frozen.of(query))

@@ -28,9 +28,9 @@ spec fn Catalog.is_fresh(self, id: ViewId) -> Bool {
   if @views.get(id) is some(view) { view.is_fresh(@records) } else { true }
 }
 
-spec fn Catalog.query_of(self, id: ViewId) -> Frozen<Query>? { @views.get(id)?.query }
+pub spec fn Catalog.query_of(self, id: ViewId) -> Frozen<Query>? { @views.get(id)?.query }
 
-spec fn Catalog.result_of(self, id: ViewId) -> Frozen<Tree>? { @views.get(id)?.revision.tree }
+pub spec fn Catalog.result_of(self, id: ViewId) -> Frozen<Tree>? { @views.get(id)?.revision.tree }
 
 spec fn Catalog.is_indexed(self) -> Bool {
   every id: ViewId {
@@ -47,9 +47,23 @@ pub fn Catalog.new() -> Catalog {
 }
 
 pub fn Catalog.visit_tables(edit self, edit visitor: Visitor) {
+  claim if (old self).is_up_to_date() { @is_up_to_date() }
+  claim @records.has_same_fields(old @records)
+  claim every id: ViewId {
+    @query_of(id) == (old self).query_of(id) and @result_of(id) == (old self).result_of(id)
+  }
+
+  spec before = self
   @records.visit_tables(edit visitor)
   @views.visit(edit visitor)
   @interests.visit_tables(edit visitor)
+  prove every id: ViewId {
+    if before.is_fresh(id) { @is_fresh(id) }
+  } by {
+    if @views.get(id) is some(view) {
+      views.unreached_edits_leave_it_fresh(view, before.records, @records)
+    }
+  }
 }
 
 pub fn Catalog.view(self, id: ViewId) -> read View { @views.at(id) }

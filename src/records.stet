@@ -36,7 +36,11 @@ pub type Records { rows: Table<Id, Map<Name, Value>> = Table() }
 
 pub fn Records.new() -> Records { Records {} }
 
-pub fn Records.visit_tables(edit self, edit visitor: Visitor) { @rows.visit(edit visitor) }
+pub fn Records.visit_tables(edit self, edit visitor: Visitor) {
+  claim @has_same_fields(old self)
+
+  @rows.visit(edit visitor)
+}
 
 pub fn Records.count(self) -> Size { @rows.size() }
 
@@ -46,6 +50,10 @@ pub fn Records.get(self, id: Id, name: Name) -> Value {
 }
 
 pub spec fn Records.at(self, address: Address) -> Value { @get(address.id, address.name) }
+
+pub spec fn Records.has_same_fields(self, other: Records) -> Bool {
+  every address: Address { @at(address) == other.at(address) }
+}
 
 // The named fields have their new values, and no other field of any record has changed.
 pub spec fn Records.is_after_edits(self, before: Records, id: Id, edits: Edits) -> Bool {

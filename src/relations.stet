@@ -5,7 +5,16 @@ import shared_state { Table, Visitor }
 // which would be slow with those in a Set.
 type Members = one(Int) | many(Table<Int, ()>)
 
+spec fn Members.has(self, member: Int) -> Bool {
+  match self {
+    :one(only) => only == member
+    :many(all) => all.has(member)
+  }
+}
+
 fn Members.visit_tables(edit self, edit visitor: Visitor) {
+  claim every m: Int { @has(m) == (old self).has(m) }
+
   if edit self is :many(all) { all.visit(edit visitor) }
 }
 
@@ -15,15 +24,15 @@ pub type Relation<K: Key + Copy + Owned> { rows: Table<K, Members> = Table() }
 pub fn Relation.new<K: Key + Copy + Owned>() -> Relation<K> { Relation {} }
 
 pub fn Relation.visit_tables(edit self, edit visitor: Visitor) {
+  claim every k: K {
+    every m: Int { @has(k, m) == (old self).has(k, m) }
+  }
+
   @rows.visit_with_rows(edit visitor, Members.visit_tables)
 }
 
 pub spec fn Relation.has(self, key: K, member: Int) -> Bool {
-  members = @rows.get(key) else return false
-  match members {
-    :one(only) => only == member
-    :many(all) => all.has(member)
-  }
+  @rows.get(key) is some(members) and members.has(member)
 }
 
 pub fn Relation.key_count(self) -> Size { @rows.size() }
