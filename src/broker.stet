@@ -83,14 +83,34 @@ pub fn Broker.publish(edit self, edit tx: Tx, id: Id, edits: Edits) {
   }
 
   claim if records.only_removes(edits) { succeeds }
+  claim if succeeds { @has_woken_watchers(old self) }
 
-  var clients = Set<ClientId>()
-  for view in @catalog.publish(id, edits) { clients.extend(@watchers.members(view)) }
-  for client in clients { tx.wake_all(news_for(client)) }
+  revised = @catalog.publish(id, edits)
+  clients = @watchers.members_of_any(revised)
+  for client in clients {
+    invariant every each in clients { _rest.has(each) or wake(client: each) called }
+
+    wake(edit tx, client)
+  }
 }
+
+// Everyone who watches a view whose result has changed has been woken.
+spec fn Broker.has_woken_watchers(self, before: Broker) -> Bool {
+  every view: ViewId {
+    every client: ClientId {
+      not @watchers.has(view, client)
+        or @catalog.result_of(view) == before.catalog.result_of(view)
+        or wake(client: client) called
+    }
+  }
+}
+
+// A claim can ask about the calls of this, but not those of `wake_all`.
+fn wake(edit tx: Tx, client: ClientId) { tx.wake_all(news_for(client)) }
 
 pub fn Broker.delete(edit self, edit tx: Tx, id: Id) {
   claim succeeds and @catalog.records.is_after_delete(old @catalog.records, id)
+  claim if succeeds { @has_woken_watchers(old self) }
 
   @publish(edit tx, id, @catalog.records.edits_to_delete(id))
 }

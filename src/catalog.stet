@@ -128,7 +128,7 @@ pub fn Catalog.publish(edit self, id: Id, edits: Edits) -> List<ViewId> {
 
   spec before = self
   changed = @records.publish(id, edits)
-  affected = @views_that_reached(changed)
+  affected = @interests.members_of_any(changed)
   prove every view: ViewId {
     if before.is_up_to_date() and not affected.has(view) { @is_fresh(view) }
   } by {
@@ -156,16 +156,6 @@ pub fn Catalog.publish(edit self, id: Id, edits: Edits) -> List<ViewId> {
   }
 
   revised
-}
-
-fn Catalog.views_that_reached(self, addresses: [Address]) -> Set<ViewId> {
-  claim every id: ViewId {
-    result.has(id) == any address in addresses { @interests.has(address, id) }
-  }
-
-  var found = Set<ViewId>()
-  for address in addresses { found.extend(@interests.members(address)) }
-  found
 }
 
 // Returns whether the view's result changed.

@@ -48,6 +48,16 @@ pub fn Relation.members(self, key: K) -> List<Int> {
   }
 }
 
+pub fn Relation.members_of_any(self, keys: [K]) -> Set<Int> {
+  claim every member: Int {
+    result.has(member) == any key in keys { @has(key, member) }
+  }
+
+  var found = Set<Int>()
+  for key in keys { found.extend(@members(key)) }
+  found
+}
+
 pub fn Relation.add(edit self, key: K, member: Int) {
   claim every k: K {
     every m: Int {
