@@ -55,6 +55,25 @@ pub type Broker {
     }
   }
   claim @open_size <= @room
+  // Only a client itself can end its watch. `unwatch` and `leave` claim this for all the others.
+  claim every method except [unwatch, leave] {
+    every client: ClientId {
+      every view: ViewId { @keeps_watch(old self, client, view) }
+    }
+  }
+  // Client ids aren't used again.
+  claim every method { @next_client >= old @next_client }
+
+pub spec fn Broker.watches(self, client: ClientId, view: ViewId) -> Bool {
+  @watchers.has(view, client)
+}
+
+// If the client watched the view before, it still does, and the view has kept its shape and its
+// past.
+pub spec fn Broker.keeps_watch(self, before: Broker, client: ClientId, view: ViewId) -> Bool {
+  not before.watches(client, view)
+    or (@watches(client, view) and @catalog.keeps(before.catalog, view))
+}
 
 fn Broker.visit_tables(edit self, edit visitor: Visitor) {
   @catalog.visit_tables(edit visitor)
@@ -116,13 +135,17 @@ pub fn Broker.delete(edit self, edit tx: Tx, id: Id) {
 }
 
 pub fn Broker.join(edit self) -> ClientId {
+  claim result > old @next_client and result == @next_client
+
   @next_client += 1
   @next_client
 }
 
 // A client watches a view once, however many of its subscriptions have that shape.
 pub fn Broker.watch(edit self, client: ClientId, query: Query) -> ViewId {
-  claim if succeeds { @catalog.query_of(result)?.value == query }
+  claim if succeeds {
+    @watches(client, result) and @catalog.query_of(result)?.value == query
+  }
 
   // A shape that's open is shared, with no new evaluation. Another is refused only for want of
   // room.
@@ -154,6 +177,17 @@ fn Broker.open_view(edit self, query: Query) -> ViewId {
 
 // A view closes when its last watcher goes.
 pub fn Broker.unwatch(edit self, client: ClientId, view: ViewId) {
+  claim not @watches(client, view)
+  claim every each: ViewId {
+    (old self).watches(client, each) or not @watches(client, each)
+  }
+
+  claim every who: ClientId {
+    every each: ViewId {
+      (who == client and each == view) or @keeps_watch(old self, who, each)
+    }
+  }
+
   @watched.remove(client, view)
   @watchers.remove(view, client)
   if @watchers.has_key(view) { return }
@@ -165,5 +199,15 @@ pub fn Broker.unwatch(edit self, client: ClientId, view: ViewId) {
 
 // It's safe to repeat this.
 pub fn Broker.leave(edit self, client: ClientId) {
-  for view in @watched.members(client) { @unwatch(client, view) }
+  claim every view: ViewId { not @watches(client, view) }
+  claim every other: ClientId {
+    every view: ViewId { other == client or @keeps_watch(old self, other, view) }
+  }
+
+  views = @watched.members(client)
+  for at, view in views {
+    invariant every each: ViewId { not @watches(client, each) or views[at..].has(each) }
+
+    @unwatch(client, view)
+  }
 }

@@ -6,7 +6,7 @@ import ./records { Address, Edits, Id, Records }
 import ./relations { Relation }
 import ./shapes { Query }
 import ./trees { Tree }
-import ./views { View }
+import ./views { Revision, View }
 
 pub type ViewId = Int
 
@@ -32,6 +32,18 @@ pub spec fn Catalog.query_of(self, id: ViewId) -> Frozen<Query>? { @views.get(id
 
 pub spec fn Catalog.result_of(self, id: ViewId) -> Frozen<Tree>? { @views.get(id)?.revision.tree }
 
+// Whether the view is open, and `shown` is its present revision or an earlier one.
+pub spec fn Catalog.has_had(self, id: ViewId, shown: Revision) -> Bool {
+  @views.get(id) is some(view) and view.revision.follows(shown)
+}
+
+// The view has the same shape as before, and still has all of its past.
+pub spec fn Catalog.keeps(self, before: Catalog, id: ViewId) -> Bool {
+  @query_of(id) == before.query_of(id) and every shown: Revision {
+    if before.has_had(id, shown) { @has_had(id, shown) }
+  }
+}
+
 spec fn Catalog.is_indexed(self) -> Bool {
   every id: ViewId {
     (id < @next_id or not @views.has(id)) and every address: Address {
@@ -50,7 +62,7 @@ pub fn Catalog.visit_tables(edit self, edit visitor: Visitor) {
   claim if (old self).is_up_to_date() { @is_up_to_date() }
   claim @records.has_same_fields(old @records)
   claim every id: ViewId {
-    @query_of(id) == (old self).query_of(id) and @result_of(id) == (old self).result_of(id)
+    @keeps(old self, id) and @result_of(id) == (old self).result_of(id)
   }
 
   spec before = self
@@ -83,9 +95,7 @@ pub fn Catalog.open(edit self, query: Frozen<Query>) -> ViewId {
   claim if (old self).is_up_to_date() { @is_up_to_date() }
   claim if (old self).is_up_to_date() { (old self).query_of(result) is none }
   claim @query_of(result) == query
-  claim every other: ViewId {
-    other == result or @query_of(other) == (old self).query_of(other)
-  }
+  claim every other: ViewId { other == result or @keeps(old self, other) }
 
   id = @next_id
   @next_id += 1
@@ -99,9 +109,7 @@ pub fn Catalog.open(edit self, query: Frozen<Query>) -> ViewId {
 pub fn Catalog.close(edit self, id: ViewId) {
   claim if (old self).is_up_to_date() { @is_up_to_date() }
   claim @query_of(id) is none
-  claim every other: ViewId {
-    other == id or @query_of(other) == (old self).query_of(other)
-  }
+  claim every other: ViewId { other == id or @keeps(old self, other) }
 
   view = copy @view(id)
   shift(edit @interests, id, view.reached.value, Set())
@@ -117,7 +125,7 @@ pub fn Catalog.publish(edit self, id: Id, edits: Edits) -> List<ViewId> {
   }
 
   claim if records.only_removes(edits) { succeeds }
-  claim every view: ViewId { @query_of(view) == (old self).query_of(view) }
+  claim every view: ViewId { @keeps(old self, view) }
 
   // No change to a result goes unreported, so its subscribers can be woken.
   claim if succeeds {
@@ -148,6 +156,7 @@ pub fn Catalog.publish(edit self, id: Id, edits: Edits) -> List<ViewId> {
       @is_indexed() and every each: ViewId { _rest.has(each) or @is_fresh(each) }
     }
 
+    invariant every each: ViewId { @keeps(before, each) }
     invariant every each: ViewId {
       revised.has(each) or @result_of(each) == before.result_of(each)
     }
@@ -162,7 +171,7 @@ pub fn Catalog.publish(edit self, id: Id, edits: Edits) -> List<ViewId> {
 fn Catalog.refresh(edit self, id: ViewId) -> Bool {
   claim if (old self).is_indexed() { @is_indexed() }
   claim @is_fresh(id)
-  claim every each: ViewId { @query_of(each) == (old self).query_of(each) }
+  claim every each: ViewId { @keeps(old self, each) }
   claim every each: ViewId {
     (result and each == id) or @result_of(each) == (old self).result_of(each)
   }
