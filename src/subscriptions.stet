@@ -3,8 +3,10 @@
 // nobody, and gets several edits in one update.
 import shared_state
 import tasks
-import ./broker { ClientId, Shared }
+import ./broker { Broker, ClientId, Shared }
 import ./catalog { Catalog, ViewId }
+import ./changes { are_between }
+import ./evaluation { meaning }
 import ./messages { Message }
 import ./records { Name }
 import ./refusal { Refusal }
@@ -21,6 +23,30 @@ fn Subscription.is_behind(self, catalog: Catalog) -> Bool {
   catalog.view(@view).revision.number != @shown.number
 }
 
+// The client watches this view, and what it was last sent is one of the view's revisions.
+spec fn Subscription.is_served_by(self, broker: Broker, client: ClientId) -> Bool {
+  broker.watches(client, @view)
+    and broker.catalog.query_of(@view) == @query
+    and broker.catalog.has_had(@view, @shown)
+}
+
+// What the client was last sent is what evaluating its shape afresh would give.
+spec fn Subscription.is_fresh(self, broker: Broker) -> Bool {
+  @shown.tree.value == meaning(broker.catalog.records, :link(@query.root), @query.shape)
+}
+
+// Other connections run between this one's calls. The broker's claims say that each of their
+// changes keeps this client's watches, so a subscription that was served at one call is served at
+// the next.
+pub proof fn stays_served(subscriptions: Subscriptions, before: Broker, after: Broker) {
+  require subscriptions.are_served_by(before)
+  require every _, each in subscriptions.by_name {
+    subscriptions.member is some(member) and after.keeps_watch(before, member.client, each.view)
+  }
+
+  claim subscriptions.are_served_by(after)
+}
+
 // However the connection ends, even in a panic, this is dropped, and its views are released.
 unique type Member { client: ClientId } cleanup leave(client)
 
@@ -30,11 +56,38 @@ fn leave(client: ClientId) {
 
 // A connection only joins the broker when it first subscribes.
 pub type Subscriptions { member: Member? = none, by_name: Map<Name, Subscription> = Map() }
+  claim every method {
+    old @member is none or @member?.client == (old @member)?.client
+  }
+
+pub spec fn Subscriptions.are_served_by(self, broker: Broker) -> Bool {
+  every _, each in @by_name {
+    @member is some(member) and each.is_served_by(broker, member.client)
+  }
+}
+
+pub spec fn Subscriptions.are_fresh(self, broker: Broker) -> Bool {
+  every _, each in @by_name { each.is_fresh(broker) }
+}
 
 pub fn Subscriptions.new() -> Subscriptions { Subscriptions {} }
 
 // Returns the snapshot, which the subscription's updates will build on.
 pub fn Subscriptions.add(edit self, name: Name, query: Query) -> Message {
+  // The snapshot is fresh, and it's what the new subscription remembers having sent.
+  claim if succeeds {
+    @by_name.get(name) is some(added)
+      and @member is some(member)
+      and added.query.value == query
+      and result == :snapshot(name, added.query, added.shown.tree)
+      and any Broker.watch(broker) returned _ {
+        added.is_served_by(broker, member.client) and added.is_fresh(broker)
+      }
+  }
+
+  claim @by_name.keys() == if succeeds { old @by_name.keys() + [name] } else { old @by_name.keys() }
+  claim every other, each in old @by_name { identical(@by_name.get(other), some(each)) }
+
   if @by_name.has(name) {
     fail Refusal { code: :name_in_use, detail: "you already have a subscription named {name}" }
   }
@@ -62,6 +115,8 @@ fn Subscriptions.check_quotas(self, query: Query) {
 }
 
 fn Subscriptions.join(edit self) -> ClientId {
+  claim old @member is not none or Broker.join returned result
+
   if @member is some(member) { return member.client }
   client = shared_state.change(Shared, (broker, _) => broker.join())
   @member = Member { client }
@@ -69,6 +124,21 @@ fn Subscriptions.join(edit self) -> ClientId {
 }
 
 pub fn Subscriptions.remove(edit self, name: Name) {
+  claim fails == not (old @by_name).has(name)
+  claim identical(
+    @by_name.entry_list(),
+    (old @by_name).entry_list().filter(entry => entry.key != name),
+  )
+
+  // It only ends a watch of its own, and none that another of its subscriptions needs.
+  claim if succeeds {
+    every Broker.unwatch(_, client, view) returned _ {
+      @member is some(member)
+        and client == member.client
+        and every _, each in @by_name { each.view != view }
+    }
+  }
+
   removed = @by_name.get(name)?.view
     else fail Refusal { code: :no_such_name, detail: "you have no subscription named {name}" }
 
@@ -80,31 +150,127 @@ pub fn Subscriptions.remove(edit self, name: Name) {
 
 // What to wait on for updates, or none if there are no subscriptions.
 pub fn Subscriptions.news(self) -> tasks.Notify? {
+  claim if @member is some(member) and not @by_name.is_empty() {
+    identical(result, some(broker.news_for(member.client)))
+  }
+
   if @by_name.is_empty() { none } else { broker.news_for(try @member?.client) }
 }
 
 pub fn Subscriptions.are_behind(self) -> Bool {
-  shared_state.read(Shared, broker => @by_name.any((_, each) => each.is_behind(broker.catalog)))
+  // A connection only goes on waiting if what its client has is fresh.
+  claim any Subscriptions.are_behind_in(_, broker) returned _ {
+    result or not @are_served_by(broker) or @are_fresh(broker)
+  }
+
+  shared_state.read(Shared, broker => @are_behind_in(broker))
+}
+
+fn Subscriptions.are_behind_in(self, broker: Broker) -> Bool {
+  claim if @are_served_by(broker) and not result { @are_fresh(broker) }
+
+  @by_name.any((_, each) => each.is_behind(broker.catalog))
 }
 
 // Returns the updates that bring all of the subscriptions to the present moment. The caller has to
 // send them all, or end the connection.
 pub fn Subscriptions.take_updates(edit self) -> List<Message> {
-  due = shared_state.read(Shared, broker => @by_name.filter_map((name, each) => {
-    if each.is_behind(broker.catalog) {
-      (name, broker.catalog.view(each.view).revision)
-    } else {
-      none
+  // They take the client from what it was last sent to what evaluating afresh would give, for one
+  // state of the broker, and the subscriptions are still served afterward.
+  claim any Subscriptions.due(_, broker) returned _ {
+    not (old self).are_served_by(broker)
+      or (@are_served_by(broker) and @are_fresh(broker) and @are_updated_by(result, old self))
+  }
+
+  @advance(shared_state.read(Shared, broker => @due(broker)))
+}
+
+// The latest revision for each subscription that's behind.
+fn Subscriptions.due(self, broker: Broker) -> Map<Name, Revision> {
+  claim if @are_served_by(broker) {
+    every name, each in @by_name {
+      latest = result.get(name) else each.shown
+      latest.follows(each.shown)
+        and broker.catalog.has_had(each.view, latest)
+        and latest.tree.value
+          == meaning(broker.catalog.records, :link(each.query.root), each.query.shape)
     }
-  }))
+  }
+
+  var found = Map<Name, Revision>()
+  for name, each in @by_name {
+    if each.is_behind(broker.catalog) { found[name] = broker.catalog.view(each.view).revision }
+  }
+
+  found
+}
+
+// Moves the subscriptions on to these revisions, and returns the updates that do the same for the
+// client.
+fn Subscriptions.advance(edit self, due: Map<Name, Revision>) -> List<Message> {
+  claim identical(@member, old @member) and @by_name.keys() == old @by_name.keys()
+  claim every name, was in old @by_name {
+    @by_name.get(name) is some(now)
+      and now.view == was.view
+      and now.query == was.query
+      and identical(now.shown, due.get(name) else was.shown)
+  }
+
+  claim if every name, was in old @by_name { (due.get(name) else was.shown).follows(was.shown) } {
+    @are_updated_by(result, old self)
+  }
 
   var updates = List<Message>()
-  for (name, latest) in due {
+  if due.is_empty() { return updates }
+  spec before = @by_name
+  names = @by_name.keys()
+  for at, name in names {
+    invariant @by_name.keys() == names
+    invariant every i, each in names {
+      before.get(each) is some(was)
+        and @by_name.get(each) is some(now)
+        and now.view == was.view
+        and now.query == was.query
+        and identical(now.shown, if i < at { due.get(each) else was.shown } else { was.shown })
+    }
+
+    spec changed = names[..at].filter(
+      each => due.get(each) is some(latest) and latest.tree != before.get(each)?.shown.tree
+    )
+
+    invariant if every each, was in before { (due.get(each) else was.shown).follows(was.shown) } {
+      updates.size == changed.size and every i, update in updates {
+        before.get(changed[i]) is some(was)
+          and due.get(changed[i]) is some(latest)
+          and was.is_updated_by(update, changed[i], latest)
+      }
+    }
+
     edit subscription = @by_name[name]
+    latest = due.get(name) else continue
     changes = latest.changes_since(subscription.shown)
     subscription.shown = latest
     if not changes.is_empty() { updates.push(:update(name, subscription.query, changes)) }
   }
 
   updates
+}
+
+// There's one update for each result that differs from before, in the order of subscribing, and
+// it has just the paths that differ.
+pub spec fn Subscriptions.are_updated_by(self, updates: [Message], before: Subscriptions) -> Bool {
+  changed = before.by_name.keys()
+    .filter(name => @by_name.get(name)?.shown.tree != before.by_name.get(name)?.shown.tree)
+  updates.size == changed.size and every at, name in changed {
+    before.by_name.get(name) is some(was)
+      and @by_name.get(name) is some(now)
+      and was.is_updated_by(updates[at], name, now.shown)
+  }
+}
+
+spec fn Subscription.is_updated_by(self, update: Message, name: Name, latest: Revision) -> Bool {
+  update is :update(named, query, changes)
+    and named == name
+    and query == @query
+    and are_between(changes.value, @shown.tree.value, latest.tree.value)
 }
