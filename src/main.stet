@@ -5,10 +5,17 @@ import cli
 import net
 import runtime
 import tasks
+import server/auth_throttle
 import server/config
 import server/listener
 import ./broker { Shared }
+import ./records
 import ./talk
+
+// No record changes, except for a connection that has itself given an editor's token.
+claim before records.Records.publish(_, _, _) inside talk.handle_connection {
+  auth_throttle.verify_token_text returned :valid(_)
+}
 
 data Options is cli.Cli {
   listen: net.Address,  // where clients connect

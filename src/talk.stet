@@ -8,6 +8,7 @@ import server/listener
 import ./broker { Broker, Shared }
 import ./evaluation
 import ./messages { Message }
+import ./records
 import ./refusal { Refusal }
 import ./requests { Request }
 import ./subscriptions { Subscriptions }
@@ -25,6 +26,8 @@ type Session { is_editor: Bool = false, subscriptions: Subscriptions = Subscript
 pub fn handle_connection(edit connection: listener.Connection, tokens: config.Tokens) {
   var session = Session {}
   loop {
+    invariant not session.is_editor or auth_throttle.verify_token_text returned :valid(_)
+
     connection.idle_timeout = if session.may_stay_silent() { forever } else { options.idle_timeout }
     connection.mark_idle()
     arrived = session.read_line_or_news(edit connection)
@@ -60,6 +63,14 @@ fn Session.may_stay_silent(self) -> Bool { @is_editor or @subscriptions.news() i
 
 fn Session.run(edit self, request: Request, socket: net.Conn, tokens: config.Tokens) -> Message
     fails Refusal {
+  // Nothing is added unless there's memory for it, and an editor's removal is never refused.
+  claim before Subscriptions.add(_, _, _) { config.has_memory_for_growth returned true }
+  claim before Broker.publish(_, _, _, edits) {
+    records.only_removes(edits) or config.has_memory_for_growth returned true
+  }
+
+  claim if old @is_editor and only_removes(request) { succeeds }
+
   match request {
     :sign_in(token) => {
       check_token(socket, token, tokens)
@@ -85,6 +96,10 @@ fn Session.run(edit self, request: Request, socket: net.Conn, tokens: config.Tok
   }
 
   :ok
+}
+
+spec fn only_removes(request: Request) -> Bool {
+  request is :delete(_) or (request is :publish(_, edits) and records.only_removes(edits))
 }
 
 fn check_token(socket: net.Conn, token: Str, tokens: config.Tokens) {
