@@ -1,9 +1,11 @@
 // These tests run the real main on a simulated network and clock.
 import json
+import random
 import tasks
 import server/scenarios { checkpoint, close, send_sigterm, wait, write_bytes }
 import ./catalog { Stats }
-import ./reference { Page, parse_json }
+import ./newsroom { Wanted }
+import ./reference { Page, Published, parse_json }
 import ./requests
 import ./samples { front_page, headline_box }
 
@@ -221,6 +223,60 @@ test "pages that subscribe while editors are publishing all end up with the fres
       page.receive(receive("client-{i}"))
       expect page.results["box"].json()
         == `{"lead":{"author":{"name":"Bob"},"related":null,"title":"Dry"}}`
+    }
+  })
+}
+
+// What a connection has subscribed to, in order, and what it has been sent.
+type Visitor { connection: Text, wanted: Map<Text, Wanted> = Map(), page: Page = Page {} }
+
+fn Visitor.toggle(edit self, name: Text, wanted: Wanted) {
+  if @wanted.has(name) {
+    expect send(@connection, "unsubscribe {name}") == "ok"
+    @wanted.retain((each, _) => each != name)
+  } else {
+    @page.receive(send(@connection, "subscribe {name} {wanted.text()}"))
+    @wanted[name] = wanted
+  }
+}
+
+// Without asking, it's sent one update for each result that changed, in order, and nothing else.
+fn Visitor.listen(edit self, published: Published) {
+  // With no subscriptions, it would be dropped if it stayed silent.
+  if @wanted.is_empty() {
+    expect send(@connection, "sync") == "ok"
+    return
+  }
+
+  fresh = @wanted.map((name, wanted) => (name, published.result(wanted.root, wanted.picks)))
+  stale = fresh.filter(((name, result)) => @page.results[name] != result)
+  heard = receive(@connection)
+  expect heard.lines().map(line => copy line.cut('[').0)
+    == stale.map(((name, _)) => "update {name} ")
+
+  @page.receive(heard)
+  for (name, result) in fresh { expect @page.results[name] == result }
+}
+
+test "silent pages keep up with a random newsroom, as others come and go" (seed: u32) {
+  with_server(() => {
+    var rng = random.new(seed), published = Published {}
+    shapes = newsroom.random_shapes(edit rng)
+    var visitors = List.filled_by(3, i => Visitor { connection: "page-{i}" })
+    for _ in 0..40 {
+      edit visitor = visitors[rng.below(visitors.size)]
+      match rng.below(20) {
+        0 => {
+          expect send(visitor.connection, "sync") == "ok"
+          close(visitor.connection)
+          visitor = Visitor { connection: visitor.connection }
+        }
+        1..=9 => visitor.toggle("s{rng.below(4)}", shapes[rng.below(shapes.size)])
+        else => {
+          expect send("editor", newsroom.random_edit(edit rng, edit published)) == "ok"
+          for edit each in visitors { each.listen(published) }
+        }
+      }
     }
   })
 }

@@ -28,7 +28,16 @@ fn apply_patch(edit result: Tree, patch: Tree) {
     value = operation.get("value") else panic("an operation has a value")
     previous =
       result.edit_at(pointer.split('/').list()[1..], place => replace(edit place, copy value))
-    expect previous is some(found) and found != value
+    expect previous is some(found) and found != value and not are_alike(found, value)
+  }
+}
+
+// Two objects, or two lists of one length, should have been patched at deeper paths.
+fn are_alike(a: Tree, b: Tree) -> Bool {
+  match (a, b) {
+    (:object(_), :object(_)) => true
+    (:list(first), :list(second)) => first.size == second.size
+    else => false
   }
 }
 

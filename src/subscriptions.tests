@@ -1,47 +1,9 @@
 // Runs random newsrooms through the broker, and compares each page with the plain reference.
-import json
 import random { Rng }
-import ./reference { Page, Pick, Published, parse_json, selection_text }
-import ./samples { parse_publish }
+import ./newsroom { Wanted, names, one_of }
+import ./reference { Page, Published }
+import ./requests
 import ./selection
-
-// With so few ids and names, links often form cycles and shapes often overlap.
-const ids: List<Text> = ["a", "b", "c"]
-const names: List<Text> = ["x", "y", "z"]
-
-fn one_of(edit rng: Rng, choices: [Text]) -> Text { choices[rng.below(choices.size)] }
-
-// Mostly x is a scalar, y is a link and z is a list, but any field can be of any kind.
-fn kind_for(edit rng: Rng, name: Text) -> Text {
-  if rng.below(6) == 0 { one_of(edit rng, names) } else { name }
-}
-
-fn random_value(edit rng: Rng, name: Text) -> Text {
-  if rng.below(8) == 0 { return "null" }
-  match kind_for(edit rng, name) {
-    "x" => one_of(edit rng, ["1", "false", `"a"`, `"\"\n"`])
-    "y" => json.object().put("link", one_of(edit rng, ids)).finish()
-    else => {
-      count = rng.below(4)
-      json.object().put("links", List.filled_by(count, _ => one_of(edit rng, ids))).finish()
-    }
-  }
-}
-
-fn random_picks(edit rng: Rng, depth: Int) -> List<Pick> {
-  var picks = List<Pick>()
-  for name in names {
-    if rng.below(3) == 0 and not picks.is_empty() { continue }
-    kind = if depth == 0 { "x" } else { kind_for(edit rng, name) }
-    count: Int? = if kind == "z" { 1 + rng.below(2) } else { none }
-    fields = if kind == "x" { [] } else { random_picks(edit rng, depth - 1) }
-    picks.push(Pick { name, count, fields })
-  }
-
-  picks
-}
-
-data Wanted { root: Text, picks: List<Pick> }
 
 type Client {
   subscriptions: Subscriptions = Subscriptions(),
@@ -57,7 +19,7 @@ fn Client.toggle(edit self, name: Text, wanted: Wanted) {
   }
 
   @wanted[name] = wanted
-  query = selection.parse("{wanted.root} {selection_text(wanted.picks)}")
+  query = selection.parse(wanted.text())
   @page.receive(@subscriptions.add(name, query).line())
 }
 
@@ -73,17 +35,12 @@ fn Client.catch_up(edit self, published: Published) {
 }
 
 fn publish_at_random(edit rng: Rng, edit published: Published) {
-  target = one_of(edit rng, ids)
-  var fields = json.object()
-  for name in names {
-    if rng.below(2) == 0 { continue }
-    value = random_value(edit rng, name)
-    fields = fields.raw(name, value)
-    published.fields[(target, name)] = parse_json(value)
+  match requests.parse(newsroom.random_edit(edit rng, edit published)) {
+    :publish(id, edits) =>
+      shared_state.change(Shared, (broker, tx) => broker.publish(edit tx, id, edits))
+    :delete(id) => shared_state.change(Shared, (broker, tx) => broker.delete(edit tx, id))
+    else => panic("it's an edit")
   }
-
-  (id, edits) = parse_publish("{target} {fields.finish()}")
-  shared_state.change(Shared, (broker, tx) => broker.publish(edit tx, id, edits))
 }
 
 fn stats() -> catalog.Stats { shared_state.read(Shared, broker => broker.catalog.stats()) }
@@ -91,9 +48,7 @@ fn stats() -> catalog.Stats { shared_state.read(Shared, broker => broker.catalog
 test "applying the updates always gives the result of evaluating afresh" (seed: u32)
     with Shared = broker.new_shared() {
   var rng = random.new(seed), published = Published {}
-  shapes = List.filled_by(4, depth => {
-    Wanted { root: one_of(edit rng, ids), picks: random_picks(edit rng, depth) }
-  })
+  shapes = newsroom.random_shapes(edit rng)
 
   var clients = List.filled_by(3, _ => Client {})
   for _ in 0..60 {
@@ -109,6 +64,8 @@ test "applying the updates always gives the result of evaluating afresh" (seed: 
     clients[0].catch_up(published)
     in_use = shapes.filter(shape => clients.any(each => each.wanted.values().has(shape)))
     expect stats().shapes == Set.of(in_use).size
+    expect shared_state.read(Shared, broker => broker.memory_to_reserve(0))
+      == 2_500 * Set.of(in_use).keys().sum(shape => selection.parse(shape.text()).size)
   }
 
   for edit client in clients { client.catch_up(published) }
