@@ -353,6 +353,90 @@ test "an editor may stay silent, but a stranger may not" {
   })
 }
 
+test "a page that has unsubscribed from everything is a stranger again" {
+  with_server(() => {
+    _ = send("page", `subscribe box r { x }`)
+    wait(5m)
+    expect send("page", "unsubscribe box") == "ok"
+    wait(55s)
+    expect receive("page") == ""
+    wait(10s)
+    expect receive("page") == "bye idle"
+  })
+}
+
+test "a request has 30 seconds to arrive, even from an editor or a subscriber" {
+  with_server(() => {
+    _ = send("page", `subscribe box r { x }`)
+    client = each("editor", "page")
+    expect exchange(client, "sy") == ""
+    wait(25s)
+    expect send(client, "nc") == "ok"
+
+    expect exchange(client, "sy") == ""
+    wait(35s)
+    expect write_bytes(client, "", 1s).is_closed()
+  })
+}
+
+test "a publish whose line is cut off changes nothing" {
+  with_server(() => {
+    expect exchange("editor", `publish r {"x":1}`) == ""
+    close("editor")
+    wait(1s)
+    expect send("reader", `get r { x }`) == `result {"x":null}`
+  })
+}
+
+test "a publish that would overfill a record reaches no page" {
+  with_server(() => {
+    fields = List.filled_by(256, i => "\"f{i}\":1").join(",")
+    publish(["r \{{fields}}"])
+    _ = send("page", `subscribe box r { f0 extra }`)
+    expect send("editor", `publish r {"f0":2,"extra":2}`).starts_with("error too_large")
+    expect send("page", `get r { f0 extra }`) == `result {"extra":null,"f0":1}`
+  })
+}
+
+test "numbers are passed on as they were written" {
+  with_server(() => {
+    publish([`r {"x":1}`])
+    _ = send("page", `subscribe box r { x }`)
+    number = each("1.0", "1e0", "-0", "1E+999")
+    publish(["r \{\"x\":{number}}"])
+    expect receive("page") == update("box", "/x", number)
+  })
+}
+
+test "a name belongs to its connection" {
+  with_server(() => {
+    _ = send("owner", `subscribe box r { x }`)
+    expect send("other", "unsubscribe box").starts_with("error no_such_name")
+    expect send("other", `subscribe box r { x }`) == `snapshot box {"x":null}`
+    expect send("other", "unsubscribe box") == "ok"
+    publish([`r {"x":1}`])
+    expect receive("owner") == update("box", "/x", "1")
+  })
+}
+
+test "a token is in no reply and no log, even if its line has a slip" {
+  with_server(() => {
+    since = checkpoint()
+    line = each("editor {token}", "editor {token} x", "editor desk:{token}", "editr {token}")
+    expect not send("client", line).contains(token)
+    expect since.places_reached(token) == []
+  })
+}
+
+test "a blank line, or one that isn't UTF-8, closes the connection" {
+  with_server(() => {
+    lines: List<List<u8>> = [[], [' '], concat([`publish r {"x":"`, [0xff], `"}`])]
+    reply = write_bytes("editor", concat([lines[each(0..3)], "\nsync\n"]), 1s)
+    expect reply.bytes() == "error unknown_command that isn't a command\n"
+    expect reply.is_closed()
+  })
+}
+
 test "a line that isn't a command closes the connection, and the lines after it aren't run" {
   with_server(() => {
     reply = write_bytes("stranger", "HELLO\npublish s \{}\n", 1s)

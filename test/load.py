@@ -155,6 +155,15 @@ def subscribers_cannot_crowd_out_an_editor():
     one_link_moves_a_full_broker(memory="256M", shapes=26)
 
 
+def a_page_closes_its_sending_side():
+    with broker("64M") as editor:
+        page = Client()
+        page.subscribe("box", "r { x }")
+        page.socket.shutdown(socket.SHUT_WR)
+        assert page.lines.read() == ""
+        assert editor.query("stats")["shapes"] == 0
+
+
 def fill_memory(editor):
     """A large publish can be refused while there's still room for a small one, so both are sent."""
     stories = {"body": "x" * MAX_TEXT, "title": "Rain"}
@@ -224,6 +233,7 @@ for check in [
     many_pages_and_editors,
     one_link_moves_a_full_broker,
     subscribers_cannot_crowd_out_an_editor,
+    a_page_closes_its_sending_side,
     memory_runs_short,
     a_link_in_every_shape_is_removed_when_memory_is_short,
     a_link_fills_every_shape_when_memory_is_nearly_short,
