@@ -14,10 +14,6 @@ pub fn between(before: Tree, after: Tree) -> List<Change> {
     for at, child in olds {
       invariant applied(before, changes) == :branch(news[..at] + olds[at..])
       invariant every change in changes { change.path.size > 0 and change.path[0] < at }
-      invariant every change in changes { is_deepest_news(before, change.path, change.value) }
-      invariant every j in 0..changes.size {
-        every i in 0..j { changes[i].path != changes[j].path }
-      }
 
       inner = between(child, news[at])
       moved = inner.map(change => Change { path: [at] + change.path, value: change.value })

@@ -26,6 +26,7 @@ type Session { is_editor: Bool = false, subscriptions: Subscriptions = Subscript
 pub fn handle_connection(edit connection: listener.Connection, tokens: config.Tokens) {
   var session = Session {}
   loop {
+    // This is why the claim in main.stet holds.
     invariant not session.is_editor or auth_throttle.verify_token_text returned :valid(_)
 
     connection.idle_timeout = if session.may_stay_silent() { forever } else { options.idle_timeout }
