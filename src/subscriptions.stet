@@ -187,6 +187,7 @@ pub fn Subscriptions.take_updates(edit self) -> List<Message> {
 
 // The latest revision for each subscription that's behind.
 fn Subscriptions.due(self, broker: Broker) -> Map<Name, Revision> {
+  claim result.keys() == @by_name.keys().filter(name => result.has(name))
   claim if @are_served_by(broker) {
     every name, each in @by_name {
       latest = result.get(name) else each.shown
@@ -197,17 +198,26 @@ fn Subscriptions.due(self, broker: Broker) -> Map<Name, Revision> {
     }
   }
 
-  var found = Map<Name, Revision>()
-  for name, each in @by_name {
-    if each.is_behind(broker.catalog) { found[name] = broker.catalog.view(each.view).revision }
-  }
+  behind: List<Name> = @by_name.filter_map((name, each) => if each.is_behind(broker.catalog) {
+    copy name
+  } else {
+    none
+  })
 
+  prove every name, each in @by_name { behind.has(name) == each.is_behind(broker.catalog) }
+  prove behind == @by_name.keys()
+    .filter(name => @by_name.get(name) is some(each) and each.is_behind(broker.catalog))
+  prove behind == @by_name.keys().filter(name => behind.has(name))
+  found: Map<Name, Revision> =
+    Map.of(behind, name => (name, broker.catalog.view(@by_name[name].view).revision))
+  prove found.keys() == behind
   found
 }
 
 // Moves the subscriptions on to these revisions, and returns the updates that do the same for the
 // client.
 fn Subscriptions.advance(edit self, due: Map<Name, Revision>) -> List<Message> {
+  proved require due.keys() == @by_name.keys().filter(name => due.has(name))
   claim identical(@member, old @member) and @by_name.keys() == old @by_name.keys()
   claim every name, was in old @by_name {
     @by_name.get(name) is some(now)
@@ -221,17 +231,18 @@ fn Subscriptions.advance(edit self, due: Map<Name, Revision>) -> List<Message> {
   }
 
   var updates = List<Message>()
-  if due.is_empty() { return updates }
   spec before = @by_name
-  names = @by_name.keys()
+  names = due.keys()
   for at, name in names {
-    invariant @by_name.keys() == names
-    invariant every i, each in names {
-      before.get(each) is some(was)
-        and @by_name.get(each) is some(now)
+    invariant @by_name.keys() == before.keys()
+    invariant every each, was in before {
+      @by_name.get(each) is some(now)
         and now.view == was.view
         and now.query == was.query
-        and identical(now.shown, if i < at { due.get(each) else was.shown } else { was.shown })
+        and identical(
+          now.shown,
+          if names[..at].has(each) { due.get(each) else was.shown } else { was.shown },
+        )
     }
 
     spec changed = names[..at].filter(
@@ -247,13 +258,24 @@ fn Subscriptions.advance(edit self, due: Map<Name, Revision>) -> List<Message> {
     }
 
     edit subscription = @by_name[name]
-    latest = due.get(name) else continue
+    latest = due[name]
     changes = latest.changes_since(subscription.shown)
     subscription.shown = latest
     if not changes.is_empty() { updates.push(:update(name, subscription.query, changes)) }
   }
 
+  proof filter_twice(
+    before.keys(),
+    name => due.has(name),
+    name => due.get(name) is some(latest) and latest.tree != before.get(name)?.shown.tree,
+  )
   updates
+}
+
+proof fn filter_twice(names: [Name], loose: fn(Name) -> Bool, strict: fn(Name) -> Bool) {
+  require every name in names { loose(name) or not strict(name) }
+
+  claim names.filter(loose).filter(strict) == names.filter(strict)
 }
 
 // There's one update for each result that differs from before, in the order of subscribing, and
