@@ -61,6 +61,10 @@ pub type Broker {
       every view: ViewId { @keeps_watch(old self, client, view) }
     }
   }
+  // Nothing else changes a record.
+  claim every method except [publish, delete] {
+    @catalog.records.has_same_fields(old @catalog.records)
+  }
   // Client ids aren't used again.
   claim every method { @next_client >= old @next_client }
 
