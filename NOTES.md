@@ -3,6 +3,7 @@
 ## Open questions
 - **Should records survive a restart?** SPEC.md describes a broker and says nothing of saving, so they're kept in memory, and whoever owns the stories publishes them again after a restart.
 - **What does the size limit measure?** SPEC.md gives no unit or number. Here it's the number of JSON values in a result, at most 1,000. Each published value has a limit in bytes, so that bounds a result's bytes too.
+- **Should open shapes take memory from records?** A removal has to go through even when memory is short, and it can touch every shape, so memory is kept free for them. With as many shapes as it can hold, a broker under 2 GB has room for about 40% fewer records.
 - **Who may do what?** SPEC.md tells editors from subscribers, but not how. Here an editor needs a token, and anyone who can connect may read any record. So don't publish a story that's still secret.
 
 ## Rules that must always hold
@@ -22,7 +23,7 @@
 - Numbers are passed on as they were written, so changing `1` to `1.0` is a change.
 - Updates that are due together go out in the order of subscribing, and show the records at one moment.
 - A full broker still accepts a subscription to a shape that's already open. When it's short of memory it refuses all new subscriptions, and publishes that set a value, but not removals.
-- Memory counts as short at 70% of the limit, less 2,500 bytes for each value that the open shapes could hold. That's kept free for a publish that changes all of them, and is at most a quarter of the limit.
+- Memory counts as short at 70% of the limit, less 2,500 bytes for each value that the open shapes could hold. That's kept free for a publish that changes all of them, and is at most about a quarter of the limit.
 - An editor or a subscriber may be silent indefinitely, and anyone else for a minute. A request has 30 seconds to arrive, and a client that reads nothing for a minute while output waits is dropped.
 - Closing the sending side of a connection ends its subscriptions. A blank line isn't a command, so it closes the connection.
 - A publish that gets no reply may or may not have happened, though never in part. Sending it again sets the same values.
