@@ -21,9 +21,15 @@ class Client:
         self.lines = self.socket.makefile("r", encoding="utf-8")
         self.results = {}
 
-    def ask(self, request):
-        """Returns the reply, having applied the updates that came before it."""
+    def send(self, request):
         self.socket.sendall(request.encode() + b"\n")
+
+    def ask(self, request):
+        self.send(request)
+        return self.reply()
+
+    def reply(self):
+        """Returns the next reply, having applied the updates that came before it."""
         while (line := self.lines.readline()).startswith("update "):
             _, name, patch = line.split(" ", 2)
             for operation in json.loads(patch):
@@ -228,6 +234,46 @@ def a_link_fills_every_shape_when_memory_is_nearly_short():
         assert all(len(result["lead"]) == 998 for result in pages[0].results.values())
 
 
+def publish_long_list(editor):
+    """Returns a shape whose result is 2 MB."""
+    editor.publish("story", {"body": "x" * MAX_TEXT})
+    editor.publish("list", {"all": {"links": ["story"] * 125}})
+    return "list { all[125] { body } }"
+
+
+def stalled_clients(count, request):
+    """Each has sent the request, and isn't reading the reply."""
+    clients = [Client() for _ in range(count)]
+    for client in clients:
+        client.send(request)
+    time.sleep(0.5)
+    return clients
+
+
+def a_link_in_every_shape_is_removed_while_strangers_stall():
+    with broker("64M") as editor:
+        pages = pages_with_largest_shapes(6)
+        editor.publish("r", {"lead": {"link": "a" * 128}})
+        strangers = stalled_clients(50, f"get {publish_long_list(editor)}")
+        editor.do("delete r")
+        pages[0].do("sync")
+        assert all(result == {"lead": None} for result in pages[0].results.values())
+        assert all(stranger.reply().startswith("result") for stranger in strangers)
+
+
+def a_large_update_arrives_when_memory_is_short():
+    with broker("64M") as editor:
+        page = Client()
+        page.subscribe("box", publish_long_list(editor))
+        editor.publish("other", {"body": "y" * MAX_TEXT})
+        fill_memory(editor)
+        for i in range(20):
+            editor.do(f"delete r{i}")
+        editor.publish("list", {"all": {"links": ["other"] * 125}})
+        page.do("sync")
+        assert page.results["box"] == {"all": [{"body": "y" * MAX_TEXT}] * 125}
+
+
 for check in [
     largest_result,
     many_pages_and_editors,
@@ -237,6 +283,8 @@ for check in [
     memory_runs_short,
     a_link_in_every_shape_is_removed_when_memory_is_short,
     a_link_fills_every_shape_when_memory_is_nearly_short,
+    a_link_in_every_shape_is_removed_while_strangers_stall,
+    a_large_update_arrives_when_memory_is_short,
 ]:
     started = time.monotonic()
     check()
