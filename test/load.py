@@ -4,6 +4,7 @@ memory. It's also a client with a JSON parser that isn't the broker's."""
 import contextlib
 import json
 import os
+import random
 import socket
 import subprocess
 import time
@@ -246,7 +247,7 @@ def stalled_clients(count, request):
     clients = [Client() for _ in range(count)]
     for client in clients:
         client.send(request)
-    time.sleep(0.5)
+    time.sleep(0.2)
     return clients
 
 
@@ -274,6 +275,50 @@ def a_large_update_arrives_when_memory_is_short():
         assert page.results["box"] == {"all": [{"body": "y" * MAX_TEXT}] * 125}
 
 
+def draw_large_shape(rng, name):
+    """Returns a shape from r, whose links all lead back to r, and its result for each r.body."""
+    depth = rng.choice([0, 3, 30])
+    count = rng.choice([30, 200, 480])
+
+    def result(body):
+        inner = {"all": [{"body": body}] * count}
+        for _ in range(depth):
+            inner = {name: inner}
+        return inner
+
+    return f"r {{ {f'{name} {{ ' * depth}all[{count}] {{ body }} {'} ' * depth}}}", result
+
+
+def no_message_is_too_large_to_wait_for_its_client():
+    """Long values or long paths may make a snapshot, an update or a result large. Each can wait to
+    be read on a broker that's short of memory, and then arrives whole."""
+    for seed in range(12):
+        rng = random.Random(seed)
+        name = "n" * rng.choice([1, 64])
+        shape, result = draw_large_shape(rng, name)
+        old, new = (letter * rng.choice([1, 1000, MAX_TEXT]) for letter in "ab")
+        with broker("64M") as editor:
+            editor.publish("r", {name: {"link": "r"}, "all": {"links": ["r"] * 480}, "body": old})
+            pages = [Client() for _ in range(5)]
+            for page in pages:
+                page.subscribe("box", shape)
+            joiners = stalled_clients(4, f"subscribe box {shape}")
+            fill_memory(editor)
+            for i in range(20):
+                editor.do(f"delete r{i}")
+            editor.publish("r", {"body": new})
+            readers = stalled_clients(4, f"get {shape}")
+
+            for joiner in joiners:
+                joiner.results["box"] = json.loads(joiner.reply().removeprefix("snapshot box "))
+                assert joiner.results["box"] == result(old), seed
+            for page in pages + joiners:
+                page.do("sync")
+                assert page.results["box"] == result(new), seed
+            for reader in readers:
+                assert json.loads(reader.reply().removeprefix("result ")) == result(new), seed
+
+
 for check in [
     largest_result,
     many_pages_and_editors,
@@ -285,6 +330,7 @@ for check in [
     a_link_fills_every_shape_when_memory_is_nearly_short,
     a_link_in_every_shape_is_removed_while_strangers_stall,
     a_large_update_arrives_when_memory_is_short,
+    no_message_is_too_large_to_wait_for_its_client,
 ]:
     started = time.monotonic()
     check()
