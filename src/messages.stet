@@ -15,7 +15,12 @@ pub type Message =
   | snapshot(Name, Frozen<Query>, Frozen<Tree>)
   | update(Name, Frozen<Query>, Frozen<List<Change>>)
 
-pub fn Message.line(self) -> Text {
+// A line can be megabytes long, and its client may stop reading at any point. So it's never held
+// whole: a piece is sent as soon as it has this many bytes.
+const piece_size = 8 << 10
+
+// Passes the message's line to `send`, a piece at a time.
+pub fn Message.write<E>(self, send: fn(Str) fails E) fails E {
   var out = ""
   match self {
     :ok => out.add("ok")
@@ -23,43 +28,28 @@ pub fn Message.line(self) -> Text {
     :stats(stats) => out.add("stats {json.encode(stats)}")
     :result(query, tree) => {
       out.add("result ")
-      write_tree(edit out, query.shape, tree.value)
+      write_tree(edit out, send, query.shape, tree.value)
     }
     :snapshot(name, query, tree) => {
       out.add("snapshot {name} ")
-      write_tree(edit out, query.shape, tree.value)
+      write_tree(edit out, send, query.shape, tree.value)
     }
     :update(name, query, changes) => {
       out.add("update {name} ")
-      write_patch(edit out, query.shape, changes.value)
+      write_patch(edit out, send, query.shape, changes.value)
     }
   }
 
   out.push('\n')
-  out
+  send(out)
 }
 
-// About how many bytes `line` has, which can be megabytes.
-pub fn Message.estimated_size(self) -> Int {
-  match self {
-    :ok | :error(_) | :stats(_) => 0
-    :result(_, tree) | :snapshot(_, _, tree) => estimated_tree_size(tree.value)
-    :update(_, _, changes) =>
-      changes.sum(change => usual_name_size * change.path.size + estimated_tree_size(change.value))
+fn write_tree<E>(edit out: Text, send: fn(Str) fails E, shape: Shape, tree: Tree) fails E {
+  if out.size >= piece_size {
+    send(out)
+    out.clear()
   }
-}
 
-const usual_name_size = 16
-
-fn estimated_tree_size(tree: Tree) -> Int {
-  usual_name_size + match tree {
-    :null => 0
-    :scalar(text) => text.size
-    :branch(children) => children.sum(child => estimated_tree_size(child))
-  }
-}
-
-fn write_tree(edit out: Text, shape: Shape, tree: Tree) {
   match (shape, tree) {
     (_, :null) => out.add("null")
     (_, :scalar(text)) => out.add(text.value)
@@ -68,7 +58,7 @@ fn write_tree(edit out: Text, shape: Shape, tree: Tree) {
       for at, field in fields {
         if at > 0 { out.push(',') }
         out.add("\"{field.name}\":")
-        write_tree(edit out, field.shape, children[at])
+        write_tree(edit out, send, field.shape, children[at])
       }
 
       out.push('}')
@@ -77,7 +67,7 @@ fn write_tree(edit out: Text, shape: Shape, tree: Tree) {
       out.push('[')
       for at, child in children {
         if at > 0 { out.push(',') }
-        write_tree(edit out, item, child)
+        write_tree(edit out, send, item, child)
       }
 
       out.push(']')
@@ -88,14 +78,14 @@ fn write_tree(edit out: Text, shape: Shape, tree: Tree) {
 
 // Writes a JSON Patch (RFC 6902). Every path is in the subscriber's result already, so each
 // operation is a `replace`.
-fn write_patch(edit out: Text, shape: Shape, changes: [Change]) {
+fn write_patch<E>(edit out: Text, send: fn(Str) fails E, shape: Shape, changes: [Change]) fails E {
   out.push('[')
   for at, change in changes {
     if at > 0 { out.push(',') }
     out.add(`{"op":"replace","path":"`)
     inner = write_path(edit out, shape, change.path)
     out.add(`","value":`)
-    write_tree(edit out, inner, change.value)
+    write_tree(edit out, send, inner, change.value)
     out.push('}')
   }
 

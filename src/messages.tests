@@ -1,13 +1,14 @@
+import json
 import ./changes
 import ./evaluation { evaluate }
-import ./samples { front_page, headline_box, records_of }
+import ./samples { front_page, headline_box, line_of, records_of }
 import ./selection
 
 fn update_after(line: Text) -> Text {
   query = selection.parse(headline_box)
   before = evaluate(records_of(front_page), query).tree
   after = evaluate(records_of(front_page + [line]), query).tree
-  Message.update("box", Frozen.of(query), Frozen.of(changes.between(before, after))).line()
+  line_of(:update("box", Frozen.of(query), Frozen.of(changes.between(before, after))))
 }
 
 test "an update is a JSON Patch, whose paths have names and positions" {
@@ -21,4 +22,21 @@ test "an update can have several paths, and their values can be objects and list
     == `update box [{"op":"replace","path":"/lead/author","value":null},`
       + `{"op":"replace","path":"/lead/related","value":[{"title":"Rain"},{"title":null}]}]`
       + "\n"
+}
+
+test "a long line goes out in pieces, of which none is much more than one value" {
+  body = json.quote("x".repeat(each(1, 16_000)))
+  list = `r {"all":{"links":` + json.encode(List.filled(499, "r")) + `}}`
+  query = selection.parse(`r { all[499] { body } }`)
+  before = evaluate(records_of([list]), query).tree
+  after = evaluate(records_of([list, "r \{\"body\":{body}}"]), query).tree
+
+  var pieces = List<Text>()
+  update = Message.update("box", Frozen.of(query), Frozen.of(changes.between(before, after)))
+  update.write(piece => pieces.push(piece))
+  expect pieces.all(piece => piece.size < piece_size + body.size + 100)
+
+  operations =
+    List.filled_by(499, i => "\{\"op\":\"replace\",\"path\":\"/all/{i}/body\",\"value\":{body}}")
+  expect pieces.join("") == "update box [{operations.join(",")}]\n"
 }

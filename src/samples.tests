@@ -1,4 +1,5 @@
 // Records and shapes that several modules' tests use.
+import ./messages { Message }
 import ./records { Edits, Id, Records }
 import ./requests
 
@@ -26,4 +27,10 @@ pub fn records_of(lines: [Text]) -> Records {
   }
 
   all
+}
+
+pub fn line_of(message: Message) -> Text {
+  var line = ""
+  message.write(piece => line.add(piece))
+  line
 }

@@ -3,6 +3,7 @@ import random { Rng }
 import ./newsroom { Wanted, names, one_of }
 import ./reference { Page, Published }
 import ./requests
+import ./samples { line_of }
 import ./selection
 
 type Client {
@@ -20,12 +21,12 @@ fn Client.toggle(edit self, name: Text, wanted: Wanted) {
 
   @wanted[name] = wanted
   query = selection.parse(wanted.text())
-  @page.receive(@subscriptions.add(name, query).line())
+  @page.receive(line_of(@subscriptions.add(name, query)))
 }
 
 fn Client.catch_up(edit self, published: Published) {
   if @subscriptions.are_behind() {
-    for update in @subscriptions.take_updates() { @page.receive(update.line()) }
+    for update in @subscriptions.take_updates() { @page.receive(line_of(update)) }
   }
 
   expect not @subscriptions.are_behind()

@@ -54,8 +54,7 @@ fn Session.read_line_or_news(self, edit connection: listener.Connection) -> List
 }
 
 fn send(edit connection: listener.Connection, message: Message) {
-  connection.reserve_memory(2 * message.estimated_size())  // A text grows by doubling.
-  connection.send(message.line())
+  message.write(piece => connection.send(piece))
   connection.mark_idle()
 }
 
