@@ -37,6 +37,10 @@ class Client:
                 replace(self.results[name], operation["path"], operation["value"])
         return line.rstrip("\n")
 
+    def close(self):
+        self.lines.close()
+        self.socket.close()
+
     def do(self, request):
         reply = self.ask(request)
         assert reply == "ok", reply
@@ -235,11 +239,11 @@ def a_link_fills_every_shape_when_memory_is_nearly_short():
         assert all(len(result["lead"]) == 998 for result in pages[0].results.values())
 
 
-def publish_long_list(editor):
-    """Returns a shape whose result is 2 MB."""
+def publish_long_list(editor, items=125):
+    """Returns a shape whose result is 16 KB for each item."""
     editor.publish("story", {"body": "x" * MAX_TEXT})
-    editor.publish("list", {"all": {"links": ["story"] * 125}})
-    return "list { all[125] { body } }"
+    editor.publish("list", {"all": {"links": ["story"] * items}})
+    return f"list {{ all[{items}] {{ body }} }}"
 
 
 def stalled_clients(count, request):
@@ -319,6 +323,38 @@ def no_message_is_too_large_to_wait_for_its_client():
                 assert json.loads(reader.reply().removeprefix("result ")) == result(new), seed
 
 
+def wait_for_shapes(count):
+    """Returns the stats, once the broker has noticed who has left."""
+    client = Client()
+    deadline = time.monotonic() + 20
+    while (stats := client.query("stats"))["shapes"] != count:
+        assert time.monotonic() < deadline, stats
+        time.sleep(0.02)
+    return stats
+
+
+@contextlib.contextmanager
+def crowd_with_all_the_memory(editor):
+    """Fills the broker, and takes what's left for longer than the runtime retries a cleanup."""
+    shape = publish_long_list(editor, 499)
+    fill_memory(editor)
+    crowd = stalled_clients(400, f"get {shape}")
+    time.sleep(1)
+    yield
+    time.sleep(6)
+    for client in crowd:
+        client.close()
+
+
+def a_page_leaves_while_a_crowd_has_all_the_memory():
+    with broker("64M") as editor:
+        pages = pages_with_largest_shapes(6)
+        editor.publish("r", {"lead": {"link": "a" * 128}})
+        with crowd_with_all_the_memory(editor):
+            pages[0].close()
+        wait_for_shapes(0)
+
+
 for check in [
     largest_result,
     many_pages_and_editors,
@@ -331,6 +367,7 @@ for check in [
     a_link_in_every_shape_is_removed_while_strangers_stall,
     a_large_update_arrives_when_memory_is_short,
     no_message_is_too_large_to_wait_for_its_client,
+    a_page_leaves_while_a_crowd_has_all_the_memory,
 ]:
     started = time.monotonic()
     check()
