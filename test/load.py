@@ -338,7 +338,7 @@ def crowd_with_all_the_memory(editor):
     """Fills the broker, and takes what's left for longer than the runtime retries a cleanup."""
     shape = publish_long_list(editor, 499)
     fill_memory(editor)
-    crowd = stalled_clients(400, f"get {shape}")
+    crowd = stalled_clients(480, f"get {shape}")
     time.sleep(1)
     yield
     time.sleep(6)
@@ -355,6 +355,38 @@ def a_page_leaves_while_a_crowd_has_all_the_memory():
         wait_for_shapes(0)
 
 
+def only_the_shapes_of_those_who_stay_are_left():
+    """Pages with drawn shapes, some of them shared, go in every way while there's no memory."""
+    ways_to_go = [
+        Client.close,
+        lambda page: page.socket.shutdown(socket.SHUT_WR),
+        lambda page: page.send("nonsense"),
+        lambda page: page.send("unsubscribe s0\nunsubscribe s1\nunsubscribe s2"),
+        # It runs out of memory, or else its next line closes the connection.
+        lambda page: page.send(f"get r {{ {' '.join(f'f{i}' for i in range(30_000))} }}\n"),
+    ]
+    rng = random.Random(0)
+    sizes = [1, 10, 100] + [998] * 5
+    shapes = [
+        f"r {{ lead {{ {' '.join(f'{i:032}{field:032}' for field in range(size))} }} }}"
+        for i, size in enumerate(sizes)
+    ]
+    with broker("64M") as editor:
+        stayer = Client()
+        stayer.subscribe("box", shapes[1])
+        pages = [(Client(), go) for go in ways_to_go * 2]
+        for page, _ in pages:
+            for i, shape in enumerate(rng.sample(shapes, 3)):
+                page.subscribe(f"s{i}", shape)
+        editor.publish("r", {"lead": {"link": "a" * 128}})
+        with crowd_with_all_the_memory(editor):
+            for page, go in pages:
+                with contextlib.suppress(ConnectionResetError):  # That's a way to go too.
+                    go(page)
+        assert wait_for_shapes(1)["watched_fields"] == 1 + sizes[1]
+        stayer.do("unsubscribe box")
+
+
 for check in [
     largest_result,
     many_pages_and_editors,
@@ -368,6 +400,7 @@ for check in [
     a_large_update_arrives_when_memory_is_short,
     no_message_is_too_large_to_wait_for_its_client,
     a_page_leaves_while_a_crowd_has_all_the_memory,
+    only_the_shapes_of_those_who_stay_are_left,
 ]:
     started = time.monotonic()
     check()
