@@ -55,8 +55,8 @@ pub type Broker {
     }
   }
   claim @open_size <= @room
-  // Only a client itself can end its watch. `unwatch` and `leave` claim this for all the others.
-  claim every method except [unwatch, leave] {
+  // Only a client itself can end its watch. These two claim that for all the others.
+  claim every method except [unwatch, unwatch_any] {
     every client: ClientId {
       every view: ViewId { @keeps_watch(old self, client, view) }
     }
@@ -201,17 +201,18 @@ pub fn Broker.unwatch(edit self, client: ClientId, view: ViewId) {
   @catalog.close(view)
 }
 
-// It's safe to repeat this.
-pub fn Broker.leave(edit self, client: ClientId) {
-  claim every view: ViewId { not @watches(client, view) }
+// Ends one of the client's watches, or returns false if it has none.
+pub fn Broker.unwatch_any(edit self, client: ClientId) -> Bool {
+  claim result or every view: ViewId { not @watches(client, view) }
+  claim not result or any view: ViewId {
+    (old self).watches(client, view) and not @watches(client, view)
+  }
+
   claim every other: ClientId {
     every view: ViewId { other == client or @keeps_watch(old self, other, view) }
   }
 
   views = @watched.members(client)
-  for at, view in views {
-    invariant every each: ViewId { not @watches(client, each) or views[at..].has(each) }
-
-    @unwatch(client, view)
-  }
+  @unwatch(client, views.first() else return false)
+  true
 }

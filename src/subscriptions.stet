@@ -3,6 +3,7 @@
 // nobody, and gets several edits in one update.
 import shared_state
 import tasks
+import server/listener
 import ./broker { Broker, ClientId, Shared }
 import ./catalog { Catalog, ViewId }
 import ./changes { are_between }
@@ -50,8 +51,19 @@ pub proof fn stays_served(subscriptions: Subscriptions, before: Broker, after: B
 // However the connection ends, even in a panic, this is dropped, and its views are released.
 unique type Member { client: ClientId } cleanup leave(client)
 
+// Even ending a watch takes memory, and nobody else would end these. So this ends one at a time,
+// for however long that takes, unless the whole broker is about to go.
 fn leave(client: ClientId) {
-  shared_state.change(Shared, (broker, _) => broker.leave(client))
+  tasks.uncanceled(forever, () => while not listener.is_stopping() and end_next_watch(client) {})
+}
+
+// Returns whether there may be more to do. If there's no memory now, it waits a little instead.
+fn end_next_watch(client: ClientId) -> Bool {
+  tasks.isolated(() => {
+    shared_state.change(Shared, (broker, _) => broker.unwatch_any(client))
+  }) catch tasks.StopReport(stop) {
+    stop.reason is :memory and tasks.sleep(1s) is :woke
+  }
 }
 
 // A connection only joins the broker when it first subscribes.
