@@ -387,6 +387,28 @@ def only_the_shapes_of_those_who_stay_are_left():
         stayer.do("unsubscribe box")
 
 
+def busy_pages(count, subscriptions, request):
+    """Each sends request(i) for each i below `subscriptions`. Those may find memory short."""
+    pages = [Client() for _ in range(count)]
+    for page in pages:
+        page.send("\n".join(map(request, range(subscriptions))))
+        for _ in range(subscriptions):
+            reply = page.reply()
+            assert reply.startswith("snapshot") or reply == SHORT_OF_MEMORY, reply
+    return pages
+
+
+def a_link_in_every_shape_is_removed_among_many_subscribers():
+    with broker("64M") as editor:
+        pages = pages_with_largest_shapes(5)
+        editor.publish("r", {"lead": {"link": "a" * 128}})
+        pages += busy_pages(400, 100, lambda i: f"subscribe s{i} story{i} {{ title }}")
+        fill_memory(editor)
+        editor.do("delete r")
+        pages[0].do("sync")
+        assert all(result == {"lead": None} for result in pages[0].results.values())
+
+
 for check in [
     largest_result,
     many_pages_and_editors,
@@ -401,6 +423,7 @@ for check in [
     no_message_is_too_large_to_wait_for_its_client,
     a_page_leaves_while_a_crowd_has_all_the_memory,
     only_the_shapes_of_those_who_stay_are_left,
+    a_link_in_every_shape_is_removed_among_many_subscribers,
 ]:
     started = time.monotonic()
     check()
