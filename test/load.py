@@ -409,6 +409,29 @@ def a_link_in_every_shape_is_removed_among_many_subscribers():
         assert all(result == {"lead": None} for result in pages[0].results.values())
 
 
+def whatever_filled_the_broker_a_removal_goes_through():
+    """Records fill what drawn crowds of subscribers and of slow readers have left."""
+    for seed in range(6):
+        rng = random.Random(seed)
+        name_size, distinct = rng.choice([3, 64]), rng.choice([1, 256])
+        with broker("64M") as editor:
+            pages = pages_with_largest_shapes(5)
+            editor.publish("r", {"lead": {"link": "a" * 128}})
+            long_list = publish_long_list(editor, 499)
+            pages += busy_pages(
+                rng.choice([30, 250]),
+                rng.choice([1, 100, 256]),
+                lambda i: f"subscribe {i:0{name_size}} story{i % distinct} {{ title }}",
+            )
+            pages += stalled_clients(rng.choice([0, 100]), f"get {long_list}")
+            fill_memory(editor)
+            editor.do(rng.choice(["delete r", 'publish r {"lead":null}']))
+            pages[0].do("sync")
+            assert all(result == {"lead": None} for result in pages[0].results.values()), seed
+            for page in pages:
+                page.close()  # Or the broker would wait for the slow ones as it stops.
+
+
 for check in [
     largest_result,
     many_pages_and_editors,
@@ -424,6 +447,7 @@ for check in [
     a_page_leaves_while_a_crowd_has_all_the_memory,
     only_the_shapes_of_those_who_stay_are_left,
     a_link_in_every_shape_is_removed_among_many_subscribers,
+    whatever_filled_the_broker_a_removal_goes_through,
 ]:
     started = time.monotonic()
     check()
