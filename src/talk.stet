@@ -1,6 +1,7 @@
 // Handles one connection: it reads each line, carries out its request, and sends the reply. Between
 // replies, it sends the updates that are due.
 import net
+import runtime
 import shared_state { Tx }
 import server/auth_throttle
 import server/config
@@ -112,9 +113,15 @@ fn check_token(socket: net.Conn, token: Str, tokens: config.Tokens) {
 
 fn check_memory(new_shape_size: Size = 0) {
   reserved = shared_state.read(Shared, broker => broker.memory_to_reserve(new_shape_size))
-  if not config.has_memory_for_growth(reserved) {
+  if not config.has_memory_for_growth(reserved + memory_of_connections()) {
     fail refusal.full("the broker is short of memory")
   }
+}
+
+// has_memory_for_growth only counts what would outlast the connections. But a subscriber may stay
+// for good, and a publish can't use the memory that it holds.
+fn memory_of_connections() -> Int {
+  (runtime.read(:memory) else 0) - (runtime.read(:memory_long_lived) else 0)
 }
 
 // Every change to a record goes through here.
