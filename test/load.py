@@ -41,6 +41,10 @@ class Client:
         self.lines.close()
         self.socket.close()
 
+    def ask_all(self, requests):
+        self.send("\n".join(requests))
+        return [self.reply() for _ in requests]
+
     def do(self, request):
         reply = self.ask(request)
         assert reply == "ok", reply
@@ -391,9 +395,7 @@ def busy_pages(count, subscriptions, request):
     """Each sends request(i) for each i below `subscriptions`. Those may find memory short."""
     pages = [Client() for _ in range(count)]
     for page in pages:
-        page.send("\n".join(map(request, range(subscriptions))))
-        for _ in range(subscriptions):
-            reply = page.reply()
+        for reply in page.ask_all([request(i) for i in range(subscriptions)]):
             assert reply.startswith("snapshot") or reply == SHORT_OF_MEMORY, reply
     return pages
 
@@ -432,6 +434,29 @@ def whatever_filled_the_broker_a_removal_goes_through():
                 page.close()  # Or the broker would wait for the slow ones as it stops.
 
 
+def subscriptions_that_have_ended_leave_room_for_records():
+    """Hundreds of shapes read each story for a moment, and one goes on reading it."""
+    with broker("64M") as editor:
+        stayer, *passers = [Client() for _ in range(4)]
+        for story in range(250):
+            stayer.subscribe(f"s{story}", f"story{story} {{ a b c d e f g h }}")
+            for at, page in enumerate(passers):
+                shape = f"story{story} {{ a b c d e f g h x{at}_"
+                page.ask_all([f"subscribe s{i} {shape}{i} }}" for i in range(200)])
+            for page in passers:
+                page.ask_all([f"unsubscribe s{i}" for i in range(200)])
+        for i in range(1000):
+            editor.publish(f"r{i}", {"body": "x" * MAX_TEXT})
+
+
+def fields_that_were_removed_leave_room_for_records():
+    names = [f"f{i}" for i in range(255)]
+    with broker("32M") as editor:
+        for i in range(6000):
+            editor.publish(f"r{i}", dict.fromkeys(["title", *names], 1))
+            editor.publish(f"r{i}", dict.fromkeys(names))
+
+
 for check in [
     largest_result,
     many_pages_and_editors,
@@ -448,6 +473,8 @@ for check in [
     only_the_shapes_of_those_who_stay_are_left,
     a_link_in_every_shape_is_removed_among_many_subscribers,
     whatever_filled_the_broker_a_removal_goes_through,
+    subscriptions_that_have_ended_leave_room_for_records,
+    fields_that_were_removed_leave_room_for_records,
 ]:
     started = time.monotonic()
     check()
