@@ -122,6 +122,7 @@ pub fn Records.publish(edit self, id: Id, edits: Edits) -> List<Address> {
     fail refusal.too_large("a record can have at most {max_fields} fields")
   }
 
+  fields.shrink_to_fit()  // Or the record would keep the room of the fields that it once had.
   if fields.is_empty() { @rows.remove(id) } else { @rows.put(id, fields) }
   changed
 }

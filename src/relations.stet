@@ -2,20 +2,20 @@
 import shared_state { Table, Visitor }
 
 // Most keys have one member, and a few have thousands. A change copies each row that it edits,
-// which would be slow with those in a Set.
-type Members = one(Int) | many(Table<Int, ()>)
+// which would be slow with those in a Set. `removals` says how far the Table may have shrunk.
+type Members = one(Int) | many(all: Table<Int, ()>, removals: Size)
 
 spec fn Members.has(self, member: Int) -> Bool {
   match self {
     :one(only) => only == member
-    :many(all) => all.has(member)
+    :many(all, _) => all.has(member)
   }
 }
 
 fn Members.visit_tables(edit self, edit visitor: Visitor) {
   claim every m: Int { @has(m) == (old self).has(m) }
 
-  if edit self is :many(all) { all.visit(edit visitor) }
+  if edit self is :many(all, _) { all.visit(edit visitor) }
 }
 
 // A key with no members has no row, so nothing is left behind.
@@ -44,7 +44,7 @@ pub fn Relation.members(self, key: K) -> List<Int> {
 
   match @rows.get(key) else return [] {
     :one(member) => [member]
-    :many(all) => keys_of(all)
+    :many(all, _) => keys_of(all)
   }
 }
 
@@ -71,9 +71,9 @@ pub fn Relation.add(edit self, key: K, member: Int) {
       var all = Table<Int, ()>()
       all.put(first, ())
       all.put(member, ())
-      members = :many(all)
+      members = :many(all, removals: 0)
     }
-    :many(all) => all.put(member, ())
+    :many(all, _) => all.put(member, ())
   }
 }
 
@@ -85,17 +85,34 @@ pub fn Relation.remove(edit self, key: K, member: Int) {
   }
 
   edit members = @rows.get_to_edit(key) else return
-  is_empty = match edit members {
-    :one(only) => only == member
-    :many(all) => {
+  match edit members {
+    :one(only) => if only == member { @rows.remove(key) }
+    :many(all, removals) => {
       all.remove(member)
-
-      // The prover can't tie a table's size to its keys.
-      all.is_empty() and keys_of(all).is_empty()
+      removals += 1
+      if removals >= all.size() { @rebuild(key) }
     }
   }
+}
 
-  if is_empty { @rows.remove(key) }
+// A Table keeps the memory that it needed at its largest, so this moves a key's members to a new
+// one. It only follows as many removals as there are members left, which keeps it cheap.
+fn Relation.rebuild(edit self, key: K) {
+  claim every k: K {
+    every m: Int { @has(k, m) == (old self).has(k, m) }
+  }
+
+  left = @members(key)
+  @rows.remove(key)
+  for at, member in left {
+    invariant every k: K {
+      every m: Int {
+        @has(k, m) == if k == key { left[..at].has(m) } else { (old self).has(k, m) }
+      }
+    }
+
+    @add(key, member)
+  }
 }
 
 fn keys_of(all: Table<Int, ()>) -> List<Int> {
