@@ -156,7 +156,7 @@ pub fn Subscriptions.remove(edit self, name: Name) {
 
   @by_name.retain((each, _) => each != name)  // Updates go out in the order of subscribing.
   if @by_name.any((_, other) => other.view == removed) { return }
-  client = @join()
+  client = @member?.client else panic("a connection joins before it subscribes")
   shared_state.change(Shared, (broker, _) => broker.unwatch(client, removed))
 }
 
