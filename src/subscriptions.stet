@@ -54,6 +54,9 @@ unique type Member { client: ClientId } cleanup leave(client)
 // Even ending a watch takes memory, and nobody else would end these. So this ends one at a time,
 // for however long that takes, unless the whole broker is about to go.
 fn leave(client: ClientId) {
+  // It ends nobody else's.
+  claim before Broker.unwatch(_, who, _) { who == client }
+
   tasks.uncanceled(forever, () => while not listener.is_stopping() and end_next_watch(client) {})
 }
 
