@@ -1,0 +1,116 @@
+#!/usr/bin/env python3
+"""Fills the built broker's memory, to see what it refuses and what it still does."""
+import json
+import random
+
+from harness import (
+    MAX_TEXT,
+    SHORT_OF_MEMORY,
+    Client,
+    broker,
+    busy_pages,
+    fill_memory,
+    pages_with_largest_shapes,
+    publish_long_list,
+    run,
+    stalled_clients,
+)
+
+
+def memory_runs_short():
+    with broker("64M") as editor:
+        page = Client()
+        page.subscribe("box", "r0 { body }")
+        page.subscribe("title", "r0 { title }")
+        fill_memory(editor)
+
+        # Whatever adds is refused, even a shape that's open or a publish that also removes.
+        assert page.ask("subscribe new r1 { title }") == SHORT_OF_MEMORY
+        assert page.ask("subscribe shared r0 { title }") == SHORT_OF_MEMORY
+        assert editor.ask('publish r0 {"body":null,"title":"Sun"}') == SHORT_OF_MEMORY
+        page.do("sync")
+        assert page.results == {"box": {"body": "x" * MAX_TEXT}, "title": {"title": "Rain"}}
+
+        # Reading and removing go on.
+        assert page.query("get r1 { title }") == {"title": "Rain"}
+        editor.publish("r0", {"title": None})
+        page.do("sync")
+        assert page.results["title"] == {"title": None}
+        page.do("unsubscribe title")
+
+        for i in range(500):
+            editor.do(f"delete r{i}")
+        editor.publish("r0", {"body": "short"})
+        page.do("sync")
+        assert page.results["box"] == {"body": "short"}
+        page.subscribe("new", "r1 { title }")
+
+
+def a_link_in_every_shape_is_removed_when_memory_is_short():
+    """Even a removal takes memory, to draft the change to every shape that followed the link."""
+    for removal in ['publish r {"lead":null}', "delete r"]:
+        with broker("256M") as editor:
+            pages = pages_with_largest_shapes(26)
+            editor.publish("r", {"lead": {"link": "a" * 128}})
+            fill_memory(editor)
+            editor.do(removal)
+            for page in pages:
+                page.do("sync")
+                assert all(result == {"lead": None} for result in page.results.values())
+
+
+def a_link_fills_every_shape_when_memory_is_nearly_short():
+    with broker("64M") as editor:
+        pages = pages_with_largest_shapes(6)
+        fill_memory(editor)
+        link = json.dumps({"lead": {"link": "a" * 128}})
+        deleted = 0
+        while (reply := editor.ask(f"publish r {link}")) == SHORT_OF_MEMORY:
+            editor.do(f"delete r{deleted}")
+            deleted += 1
+        assert reply == "ok", reply
+        pages[0].do("sync")
+        assert all(len(result["lead"]) == 998 for result in pages[0].results.values())
+
+
+def a_link_in_every_shape_is_removed_among_many_subscribers():
+    with broker("64M") as editor:
+        pages = pages_with_largest_shapes(5)
+        editor.publish("r", {"lead": {"link": "a" * 128}})
+        pages += busy_pages(400, 100, lambda i: f"subscribe s{i} story{i} {{ title }}")
+        fill_memory(editor)
+        editor.do("delete r")
+        pages[0].do("sync")
+        assert all(result == {"lead": None} for result in pages[0].results.values())
+
+
+def whatever_filled_the_broker_a_removal_goes_through():
+    """Records fill what drawn crowds of subscribers and of slow readers have left."""
+    for seed in range(6):
+        rng = random.Random(seed)
+        name_size, distinct = rng.choice([3, 64]), rng.choice([1, 256])
+        with broker("64M") as editor:
+            pages = pages_with_largest_shapes(5)
+            editor.publish("r", {"lead": {"link": "a" * 128}})
+            long_list = publish_long_list(editor, 499)
+            pages += busy_pages(
+                rng.choice([30, 250]),
+                rng.choice([1, 100, 256]),
+                lambda i: f"subscribe {i:0{name_size}} story{i % distinct} {{ title }}",
+            )
+            pages += stalled_clients(rng.choice([0, 100]), f"get {long_list}")
+            fill_memory(editor)
+            editor.do(rng.choice(["delete r", 'publish r {"lead":null}']))
+            pages[0].do("sync")
+            assert all(result == {"lead": None} for result in pages[0].results.values()), seed
+            for page in pages:
+                page.close()  # Or the broker would wait for the slow ones as it stops.
+
+
+run(
+    memory_runs_short,
+    a_link_in_every_shape_is_removed_when_memory_is_short,
+    a_link_fills_every_shape_when_memory_is_nearly_short,
+    a_link_in_every_shape_is_removed_among_many_subscribers,
+    whatever_filled_the_broker_a_removal_goes_through,
+)
