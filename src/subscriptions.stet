@@ -14,7 +14,7 @@ import ./refusal { Refusal }
 import ./shapes { Query }
 import ./views { Revision }
 
-// One connection's quotas, so that it can't take all of the broker's room.
+// One connection's quotas. With a memory limit under 200 MB, they allow all of the broker's room.
 pub const max_count = 256
 pub const max_total_size = 20_000
 
