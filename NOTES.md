@@ -29,6 +29,7 @@
 - Updates that are due together go out in the order of subscribing, and show the records at one moment.
 - A full broker still accepts a subscription to a shape that's already open. When it's short of memory it refuses all new subscriptions, and publishes that set a value, but not removals.
 - Memory counts as short when the records, shapes and connections together take 70% of the limit, less 2,500 bytes for each value that the open shapes could hold. That's kept free for a publish that changes all of them, and is at most about a quarter of the limit.
+- On a small broker that's short of memory, a request with tens of thousands of fields or links may end in a reset instead of a refusal. It changes nothing.
 - Deleting a record frees all but about 120 bytes, which only another record can use.
 - When a connection ends, its shapes close one at a time. If there's no memory even for that, they keep their room until there is.
 - An editor or a subscriber may be silent indefinitely, and anyone else for a minute. A request has 30 seconds to arrive, and a client that reads nothing for a minute while output waits is dropped.
