@@ -6,6 +6,7 @@ import random
 from harness import (
     MAX_TEXT,
     SHORT_OF_MEMORY,
+    TOKEN,
     Client,
     broker,
     busy_pages,
@@ -44,6 +45,18 @@ def memory_runs_short():
         page.do("sync")
         assert page.results["box"] == {"body": "short"}
         page.subscribe("new", "r1 { title }")
+
+
+def a_tool_that_forgot_to_sign_in_is_not_told_to_wait():
+    with broker("64M") as editor:
+        editor.publish("s1", {"title": "Rain"})
+        fill_memory(editor)
+        tool = Client()
+        reply = tool.ask('publish s1 {"title":"x"}')
+        assert reply.startswith("error not_an_editor "), reply
+        tool.do(f"editor {TOKEN}")
+        assert tool.ask('publish s1 {"title":"x"}') == SHORT_OF_MEMORY
+        assert tool.query("get s1 { title }") == {"title": "Rain"}
 
 
 def a_link_in_every_shape_is_removed_when_memory_is_short():
@@ -109,6 +122,7 @@ def whatever_filled_the_broker_a_removal_goes_through():
 
 run(
     memory_runs_short,
+    a_tool_that_forgot_to_sign_in_is_not_told_to_wait,
     a_link_in_every_shape_is_removed_when_memory_is_short,
     a_link_fills_every_shape_when_memory_is_nearly_short,
     a_link_in_every_shape_is_removed_among_many_subscribers,
