@@ -1,6 +1,7 @@
 // These tests run the real main on a simulated network and clock.
 import json
 import random
+import runtime
 import tasks
 import server/scenarios { checkpoint, close, send_sigterm, wait, write_bytes }
 import ./catalog { Stats }
@@ -333,6 +334,28 @@ test "only an editor can publish or delete" {
       expect send("reader", line) == "error not_an_editor send `editor TOKEN` first"
       expect send("editor", line) == "ok"
     }
+  })
+}
+
+test "a request that's wrong in itself is told so, even when memory is short" {
+  with_server(() => {
+    client = each("editor", "page")
+    _ = send(client, `subscribe box r { x }`)
+    line = each(
+      `publish r {"x":1}`,
+      `publish r {"x":null}`,
+      `publish r {"x":[]}`,
+      "delete r",
+      `subscribe box r { y }`,
+      `subscribe other r { a[40] { b[40] { x } } }`,
+      "unsubscribe other",
+      "get r",
+    )
+
+    usual = send(client, line)
+    runtime.simulate_memory_shortage(true)
+    expect send("other", `subscribe box r { x }`).starts_with("error full")
+    if usual.starts_with("error") { expect send(client, line) == usual }
   })
 }
 

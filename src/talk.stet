@@ -72,6 +72,11 @@ fn Session.run(edit self, request: Request, socket: net.Conn, tokens: config.Tok
 
   claim if old @is_editor and only_removes(request) { succeeds }
 
+  // Anyone else who tries to change a record is told to sign in, whatever state the broker is in.
+  claim if not old @is_editor and request is :publish(_, _) | :delete(_) {
+    fails Refusal { code: :not_an_editor, .. }
+  }
+
   match request {
     :sign_in(token) => {
       check_token(socket, token, tokens)
