@@ -27,7 +27,7 @@
 - A list that grows or shrinks is replaced whole. Otherwise it's compared position by position, so a link that moves to a look-alike record sends nothing.
 - Numbers are passed on as they were written, so changing `1` to `1.0` is a change.
 - Updates that are due together go out in the order of subscribing, and show the records at one moment.
-- A full broker still accepts a subscription to a shape that's already open. When it's short of memory it refuses all new subscriptions, and publishes that set a value, but not removals.
+- A full broker still accepts a subscription to a shape that's already open. When it's short of memory it refuses all new subscriptions, and publishes that set a value, but not removals. A request that's malformed, reuses a name or needs an editor still gets that error, and not `full`.
 - Memory counts as short when the records, shapes and connections together take 70% of the limit, less 2,500 bytes for each value that the open shapes could hold. That's kept free for a publish that changes all of them, and is at most about a quarter of the limit.
 - On a small broker that's short of memory, a request with tens of thousands of fields or links may end in a reset instead of a refusal. It changes nothing.
 - Deleting a record frees all but about 120 bytes, which only another record can use.

@@ -103,10 +103,7 @@ pub fn Subscriptions.add(edit self, name: Name, query: Query) -> Message {
   claim @by_name.keys() == if succeeds { old @by_name.keys() + [name] } else { old @by_name.keys() }
   claim every other, each in old @by_name { identical(@by_name.get(other), some(each)) }
 
-  if @by_name.has(name) {
-    fail Refusal { code: :name_in_use, detail: "you already have a subscription named {name}" }
-  }
-
+  @check_name(name)
   @check_quotas(query)
   client = @join()
   added = shared_state.change(Shared, (broker, _) => {
@@ -117,6 +114,14 @@ pub fn Subscriptions.add(edit self, name: Name, query: Query) -> Message {
 
   @by_name[name] = added
   :snapshot(name, added.query, added.shown.tree)
+}
+
+pub fn Subscriptions.check_name(self, name: Name) {
+  claim fails == @by_name.has(name)
+
+  if @by_name.has(name) {
+    fail Refusal { code: :name_in_use, detail: "you already have a subscription named {name}" }
+  }
 }
 
 fn Subscriptions.check_quotas(self, query: Query) {

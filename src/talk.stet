@@ -83,16 +83,17 @@ fn Session.run(edit self, request: Request, socket: net.Conn, tokens: config.Tok
       @is_editor = true
     }
     :publish(id, edits) => {
-      if edits.any((_, value) => value is not :null) { check_memory() }
-      @change_records((broker, tx) => broker.publish(edit tx, id, edits))
+      adds = edits.any((_, value) => value is not :null)
+      @change_records(adds, (broker, tx) => broker.publish(edit tx, id, edits))
     }
-    :delete(id) => @change_records((broker, tx) => broker.delete(edit tx, id))
+    :delete(id) => @change_records(adds: false, (broker, tx) => broker.delete(edit tx, id))
     :get(query) => {
       tree =
         shared_state.read(Shared, broker => evaluation.evaluate(broker.catalog.records, query).tree)
       return :result(Frozen.of(query), Frozen.of(tree))
     }
     :subscribe(name, query) => {
+      @subscriptions.check_name(name)  // Waiting for memory wouldn't mend that.
       check_memory(query.size)
       return @subscriptions.add(name, query)
     }
@@ -130,11 +131,13 @@ fn memory_of_connections() -> Int {
 }
 
 // Every change to a record goes through here.
-fn Session.change_records(self, change: pure fn(edit Broker, edit Tx) fails Refusal) fails Refusal {
+fn Session.change_records(self, adds: Bool, change: pure fn(edit Broker, edit Tx) fails Refusal)
+    fails Refusal {
   if not @is_editor {
     fail Refusal { code: :not_an_editor, detail: "send `editor TOKEN` first" }
   }
 
+  if adds { check_memory() }
   shared_state.change(Shared, change)
 }
 
