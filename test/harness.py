@@ -11,11 +11,21 @@ PORT = int(os.environ["PORT"])
 TOKEN = os.urandom(16).hex()
 MAX_TEXT = 16 * 1024 - 2  # The quotes count too.
 SHORT_OF_MEMORY = "error full the broker is short of memory"
+FRONT_BODIES = "front { latest[400] { body } }"
+
+
+def connect(receive_buffer=None):
+    connection = socket.socket()
+    if receive_buffer:
+        connection.setsockopt(socket.SOL_SOCKET, socket.SO_RCVBUF, receive_buffer)
+    connection.settimeout(60)
+    connection.connect(("127.0.0.1", PORT))
+    return connection
 
 
 class Client:
-    def __init__(self):
-        self.socket = socket.create_connection(("127.0.0.1", PORT), timeout=60)
+    def __init__(self, receive_buffer=None):
+        self.socket = connect(receive_buffer)
         self.lines = self.socket.makefile("r", encoding="utf-8")
         self.results = {}
 
@@ -56,6 +66,31 @@ class Client:
 
     def query(self, request):
         return json.loads(self.ask(request).split(" ", 1)[1])
+
+
+class Crowd(contextlib.AbstractContextManager):
+    """Clients with 4 KB receive buffers, which don't mind being refused or cut off."""
+
+    def __init__(self, count):
+        self.sockets = [connect(receive_buffer=4096) for _ in range(count)]
+
+    def each(self, action):
+        for connection in self.sockets:
+            connection.setblocking(False)
+            with contextlib.suppress(ConnectionError, BlockingIOError):
+                action(connection)
+
+    def send(self, request):
+        self.each(lambda connection: connection.send(request.encode() + b"\n"))
+
+    def wait(self, seconds, trickles=False):
+        for _ in range(int(seconds * 2)):
+            time.sleep(0.5)
+            if trickles:
+                self.each(lambda connection: connection.recv(4096))
+
+    def __exit__(self, *_):
+        self.each(socket.socket.close)
 
 
 def replace(place, pointer, value):
@@ -114,6 +149,14 @@ def publish_long_list(editor, items=125):
     return f"list {{ all[{items}] {{ body }} }}"
 
 
+def publish_front_page(editor):
+    """Its lead is s0, and FRONT_BODIES has a result of 6 MB."""
+    stories = [f"s{i}" for i in range(400)]
+    for story in stories:
+        editor.publish(story, {"title": "Rain", "body": "x" * 15_000})
+    editor.publish("front", {"lead": {"link": "s0"}, "latest": {"links": stories}})
+
+
 def stalled_clients(count, request):
     """Each has sent the request, and isn't reading the reply."""
     clients = [Client() for _ in range(count)]
@@ -124,11 +167,19 @@ def stalled_clients(count, request):
 
 
 def fill_memory(editor):
-    """A large publish can be refused while there's still room for a small one, so both are sent."""
-    stories = {"body": "x" * MAX_TEXT, "title": "Rain"}
-    for prefix, fields in [("r", stories), ("small", {"next": {"link": "r0"}})]:
-        replies = (editor.ask(f"publish {prefix}{i} {json.dumps(fields)}") for i in range(100_000))
-        assert next(reply for reply in replies if reply != "ok") == SHORT_OF_MEMORY
+    """Returns how many stories fit, from r0 on. A large publish can be refused while there's still
+    room for a small one, so both are sent."""
+    stories = publish_until_full(editor, "r", {"body": "x" * MAX_TEXT, "title": "Rain"})
+    publish_until_full(editor, "small", {"next": {"link": "r0"}})
+    return stories
+
+
+def publish_until_full(editor, prefix, fields):
+    count, text = 0, json.dumps(fields)
+    while (reply := editor.ask(f"publish {prefix}{count} {text}")) == "ok":
+        count += 1
+    assert reply == SHORT_OF_MEMORY, reply
+    return count
 
 
 def wait_for_shapes(count):
