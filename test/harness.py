@@ -39,10 +39,13 @@ class Client:
     def reply(self):
         """Returns the next reply, having applied the updates that came before it."""
         while (line := self.lines.readline()).startswith("update "):
-            _, name, patch = line.split(" ", 2)
-            for operation in json.loads(patch):
-                replace(self.results[name], operation["path"], operation["value"])
+            self.apply(line)
         return line.rstrip("\n")
+
+    def apply(self, update):
+        _, name, patch = update.split(" ", 2)
+        for operation in json.loads(patch):
+            replace(self.results[name], operation["path"], operation["value"])
 
     def close(self):
         self.lines.close()
@@ -116,6 +119,7 @@ def broker(memory):
         assert server.wait(10) == 0
     finally:
         server.kill()
+        server.wait()
 
 
 def new_editor():

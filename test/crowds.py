@@ -1,0 +1,105 @@
+#!/usr/bin/env python3
+"""Whatever a crowd stalls on, a removal goes through, and the pages that keep up are served."""
+import contextlib
+import json
+import random
+from concurrent.futures import ThreadPoolExecutor
+
+from harness import (
+    FRONT_BODIES,
+    Client,
+    Crowd,
+    broker,
+    fill_memory,
+    publish_front_page,
+    run,
+    wait_for_shapes,
+)
+
+LONG_LIST = "list { all[400] { body } }"
+BODY = "y" * 15_000
+
+
+def wide(fields, shape=0):
+    return " ".join(f"{shape:032}{field:032}" for field in range(fields))
+
+
+# Each client subscribes to the shapes while they're empty, and sends the request when it stalls.
+STALLS = {
+    "a result": ([], f"get {FRONT_BODIES}"),
+    "a wide result": ([], f"get front {{ latest[90] {{ body }} lead {{ {wide(150)} }} }}"),
+    "the widest result": ([], f"get front {{ latest[90] {{ body }} lead {{ {wide(800)} }} }}"),
+    "many results": ([], "\n".join(["get s1 { body }"] * 500)),
+    "a snapshot": ([], f"subscribe box {FRONT_BODIES}"),
+    "an update": (["front { all[400] { body } }"], "sync"),
+    "many updates": (["story { body }"] * 30, "sync"),
+    "updates for several edits": ([LONG_LIST] * 20, "sync"),
+}
+
+
+def subscribe_all(crowd, shapes):
+    requests = "".join(f"subscribe {i:064} {shape}\n" for i, shape in enumerate(shapes))
+    for connection in crowd.sockets:
+        connection.sendall(requests.encode())
+        with connection.makefile("rb") as lines:
+            assert all(lines.readline().startswith(b"snapshot") for _ in shapes)
+
+
+def publish_large_updates(editor):
+    """The edits go together, so a subscriber to LONG_LIST misses its first change."""
+    for i in range(30):
+        editor.do(f"delete r{i}")
+    links = {"all": {"links": ["story"] * 400}}
+    edits = [("list", links), ("story", {"body": BODY}), ("front", links)]
+    replies = editor.ask_all([f"publish {id} {json.dumps(fields)}" for id, fields in edits])
+    assert replies == ["ok"] * 3, replies
+
+
+def follow_until_told(page):
+    """Reads updates as they come, until one takes the lead or its title away."""
+    while (page.results["box"]["lead"] or {}).get("title"):
+        page.apply(page.lines.readline())
+
+
+def a_removal_goes_through(stall, rng):
+    shapes, request = STALLS[stall]
+    wide_shapes, comes_early = rng.choice([0, 2, 5]), shapes or rng.choice([False, True])
+    with ThreadPoolExecutor(20) as pool, broker("64M") as editor, contextlib.ExitStack() as stack:
+        publish_front_page(editor)
+        pages = [Client() for _ in range(10 + wide_shapes)]
+        for i, page in enumerate(pages):
+            fields = wide(997, i) if i < wide_shapes else ""
+            page.subscribe("box", f"front {{ lead {{ title {fields} }} }}")
+        pages[-1].subscribe("large", LONG_LIST)
+        told = [pool.submit(follow_until_told, page) for page in pages]
+
+        slots = 512 - 1 - len(pages)
+        if comes_early:
+            crowd = stack.enter_context(Crowd(slots))
+            subscribe_all(crowd, shapes)
+        for i in range(int(fill_memory(editor) * rng.choice([0, 0, 0.5]))):
+            editor.do(f"delete r{i}")
+        publish_large_updates(editor)
+        if not comes_early:
+            crowd = stack.enter_context(Crowd(slots))
+        crowd.send(request)
+        crowd.wait(rng.choice([0, 0.5, 2]), trickles=rng.choice([False, True]))
+
+        editor.do(rng.choice(["delete front", "delete s0", 'publish front {"lead":null}']))
+        for page, reading in zip(pages, told):
+            reading.result()
+            page.do("sync")
+        assert pages[-1].results["large"] == {"all": [{"body": BODY}] * 400}
+
+        stack.close()
+        wait_for_shapes(wide_shapes + 2)
+
+
+def whatever_a_crowd_stalls_on_a_removal_goes_through(seeds=range(2)):
+    for seed in seeds:
+        for stall in STALLS:
+            print(f"  {stall}, seed {seed}", flush=True)
+            a_removal_goes_through(stall, random.Random(f"{stall} {seed}"))
+
+
+run(whatever_a_crowd_stalls_on_a_removal_goes_through)
