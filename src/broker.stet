@@ -17,6 +17,9 @@ const max_room = 200_000
 // Measured with the longest ids and names, while one publish moves every interest.
 const worst_bytes_per_value = 2_500
 
+// A removal adds no interests, so it takes less. With the longest ids and names, it took 870.
+const removal_bytes_per_value = 1_250
+
 // A publish can fill in the links of every view at once. So the views get only as much room as fits
 // in a quarter of memory when they're full, or subscribers could make an editor's publish fail.
 pub fn room_for(memory_limit: Int?) -> Size {
@@ -95,6 +98,8 @@ pub fn new_shared(room: Size = max_room) -> SharedState<Broker> {
 pub fn Broker.memory_to_reserve(self, new_size: Size) -> Int {
   (@open_size + new_size) * worst_bytes_per_value
 }
+
+pub fn Broker.memory_for_removal(self) -> Int { @open_size * removal_bytes_per_value }
 
 pub fn Broker.publish(edit self, edit tx: Tx, id: Id, edits: Edits) {
   claim if succeeds {

@@ -8,7 +8,9 @@ import tasks
 import server/auth_throttle
 import server/config
 import server/listener
+import ./backlog { Backlog }
 import ./broker { Shared }
+import ./crowding { Senders }
 import ./records
 import ./talk
 
@@ -25,7 +27,8 @@ data Options is cli.Cli {
 fn main() {
   Options { listen: address } = cli.read<Options>("broker")
   tokens = config.tokens_from_env("EDITOR_TOKENS")
-  with Shared = broker.new_shared(broker.room_for(runtime.read(:memory_limit))) {
+  with Shared = broker.new_shared(broker.room_for(runtime.read(:memory_limit))),
+      Senders = Backlog<net.ConnId>() {
     has_listened = listener.serve(
       address.host,
       address.port,
@@ -33,6 +36,7 @@ fn main() {
       port => Console.line("listening on {address.line_with_port(port)}"),
       connection => talk.handle_connection(edit connection, tokens),
       talk.send_goodbye,
+      background: crowding.cut_off_slow_readers,
     )
     if not has_listened { tasks.quit(1) }
   }

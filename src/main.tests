@@ -312,6 +312,35 @@ test "a page that never reads again is dropped, along with its shape" {
   })
 }
 
+// Its result is 160 KB, which is more than a connection has room for.
+const long_list = `r { all[10] { body } }`
+
+fn publish_long_list(letter: Str) {
+  links = json.encode(List.filled(10, "r"))
+  publish(["r \{\"all\":\{\"links\":{links}},\"body\":\"{letter.repeat(16_000)}\"}"])
+}
+
+test "a page that has stalled is cut off once its memory is needed, and no sooner" {
+  with_server(() => {
+    var quick = Page {}
+    _ = send("stalled", `subscribe box r { all[10] { body } own }`)
+    quick.receive(send("quick", "subscribe box {long_list}"))
+    publish_long_list("a")
+    quick.receive(receive("quick"))
+    wait(30s)
+    expect stats().shapes == 2
+
+    runtime.simulate_memory_shortage(true)
+    wait(1s)
+    expect stats().shapes == 1
+    rest = write_bytes("stalled", "", 1s)
+    expect rest.is_closed() and not rest.bytes().has('\n') and not rest.bytes().contains("bye")
+
+    expect send("editor", `publish r {"all":null}`) == "ok"
+    expect receive("quick") == update("box", "/all", "null")
+  })
+}
+
 test "a publish that's refused changes none of its fields" {
   with_server(() => {
     expect send("editor", `publish s {"a":1,"b":[]}`).starts_with("error malformed b: expected")

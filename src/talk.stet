@@ -7,6 +7,7 @@ import server/auth_throttle
 import server/config
 import server/listener
 import ./broker { Broker, Shared }
+import ./crowding { Sending }
 import ./evaluation
 import ./messages { Message }
 import ./records
@@ -39,6 +40,8 @@ pub fn handle_connection(edit connection: listener.Connection, tokens: config.To
 
     line = arrived else continue
     reply = session.run(requests.parse(line), connection.socket, tokens) catch e {
+      // The lines after it won't be run, so the reply mustn't be held back for them.
+      if e.ends_connection() { connection.skip(connection.buffered_size()) }
       send(edit connection, :error(e))
       if e.ends_connection() { return }
       continue
@@ -54,8 +57,16 @@ fn Session.read_line_or_news(self, edit connection: listener.Connection) -> List
   connection.read_line_or(requests.max_line_size, news, () => @subscriptions.are_behind())
 }
 
+// Every wait for a client to read is in here, so that one who stalls can be cut off.
 fn send(edit connection: listener.Connection, message: Message) {
-  message.write(piece => connection.send(piece))
+  sending = Sending(connection.socket)
+  message.write(piece => {
+    connection.send(piece)
+    sending.note_sent(piece.size)
+  })
+
+  // Output is only held back to join the reply to a line that has arrived, if there's memory.
+  if not connection.buffered().has('\n') or crowding.is_crowded() { connection.flush() }
   connection.mark_idle()
 }
 

@@ -1,0 +1,70 @@
+// A connection holds memory for as long as its client takes to read. When that crowds out what a
+// removal needs, removals and the pages that keep up come first.
+import net
+import runtime
+import shared_state
+import tasks
+import ./backlog { Backlog }
+import ./broker { Shared }
+
+// Once this much of the limit is in use, the runtime stops any task that needs much more.
+const crowded_percent = 75
+
+const tick = 100ms
+
+pub shared port Senders = Backlog<net.ConnId> {
+  is_empty,
+  clients,
+  start,
+  remove,
+  note_sent,
+  note_wait,
+  take_slowest,
+}
+
+// While a connection has one of these, it can be cut off for falling behind.
+pub unique type Sending { socket: net.ConnId } cleanup Senders.remove(socket)
+
+pub fn Sending.new(socket: net.ConnId) -> Sending {
+  Senders.start(socket)
+  Sending { socket }
+}
+
+pub fn Sending.note_sent(self, bytes: Size) { Senders.note_sent(@socket, bytes) }
+
+// A simulation only knows about long-lived memory.
+fn memory_in_use() -> Int {
+  runtime.read(:memory) else runtime.read(:memory_long_lived) else 0
+}
+
+// Whether the connections have taken memory that a removal may need.
+pub fn is_crowded() -> Bool {
+  limit = runtime.read(:memory_limit) else return false
+  needed = shared_state.read(Shared, broker => broker.memory_for_removal())
+  memory_in_use() + needed > limit / 100 * crowded_percent
+}
+
+// This runs for as long as the broker does.
+pub fn cut_off_slow_readers() {
+  // Only a client that has fallen behind is cut off, and only while its memory is needed.
+  claim before Net.cancel_holder(socket) {
+    last is_crowded returned true and last Senders.take_slowest returned some(socket)
+  }
+
+  // A busy broker isn't its clients' fault. So a tick counts the same however late it comes, and
+  // not at all for a client that has taken all that it was sent.
+  while tasks.sleep(tick) is :woke {
+    for socket in Senders.clients() {
+      if Net.unacked_bytes(socket) > 0 {
+        Senders.note_wait(socket, tick)
+      } else {
+        Senders.start(socket)
+      }
+    }
+
+    while is_crowded() and Senders.take_slowest() is some(socket) {
+      Net.cancel_holder(socket)
+      _ = tasks.yield_now()  // That may free enough to spare the others.
+    }
+  }
+}
