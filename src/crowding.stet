@@ -37,11 +37,17 @@ fn memory_in_use() -> Int {
   runtime.read(:memory) else runtime.read(:memory_long_lived) else 0
 }
 
-// Whether the connections have taken memory that a removal may need.
+pub fn memory_of_connections() -> Int {
+  memory_in_use() - (runtime.read(:memory_long_lived) else 0)
+}
+
+// Whether the connections have taken memory that a removal may need. A large publish can take that
+// memory too. Then turning away the few who come would gain nothing, and would shut out editors.
 pub fn is_crowded() -> Bool {
   limit = runtime.read(:memory_limit) else return false
   needed = shared_state.read(Shared, broker => broker.memory_for_removal())
   memory_in_use() + needed > limit / 100 * crowded_percent
+    and (not Senders.is_empty() or memory_of_connections() > limit / 100)
 }
 
 // This runs for as long as the broker does.

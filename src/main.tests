@@ -341,6 +341,23 @@ test "a page that has stalled is cut off once its memory is needed, and no soone
   })
 }
 
+test "reading is only refused while other readers hold memory that's needed" {
+  with_server(() => {
+    publish_long_list("a")
+    runtime.simulate_memory_shortage(true)
+    expect send("reader", "get {long_list}").size > 160_000
+
+    expect write_bytes("stalled", "get {long_list}\n", 0s).bytes().is_empty()
+    expect send("reader", `get r { x }`) == "error full the broker is short of memory"
+    expect send("newcomer", "sync") == "bye full"
+    expect send("editor", "delete r") == "ok"
+
+    wait(2s)
+    expect send("reader", `get r { x }`) == `result {"x":null}`
+    expect send("latecomer", "editor {token}") == "ok"
+  })
+}
+
 test "a publish that's refused changes none of its fields" {
   with_server(() => {
     expect send("editor", `publish s {"a":1,"b":[]}`).starts_with("error malformed b: expected")

@@ -1,7 +1,6 @@
 // Handles one connection: it reads each line, carries out its request, and sends the reply. Between
 // replies, it sends the updates that are due.
 import net
-import runtime
 import shared_state { Tx }
 import server/auth_throttle
 import server/config
@@ -26,6 +25,8 @@ pub const options: listener.Options = listener.Options {
 type Session { is_editor: Bool = false, subscriptions: Subscriptions = Subscriptions() }
 
 pub fn handle_connection(edit connection: listener.Connection, tokens: config.Tokens) {
+  if crowding.is_crowded() { fail listener.EndReason.full }
+
   var session = Session {}
   loop {
     // This is why the claim in main.stet holds.
@@ -83,6 +84,9 @@ fn Session.run(edit self, request: Request, socket: net.Conn, tokens: config.Tok
 
   claim if old @is_editor and only_removes(request) { succeeds }
 
+  // A result isn't begun on a crowded broker, since it takes memory until it has been read.
+  claim if succeeds and request is :get(_) { crowding.is_crowded returned false }
+
   // Anyone else who tries to change a record is told to sign in, whatever state the broker is in.
   claim if not old @is_editor and request is :publish(_, _) | :delete(_) {
     fails Refusal { code: :not_an_editor, .. }
@@ -99,6 +103,7 @@ fn Session.run(edit self, request: Request, socket: net.Conn, tokens: config.Tok
     }
     :delete(id) => @change_records(adds: false, (broker, tx) => broker.delete(edit tx, id))
     :get(query) => {
+      if crowding.is_crowded() { fail short_of_memory() }
       tree =
         shared_state.read(Shared, broker => evaluation.evaluate(broker.catalog.records, query).tree)
       return :result(Frozen.of(query), Frozen.of(tree))
@@ -128,18 +133,16 @@ fn check_token(socket: net.Conn, token: Str, tokens: config.Tokens) {
   }
 }
 
+// has_memory_for_growth only counts what would outlast the connections. But a subscriber may stay
+// for good, and a publish can't use the memory that it holds.
 fn check_memory(new_shape_size: Size = 0) {
   reserved = shared_state.read(Shared, broker => broker.memory_to_reserve(new_shape_size))
-  if not config.has_memory_for_growth(reserved + memory_of_connections()) {
-    fail refusal.full("the broker is short of memory")
+  if not config.has_memory_for_growth(reserved + crowding.memory_of_connections()) {
+    fail short_of_memory()
   }
 }
 
-// has_memory_for_growth only counts what would outlast the connections. But a subscriber may stay
-// for good, and a publish can't use the memory that it holds.
-fn memory_of_connections() -> Int {
-  (runtime.read(:memory) else 0) - (runtime.read(:memory_long_lived) else 0)
-}
+fn short_of_memory() -> Refusal { refusal.full("the broker is short of memory") }
 
 // Every change to a record goes through here.
 fn Session.change_records(self, adds: Bool, change: pure fn(edit Broker, edit Tx) fails Refusal)
