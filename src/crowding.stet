@@ -10,7 +10,14 @@ import ./broker { Shared }
 // Once this much of the limit is in use, the runtime stops any task that needs much more.
 const crowded_percent = 75
 
+// What can't be refused goes on until this much is, and then waits. Well beyond it, the runtime
+// stops even small tasks.
+const waiting_percent = 80
+
 const tick = 100ms
+
+// Longer than the runtime takes to reclaim what a finished or closed connection was using.
+const time_to_settle = 5s
 
 pub shared port Senders = Backlog<net.ConnId> {
   is_empty,
@@ -43,10 +50,12 @@ pub fn memory_of_connections() -> Int {
 
 // Whether the connections have taken memory that a removal may need. A large publish can take that
 // memory too. Then turning away the few who come would gain nothing, and would shut out editors.
-pub fn is_crowded() -> Bool {
+pub fn is_crowded() -> Bool { would_pass(crowded_percent, 0) }
+
+fn would_pass(percent: Int, bytes: Int) -> Bool {
   limit = runtime.read(:memory_limit) else return false
   needed = shared_state.read(Shared, broker => broker.memory_for_removal())
-  memory_in_use() + needed > limit / 100 * crowded_percent
+  memory_in_use() + needed + bytes > limit / 100 * percent
     and (not Senders.is_empty() or memory_of_connections() > limit / 100)
 }
 
@@ -73,4 +82,23 @@ pub fn cut_off_slow_readers() {
       _ = tasks.yield_now()  // That may free enough to spare the others.
     }
   }
+}
+
+// Call this before a connection takes memory for work that can't be refused. Hundreds may be about
+// to, and nobody knows yet which of them will stall.
+pub fn wait_for_memory(bytes: fn() -> Int) {
+  if must_wait(bytes) { _ = keep_trying(tick, () => not must_wait(bytes)) }
+}
+
+fn must_wait(bytes: fn() -> Int) -> Bool { is_crowded() and would_pass(waiting_percent, bytes()) }
+
+// Returns false if `attempt` still fails once no more memory can be expected to come free.
+fn keep_trying(pause: Duration, attempt: fn() -> Bool) -> Bool {
+  var settled = 0s
+  while settled < time_to_settle and tasks.sleep(pause) is :woke {
+    if attempt() { return true }
+    settled = if Senders.is_empty() { settled + pause } else { 0s }
+  }
+
+  false
 }

@@ -18,6 +18,9 @@ import ./views { Revision }
 pub const max_count = 256
 pub const max_total_size = 20_000
 
+// For a path as deep as a shape can nest.
+const worst_bytes_per_change = 400
+
 type Subscription { view: ViewId, query: Frozen<Query>, shown: Revision }
 
 fn Subscription.is_behind(self, catalog: Catalog) -> Bool {
@@ -190,6 +193,20 @@ fn Subscriptions.are_behind_in(self, broker: Broker) -> Bool {
   claim if @are_served_by(broker) and not result { @are_fresh(broker) }
 
   @by_name.any((_, each) => each.is_behind(broker.catalog))
+}
+
+// About how many bytes `take_updates` would need. Those who have missed no revision share their
+// changes, but each of the others has to work out its own.
+pub fn Subscriptions.memory_to_catch_up(self) -> Int {
+  shared_state.read(
+    Shared,
+    broker => @by_name
+      .map((_, each) => {
+        has_missed = broker.catalog.view(each.view).revision.number > each.shown.number + 1
+        if has_missed { each.query.size * worst_bytes_per_change } else { 0 }
+      })
+      .sum(),
+  )
 }
 
 // Returns the updates that bring all of the subscriptions to the present moment. The caller has to

@@ -107,3 +107,15 @@ test "a full broker refuses a new shape until one closes, but still shares an op
   mine.remove("s1")
   expect theirs.add("new", largest(2)) is :snapshot(_, _, _)
 }
+
+test "catching up only takes memory for the shapes whose revisions were missed"
+    with Shared = broker.new_shared() {
+  var subscriptions = Subscriptions()
+  _ = subscriptions.add("x", selection.parse(`r { x a[10] { b } }`))
+  _ = subscriptions.add("y", selection.parse(`r { y }`))
+  for (fields, values) in [(`{"x":1,"y":1}`, 0), (`{"x":2}`, 23), (`{"y":2}`, 25)] {
+    :publish(id, edits) = requests.parse("publish r {fields}") else panic("it's a publish")
+    shared_state.change(Shared, (broker, tx) => broker.publish(edit tx, id, edits))
+    expect subscriptions.memory_to_catch_up() == values * worst_bytes_per_change
+  }
+}

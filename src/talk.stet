@@ -21,6 +21,9 @@ pub const options: listener.Options = listener.Options {
   memory_per_connection: 64 << 10,  // Enough for a full quota of subscriptions.
 }
 
+// A longer line is left with the system until there's memory to read it.
+const short_line_size = 1 << 10
+
 // What the server remembers about one connection.
 type Session { is_editor: Bool = false, subscriptions: Subscriptions = Subscriptions() }
 
@@ -34,7 +37,12 @@ pub fn handle_connection(edit connection: listener.Connection, tokens: config.To
 
     connection.idle_timeout = if session.may_stay_silent() { forever } else { options.idle_timeout }
     connection.mark_idle()
-    arrived = session.read_line_or_news(edit connection)
+    arrived = session.read_line_or_news(edit connection, short_line_size) catch :too_long {
+      session.wait_for_memory()
+      session.read_line_or_news(edit connection, requests.max_line_size)
+    }
+
+    session.wait_for_memory()
 
     // Updates go first, so no reply overtakes a publish that was acknowledged before its request.
     for update in session.subscriptions.take_updates() { send(edit connection, update) }
@@ -53,9 +61,19 @@ pub fn handle_connection(edit connection: listener.Connection, tokens: config.To
 }
 
 // Returns none if updates are due before a line has arrived.
-fn Session.read_line_or_news(self, edit connection: listener.Connection) -> List<u8>? {
-  news = @subscriptions.news() else return connection.read_line(requests.max_line_size)
-  connection.read_line_or(requests.max_line_size, news, () => @subscriptions.are_behind())
+fn Session.read_line_or_news(
+  self,
+  edit connection: listener.Connection,
+  max_size: Size,
+) -> List<u8>? {
+  news = @subscriptions.news() else return connection.read_line(max_size)
+  connection.read_line_or(max_size, news, () => @subscriptions.are_behind())
+}
+
+// An editor's request may be a removal, so only its updates wait.
+fn Session.wait_for_memory(self) {
+  if @is_editor and not @subscriptions.are_behind() { return }
+  crowding.wait_for_memory(() => @subscriptions.memory_to_catch_up())
 }
 
 // Every wait for a client to read is in here, so that one who stalls can be cut off.

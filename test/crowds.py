@@ -3,10 +3,12 @@
 import contextlib
 import json
 import random
+import time
 from concurrent.futures import ThreadPoolExecutor
 
 from harness import (
     FRONT_BODIES,
+    SHORT_OF_MEMORY,
     Client,
     Crowd,
     broker,
@@ -61,6 +63,15 @@ def follow_until_told(page):
         page.apply(page.lines.readline())
 
 
+def first_answer_to_a_newcomer(request):
+    """Tries again while the broker is full, since a crowd's memory takes a moment to come back."""
+    deadline = time.monotonic() + 10
+    while (reply := Client().ask(request)) in ["bye full", SHORT_OF_MEMORY]:
+        assert time.monotonic() < deadline, reply
+        time.sleep(0.2)
+    return reply
+
+
 def a_removal_goes_through(stall, rng):
     shapes, request = STALLS[stall]
     wide_shapes, comes_early = rng.choice([0, 2, 5]), shapes or rng.choice([False, True])
@@ -92,7 +103,8 @@ def a_removal_goes_through(stall, rng):
         assert pages[-1].results["large"] == {"all": [{"body": BODY}] * 400}
 
         stack.close()
-        wait_for_shapes(wide_shapes + 2)
+        wait_for_shapes(editor, wide_shapes + 2)
+        assert first_answer_to_a_newcomer("get s1 { title }") == 'result {"title":"Rain"}'
 
 
 def whatever_a_crowd_stalls_on_a_removal_goes_through(seeds=range(2)):

@@ -186,9 +186,8 @@ def publish_until_full(editor, prefix, fields):
     return count
 
 
-def wait_for_shapes(count):
+def wait_for_shapes(client, count):
     """Returns the stats, once the broker has noticed who has left."""
-    client = Client()
     deadline = time.monotonic() + 20
     while (stats := client.query("stats"))["shapes"] != count:
         assert time.monotonic() < deadline, stats

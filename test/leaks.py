@@ -65,7 +65,7 @@ def room_after_crowds(seed, crowded):
             editor.ask_all([f'publish story{at}:{i} {{"title":1}}' for i in range(50)])
             kind = rng.choice(["readers", "moved readers", "watchers", "fields"])
             swell_and_shrink(editor, kind, f"{crowded}{at}", fields)
-            wait_for_shapes(5 * (at + 1))
+            wait_for_shapes(editor, 5 * (at + 1))
 
         body = json.dumps({"body": "x" * MAX_TEXT})
         return next(i for i in itertools.count() if editor.ask(f"publish r{i} {body}") != "ok")

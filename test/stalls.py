@@ -108,7 +108,7 @@ def a_page_leaves_while_a_crowd_has_all_the_memory():
         editor.publish("r", {"lead": {"link": "a" * 128}})
         with crowd_with_all_the_memory(editor):
             pages[0].close()
-        wait_for_shapes(0)
+        wait_for_shapes(editor, 0)
 
 
 def only_the_shapes_of_those_who_stay_are_left():
@@ -139,7 +139,7 @@ def only_the_shapes_of_those_who_stay_are_left():
             for page, go in pages:
                 with contextlib.suppress(ConnectionResetError):  # That's a way to go too.
                     go(page)
-        assert wait_for_shapes(1)["watched_fields"] == 1 + sizes[1]
+        assert wait_for_shapes(editor, 1)["watched_fields"] == 1 + sizes[1]
         stayer.do("unsubscribe box")
 
 
