@@ -39,6 +39,24 @@ pub fn Sending.new(socket: net.ConnId) -> Sending {
 
 pub fn Sending.note_sent(self, bytes: Size) { Senders.note_sent(@socket, bytes) }
 
+// Counts the removals that have run out of memory, and are waiting to be tried again.
+pub shared port Removals = Tally { add, is_zero }
+pub type Tally { count: Int = 0 }
+
+pub fn Tally.new() -> Tally { Tally {} }
+
+fn Tally.add(edit self, amount: Int) { @count += amount }
+
+fn Tally.is_zero(self) -> Bool { @count == 0 }
+
+// While there's one of these, the broker counts as crowded, and all other work waits for memory.
+unique type Priority {} cleanup Removals.add(-1)
+
+fn Priority.new() -> Priority {
+  Removals.add(1)
+  Priority {}
+}
+
 // A simulation only knows about long-lived memory.
 fn memory_in_use() -> Int {
   runtime.read(:memory) else runtime.read(:memory_long_lived) else 0
@@ -53,6 +71,7 @@ pub fn memory_of_connections() -> Int {
 pub fn is_crowded() -> Bool { would_pass(crowded_percent, 0) }
 
 fn would_pass(percent: Int, bytes: Int) -> Bool {
+  if not Removals.is_zero() { return true }
   limit = runtime.read(:memory_limit) else return false
   needed = shared_state.read(Shared, broker => broker.memory_for_removal())
   memory_in_use() + needed + bytes > limit / 100 * percent
@@ -92,8 +111,15 @@ pub fn wait_for_memory(bytes: fn() -> Int) {
 
 fn must_wait(bytes: fn() -> Int) -> Bool { is_crowded() and would_pass(waiting_percent, bytes()) }
 
+// Repeats a removal until it succeeds, and has it be the next to get what memory comes free.
+// Returns false if that's no use.
+pub fn retry_removal<E>(attempt: fn() -> Bool fails E) -> Bool fails E {
+  _priority = Priority()
+  keep_trying(500ms, attempt)
+}
+
 // Returns false if `attempt` still fails once no more memory can be expected to come free.
-fn keep_trying(pause: Duration, attempt: fn() -> Bool) -> Bool {
+fn keep_trying<E>(pause: Duration, attempt: fn() -> Bool fails E) -> Bool fails E {
   var settled = 0s
   while settled < time_to_settle and tasks.sleep(pause) is :woke {
     if attempt() { return true }

@@ -10,7 +10,7 @@ import server/config
 import server/listener
 import ./backlog { Backlog }
 import ./broker { Shared }
-import ./crowding { Senders }
+import ./crowding { Removals, Senders }
 import ./records
 import ./talk
 
@@ -28,7 +28,8 @@ fn main() {
   Options { listen: address } = cli.read<Options>("broker")
   tokens = config.tokens_from_env("EDITOR_TOKENS")
   with Shared = broker.new_shared(broker.room_for(runtime.read(:memory_limit))),
-      Senders = Backlog<net.ConnId>() {
+      Senders = Backlog<net.ConnId>(),
+      Removals = crowding.Tally() {
     has_listened = listener.serve(
       address.host,
       address.port,

@@ -2,6 +2,7 @@
 // replies, it sends the updates that are due.
 import net
 import shared_state { Tx }
+import tasks
 import server/auth_throttle
 import server/config
 import server/listener
@@ -105,7 +106,9 @@ fn Session.run(edit self, request: Request, socket: net.Conn, tokens: config.Tok
   // A result isn't begun on a crowded broker, since it takes memory until it has been read.
   claim if succeeds and request is :get(_) { crowding.is_crowded returned false }
 
-  // Anyone else who tries to change a record is told to sign in, whatever state the broker is in.
+  // Only an editor changes a record. Anyone else who tries is told to sign in, whatever state the
+  // broker is in.
+  claim before records.Records.publish(_, _, _) { old @is_editor }
   claim if not old @is_editor and request is :publish(_, _) | :delete(_) {
     fails Refusal { code: :not_an_editor, .. }
   }
@@ -169,8 +172,22 @@ fn Session.change_records(self, adds: Bool, change: pure fn(edit Broker, edit Tx
     fail Refusal { code: :not_an_editor, detail: "send `editor TOKEN` first" }
   }
 
-  if adds { check_memory() }
-  shared_state.change(Shared, change)
+  if adds {
+    check_memory()
+    shared_state.change(Shared, change)
+  } else if not try_change(change) and not crowding.retry_removal(() => try_change(change)) {
+    panic("memory is kept for a removal")
+  }
+}
+
+// Returns false if it ran out of memory. So does a panic, since shared_state reports some shortages
+// that way.
+fn try_change(change: pure fn(edit Broker, edit Tx) fails Refusal) -> Bool fails Refusal {
+  tasks.isolated(() => shared_state.change(Shared, change)) catch tasks.StopReport(_) {
+    return false
+  }
+
+  true
 }
 
 // The listener calls this whenever a connection ends, unless handle_connection returned normally.

@@ -13,6 +13,7 @@ from harness import (
     Crowd,
     broker,
     fill_memory,
+    long_names,
     publish_front_page,
     run,
     wait_for_shapes,
@@ -22,20 +23,20 @@ LONG_LIST = "list { all[400] { body } }"
 BODY = "y" * 15_000
 
 
-def wide(fields, shape=0):
-    return " ".join(f"{shape:032}{field:032}" for field in range(fields))
+def wide_request(fields):
+    return f"get front {{ latest[90] {{ body }} lead {{ {long_names(fields)} }} }}"
 
 
 # Each client subscribes to the shapes while they're empty, and sends the request when it stalls.
 STALLS = {
     "a result": ([], f"get {FRONT_BODIES}"),
-    "a wide result": ([], f"get front {{ latest[90] {{ body }} lead {{ {wide(150)} }} }}"),
-    "the widest result": ([], f"get front {{ latest[90] {{ body }} lead {{ {wide(800)} }} }}"),
+    "a wide result": ([], wide_request(150)),
+    "the widest result": ([], wide_request(800)),
     "many results": ([], "\n".join(["get s1 { body }"] * 500)),
     "a snapshot": ([], f"subscribe box {FRONT_BODIES}"),
-    "an update": (["front { all[400] { body } }"], "sync"),
-    "many updates": (["story { body }"] * 30, "sync"),
-    "updates for several edits": ([LONG_LIST] * 20, "sync"),
+    "an update": ([LONG_LIST], "sync"),
+    "many updates": (["list { first { body } }"] * 30, "sync"),
+    "updates for several edits": (["list { label all[400] { body } }"] * 20, "sync"),
 }
 
 
@@ -48,13 +49,12 @@ def subscribe_all(crowd, shapes):
 
 
 def publish_large_updates(editor):
-    """The edits go together, so a subscriber to LONG_LIST misses its first change."""
+    """The second edit follows at once, so a subscriber to `label` has two to catch up on."""
     for i in range(30):
         editor.do(f"delete r{i}")
-    links = {"all": {"links": ["story"] * 400}}
-    edits = [("list", links), ("story", {"body": BODY}), ("front", links)]
-    replies = editor.ask_all([f"publish {id} {json.dumps(fields)}" for id, fields in edits])
-    assert replies == ["ok"] * 3, replies
+    links = json.dumps({"first": {"link": "story"}, "all": {"links": ["story"] * 400}})
+    replies = editor.ask_all([f"publish list {links}", 'publish list {"label":null}'])
+    assert replies == ["ok", "ok"], replies
 
 
 def follow_until_told(page):
@@ -77,9 +77,11 @@ def a_removal_goes_through(stall, rng):
     wide_shapes, comes_early = rng.choice([0, 2, 5]), shapes or rng.choice([False, True])
     with ThreadPoolExecutor(20) as pool, broker("64M") as editor, contextlib.ExitStack() as stack:
         publish_front_page(editor)
+        editor.publish("story", {"body": BODY})
+        editor.publish("list", {"label": "Latest"})
         pages = [Client() for _ in range(10 + wide_shapes)]
         for i, page in enumerate(pages):
-            fields = wide(997, i) if i < wide_shapes else ""
+            fields = long_names(997, i) if i < wide_shapes else ""
             page.subscribe("box", f"front {{ lead {{ title {fields} }} }}")
         pages[-1].subscribe("large", LONG_LIST)
         told = [pool.submit(follow_until_told, page) for page in pages]

@@ -132,8 +132,7 @@ def pages_with_largest_shapes(shapes):
     """Each shape is as large as it can be, with long names that no other shape has."""
     pages = [Client() for _ in range(10)]
     for i in range(shapes):
-        names = " ".join(f"{i:032}{field:032}" for field in range(998))
-        pages[i // 20].subscribe(f"s{i}", f"r {{ lead {{ {names} }} }}")
+        pages[i // 20].subscribe(f"s{i}", f"r {{ lead {{ {long_names(998, i)} }} }}")
     return pages
 
 
@@ -151,6 +150,11 @@ def publish_long_list(editor, items=125):
     editor.publish("story", {"body": "x" * MAX_TEXT})
     editor.publish("list", {"all": {"links": ["story"] * items}})
     return f"list {{ all[{items}] {{ body }} }}"
+
+
+def long_names(count, shape=0):
+    """Returns fields for a shape. They're as long as they can be, and no other shape has them."""
+    return " ".join(f"{shape:032}{field:032}" for field in range(count))
 
 
 def publish_front_page(editor):

@@ -3,7 +3,16 @@
 import json
 import time
 
-from harness import FRONT_BODIES, Client, Crowd, broker, fill_memory, publish_front_page, run
+from harness import (
+    FRONT_BODIES,
+    Client,
+    Crowd,
+    broker,
+    fill_memory,
+    long_names,
+    publish_front_page,
+    run,
+)
 
 
 def pages_that_show_the_lead():
@@ -45,21 +54,28 @@ def readers_trickle():
     take_down_the_lead('publish s0 {"title":null}', trickles=True)
 
 
-def readers_stall_and_the_removal_touches_every_shape():
+def take_down_every_shape(request, seconds):
     with broker("64M") as editor:
         publish_front_page(editor)
         pages = pages_that_show_the_lead()
         for i in range(6):
-            names = " ".join(f"{i:032}{field:032}" for field in range(998))
             pages.append(Client())
-            pages[-1].subscribe("box", f"front {{ lead {{ {names} }} }}")
+            pages[-1].subscribe("box", f"front {{ lead {{ {long_names(998, i)} }} }}")
         assert Client().ask("subscribe box r { all[499] { x } }").startswith("error full")
         fill_memory(editor)
         with Crowd(450) as crowd:
-            crowd.send(f"get {FRONT_BODIES}")
-            crowd.wait(4)
+            crowd.send(request)
+            crowd.wait(seconds)
             editor.do("delete front")
             assert_told(pages, "/lead")
+
+
+def readers_stall_and_the_removal_touches_every_shape():
+    take_down_every_shape(f"get {FRONT_BODIES}", 4)
+
+
+def the_removal_comes_before_any_reader_has_fallen_behind():
+    take_down_every_shape(f"get front {{ latest[90] {{ body }} lead {{ {long_names(150)} }} }}", 0.5)
 
 
 def a_few_readers_may_stall_on_a_full_broker():
@@ -83,5 +99,6 @@ run(
     readers_stall_on_a_half_full_broker,
     readers_trickle,
     readers_stall_and_the_removal_touches_every_shape,
+    the_removal_comes_before_any_reader_has_fallen_behind,
     a_few_readers_may_stall_on_a_full_broker,
 )
