@@ -4,6 +4,7 @@ import net
 import runtime
 import shared_state
 import tasks
+import server/config
 import ./backlog { Backlog }
 import ./broker { Shared }
 
@@ -39,21 +40,28 @@ pub fn Sending.new(socket: net.ConnId) -> Sending {
 
 pub fn Sending.note_sent(self, bytes: Size) { Senders.note_sent(@socket, bytes) }
 
-// Counts the removals that have run out of memory, and are waiting to be tried again.
-pub shared port Removals = Tally { add, is_zero }
-pub type Tally { count: Int = 0 }
+pub shared port Demand = Ledger { add_removals, has_removals, set_counted, counted }
 
-pub fn Tally.new() -> Tally { Tally {} }
+pub type Ledger {
+  removals: Int = 0,       // Those that ran out of memory, and are waiting to be tried again.
+  counted_bytes: Int = 0,  // What the connections held when something was last added.
+}
 
-fn Tally.add(edit self, amount: Int) { @count += amount }
+pub fn Ledger.new() -> Ledger { Ledger {} }
 
-fn Tally.is_zero(self) -> Bool { @count == 0 }
+fn Ledger.add_removals(edit self, count: Int) { @removals += count }
+
+fn Ledger.has_removals(self) -> Bool { @removals > 0 }
+
+fn Ledger.set_counted(edit self, bytes: Int) { @counted_bytes = bytes }
+
+fn Ledger.counted(self) -> Int { @counted_bytes }
 
 // While there's one of these, the broker counts as crowded, and all other work waits for memory.
-unique type Priority {} cleanup Removals.add(-1)
+unique type Priority {} cleanup Demand.add_removals(-1)
 
 fn Priority.new() -> Priority {
-  Removals.add(1)
+  Demand.add_removals(1)
   Priority {}
 }
 
@@ -62,20 +70,34 @@ fn memory_in_use() -> Int {
   runtime.read(:memory) else runtime.read(:memory_long_lived) else 0
 }
 
-pub fn memory_of_connections() -> Int {
-  memory_in_use() - (runtime.read(:memory_long_lived) else 0)
+fn memory_of_connections() -> Int { memory_in_use() - (runtime.read(:memory_long_lived) else 0) }
+
+// Whether something may be added, if `reserved` bytes are to stay free. has_memory_for_growth only
+// counts what would outlast the connections. But a subscriber may stay for good, and a publish
+// can't use the memory that it holds.
+pub fn admit_growth(reserved: Int) -> Bool {
+  claim if result { config.has_memory_for_growth returned true }
+
+  held = memory_of_connections()
+  if not config.has_memory_for_growth(reserved + held) { return false }
+  Demand.set_counted(held)
+  true
 }
 
-// Whether the connections have taken memory that a removal may need. A large publish can take that
-// memory too. Then turning away the few who come would gain nothing, and would shut out editors.
+// Whether the connections have taken memory that a removal may need.
 pub fn is_crowded() -> Bool { would_pass(crowded_percent, 0) }
 
 fn would_pass(percent: Int, bytes: Int) -> Bool {
-  if not Removals.is_zero() { return true }
+  if Demand.has_removals() { return true }
   limit = runtime.read(:memory_limit) else return false
   needed = shared_state.read(Shared, broker => broker.memory_for_removal())
-  memory_in_use() + needed + bytes > limit / 100 * percent
-    and (not Senders.is_empty() or memory_of_connections() > limit / 100)
+  memory_in_use() + needed + bytes > limit / 100 * percent and has_crowd(limit)
+}
+
+// A large publish can fill memory too, and so can what the runtime keeps after a flood. With no
+// crowd, turning clients away would free none of that, and would shut out editors for good.
+fn has_crowd(limit: Int) -> Bool {
+  not Senders.is_empty() or memory_of_connections() > Demand.counted() + limit / 100
 }
 
 // This runs for as long as the broker does.

@@ -10,7 +10,7 @@ import server/config
 import server/listener
 import ./backlog { Backlog }
 import ./broker { Shared }
-import ./crowding { Removals, Senders }
+import ./crowding { Demand, Senders }
 import ./records
 import ./talk
 
@@ -29,7 +29,7 @@ fn main() {
   tokens = config.tokens_from_env("EDITOR_TOKENS")
   with Shared = broker.new_shared(broker.room_for(runtime.read(:memory_limit))),
       Senders = Backlog<net.ConnId>(),
-      Removals = crowding.Tally() {
+      Demand = crowding.Ledger() {
     has_listened = listener.serve(
       address.host,
       address.port,

@@ -154,13 +154,9 @@ fn check_token(socket: net.Conn, token: Str, tokens: config.Tokens) {
   }
 }
 
-// has_memory_for_growth only counts what would outlast the connections. But a subscriber may stay
-// for good, and a publish can't use the memory that it holds.
 fn check_memory(new_shape_size: Size = 0) {
   reserved = shared_state.read(Shared, broker => broker.memory_to_reserve(new_shape_size))
-  if not config.has_memory_for_growth(reserved + crowding.memory_of_connections()) {
-    fail short_of_memory()
-  }
+  if not crowding.admit_growth(reserved) { fail short_of_memory() }
 }
 
 fn short_of_memory() -> Refusal { refusal.full("the broker is short of memory") }

@@ -3,6 +3,7 @@
 import contextlib
 import json
 import random
+import resource
 import time
 from concurrent.futures import ThreadPoolExecutor
 
@@ -12,6 +13,7 @@ from harness import (
     Client,
     Crowd,
     broker,
+    busy_pages,
     fill_memory,
     long_names,
     publish_front_page,
@@ -116,4 +118,21 @@ def whatever_a_crowd_stalls_on_a_removal_goes_through(seeds=range(2)):
             a_removal_goes_through(stall, random.Random(f"{stall} {seed}"))
 
 
-run(whatever_a_crowd_stalls_on_a_removal_goes_through)
+def nobody_is_shut_out_once_a_flood_has_gone():
+    """The runtime keeps some memory for each connection that it has had, even one it refused."""
+    _, most_files = resource.getrlimit(resource.RLIMIT_NOFILE)
+    resource.setrlimit(resource.RLIMIT_NOFILE, (most_files, most_files))
+    with broker("64M") as editor:
+        publish_front_page(editor)
+        pages = busy_pages(200, 1, lambda _: "subscribe box front { lead { title } }")
+        fill_memory(editor)
+        with Crowd(3000) as crowd:
+            crowd.send(f"get {FRONT_BODIES}")
+            crowd.wait(2)
+        time.sleep(2)
+        assert first_answer_to_a_newcomer("get s1 { title }") == 'result {"title":"Rain"}'
+        for page in pages:
+            page.do("sync")
+
+
+run(whatever_a_crowd_stalls_on_a_removal_goes_through, nobody_is_shut_out_once_a_flood_has_gone)
