@@ -11,6 +11,8 @@ from harness import (
     Client,
     broker,
     fill_memory,
+    long_names,
+    new_editor,
     pages_with_largest_shapes,
     publish_long_list,
     run,
@@ -91,13 +93,21 @@ def no_message_is_too_large_to_wait_for_its_client():
 
 @contextlib.contextmanager
 def crowd_with_all_the_memory(editor):
-    """Fills the broker, and takes what's left for longer than the runtime retries a cleanup."""
-    shape = publish_long_list(editor, 499)
+    """Fills the broker, and takes what's left for longer than the runtime retries a cleanup. Only
+    editors can, since their requests don't wait for memory."""
+    crowd = [new_editor() for _ in range(480)]
     fill_memory(editor)
-    crowd = stalled_clients(480, f"get {shape}")
-    time.sleep(1)
+
+    def keep_busy(seconds):
+        for _ in range(seconds * 4):
+            for client in crowd:
+                with contextlib.suppress(ConnectionError):
+                    client.send(f"get r {{ {long_names(200)} }}")
+            time.sleep(0.25)
+
+    keep_busy(1)
     yield
-    time.sleep(6)
+    keep_busy(6)
     for client in crowd:
         client.close()
 
