@@ -120,7 +120,7 @@ pub fn cut_off_slow_readers() {
 
     while is_crowded() and Senders.take_slowest() is some(socket) {
       Net.cancel_holder(socket)
-      _ = tasks.yield_now()  // That may free enough to spare the others.
+      if tasks.sleep(0s) is not :woke { return }  // Its memory may be enough to spare the others.
     }
   }
 }

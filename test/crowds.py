@@ -34,7 +34,7 @@ STALLS = {
     "a result": ([], f"get {FRONT_BODIES}"),
     "a wide result": ([], wide_request(150)),
     "the widest result": ([], wide_request(800)),
-    "many results": ([], "\n".join(["get s1 { body }"] * 500)),
+    "many results": ([], "\n".join(["get s1 { body }"] * 5000)),
     "a snapshot": ([], f"subscribe box {FRONT_BODIES}"),
     "an update": ([LONG_LIST], "sync"),
     "many updates": (["list { first { body } }"] * 30, "sync"),
@@ -52,7 +52,7 @@ def subscribe_all(crowd, shapes):
 
 def publish_large_updates(editor):
     """The second edit follows at once, so a subscriber to `label` has two to catch up on."""
-    for i in range(30):
+    for i in range(60):
         editor.do(f"delete r{i}")
     links = json.dumps({"first": {"link": "story"}, "all": {"links": ["story"] * 400}})
     replies = editor.ask_all([f"publish list {links}", 'publish list {"label":null}'])
@@ -111,11 +111,29 @@ def a_removal_goes_through(stall, rng):
         assert first_answer_to_a_newcomer("get s1 { title }") == 'result {"title":"Rain"}'
 
 
-def whatever_a_crowd_stalls_on_a_removal_goes_through(seeds=range(2)):
-    for seed in seeds:
+def whatever_a_crowd_stalls_on_a_removal_goes_through():
+    for seed in range(2):
         for stall in STALLS:
             print(f"  {stall}, seed {seed}", flush=True)
             a_removal_goes_through(stall, random.Random(f"{stall} {seed}"))
+
+
+def no_more_are_cut_off_than_memory_calls_for():
+    """About a quarter of the crowd has to go. Each has a shape that ends with it."""
+    with broker("64M") as editor:
+        editor.publish("story", {"body": BODY})
+        pages = [Client(receive_buffer=4096) for _ in range(480)]
+        for i, page in enumerate(pages):
+            page.subscribe("large", LONG_LIST)
+            page.subscribe("own", f"page{i} {{ title }}")
+        time.sleep(2)  # The runtime reclaims what those requests took.
+        fill_memory(editor)
+        publish_large_updates(editor)
+        time.sleep(4)
+        left = editor.query("stats")["shapes"] - 1
+        assert 200 < left < 480, left
+        for page in pages:
+            page.close()
 
 
 def nobody_is_shut_out_once_a_flood_has_gone():
@@ -135,4 +153,8 @@ def nobody_is_shut_out_once_a_flood_has_gone():
             page.do("sync")
 
 
-run(whatever_a_crowd_stalls_on_a_removal_goes_through, nobody_is_shut_out_once_a_flood_has_gone)
+run(
+    whatever_a_crowd_stalls_on_a_removal_goes_through,
+    no_more_are_cut_off_than_memory_calls_for,
+    nobody_is_shut_out_once_a_flood_has_gone,
+)
