@@ -18,7 +18,7 @@ None.
 - Anyone who can connect may read any record, so don't publish a story that's still secret.
 - Quotas are for each connection. There's no limit for each address, and no token for subscribers, since the port is on a private network. So for as long as it stays connected, one client can:
   - take all of the room for new shapes, with ten connections, or with one under a limit of 200 MB
-  - take every connection, so that no editor can sign in (512 of them at 64 MB, or about 250 more once it's full)
+  - take every connection, so that no editor can sign in (512 of them at 64 MB, or about 235 more once it's full)
   - take the memory, so that publishes are refused (240 connections with 256 subscriptions each at 64 MB, or 900 at 256 MB)
 - A record is only its fields. A link to one that was deleted or never published gives an object of nulls, which fills in when it's published.
 - Links may form cycles, and a list may link to a record twice. A shape only goes as deep as it's written.

@@ -75,7 +75,8 @@ def readers_stall_and_the_removal_touches_every_shape():
 
 
 def the_removal_comes_before_any_reader_has_fallen_behind():
-    take_down_every_shape(f"get front {{ latest[90] {{ body }} lead {{ {long_names(150)} }} }}", 0.5)
+    shape = f"front {{ latest[90] {{ body }} lead {{ {long_names(150)} }} }}"
+    take_down_every_shape(f"get {shape}", 0.5)
 
 
 def a_few_readers_may_stall_on_a_full_broker():
