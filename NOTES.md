@@ -4,14 +4,16 @@
 None.
 
 ## Rules that must always hold
-1. If I apply my updates in order, I have what evaluating my shape afresh would give.
+1. If I apply my updates in order, I have what evaluating my shape afresh would give, and no list passes its count even partway through a patch.
 2. Once a link has moved, edits to its old target don't reach me through it, and edits to its new target do.
 3. I'm only sent paths that changed, and nothing when my result is the same.
 4. My result never outgrows the size limit. A shape that could is refused before it starts, and no other is refused for its size.
 5. Components that ask for the same shape share one evaluation, and none is disturbed when another leaves or stalls.
 6. Only an editor changes a record, and a publish happens whole or not at all.
-7. However many clients stall, a signed-in editor's removal gets `ok` the first time.
+7. However many clients stall, a signed-in editor's removal gets `ok` the first time, even if it brings another story into view.
 8. If I read my updates as they come, I'm never cut off because others stall, and I'm told of that removal.
+9. In a list with `@id`, a story that stays in view is never sent again. I'm sent only its moves, and what changed in it.
+10. However editors race, an insert or a remove never reorders the other links, or loses any but those that `keep` drops. Sending it twice in a row is the same as once.
 
 ## Other rules
 - Records are only in memory. The newsroom's own system keeps the stories, and publishes them again after a restart.
@@ -24,10 +26,13 @@ None.
 - Links may form cycles, and a list may link to a record twice. A shape only goes as deep as it's written.
 - An object's members are sorted by name, whatever order the shape gave. Shapes that differ only in that order, or in spaces and commas, are identical.
 - A shape can't select one field twice in the same braces, have empty braces, or ask for a list of 0.
-- A list that grows or shrinks is replaced whole. Otherwise it's compared position by position, so a link that moves to a look-alike record sends nothing.
+- A list whose items don't select `@id` is replaced whole when it grows or shrinks, along with any lists inside it. Otherwise it's compared position by position, so a link that moves to a look-alike record sends nothing.
+- `@id` is a word like any other name, so `title@id` is malformed, and so is selecting it twice.
+- An insert at or past its `keep` takes the old links to that id out, and then drops the new one too.
+- If several fields of a publish would be refused for what the record holds, the first of them gives the error.
 - Numbers are passed on as they were written, so changing `1` to `1.0` is a change.
 - Updates that are due together go out in the order of subscribing, and show the records at one moment.
-- A full broker still accepts a subscription to a shape that's already open. When it's short of memory it refuses all new subscriptions, and publishes that set a value, but not removals. A request that's malformed, reuses a name or needs an editor still gets that error, and not `full`.
+- A full broker still accepts a subscription to a shape that's already open. When it's short of memory it refuses all new subscriptions, and publishes that set a value, but not removals. A request that's malformed, reuses a name or needs an editor still gets that error, and not `full`. One that's only wrong for what the record holds, such as an insert into a string, gets `full`.
 - Memory counts as short when the records, shapes and connections together take 70% of the limit, less 2,500 bytes for each value that the open shapes could hold. That's kept free for a publish that changes all of them, and is at most about a quarter of the limit. So with as many shapes as it can hold, a broker under 2 GB has room for about 40% fewer records.
 - The broker is crowded when all memory in use takes 75% of the limit, less 1,250 bytes for each of those values. That only counts while some output is waiting, or the connections hold 1% of the limit more than they did when something was last added. Updates and requests wait from 80%, until 5 seconds after any output last waited.
 - A removal that runs out of memory is tried again twice a second, and the broker is crowded until it's done. If it still fails 5 seconds after any output last waited, its connection is reset.
@@ -37,4 +42,4 @@ None.
 - When a connection ends, its shapes close one at a time. If there's no memory even for that, they keep their room until there is.
 - An editor or a subscriber may be silent indefinitely, and anyone else for a minute. A request has 30 seconds to arrive, and a client that reads nothing for a minute while output waits is dropped, or sooner if the broker is crowded.
 - Closing the sending side of a connection ends its subscriptions. A blank line isn't a command, so it closes the connection.
-- A publish that gets no reply may or may not have happened, though never in part. Sending it again sets the same values.
+- A publish that gets no reply may or may not have happened, though never in part. Sending it again is the same as sending it once, if no other publish came between.
