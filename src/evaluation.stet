@@ -1,16 +1,22 @@
 // Evaluates a shape against the records, and notes which fields it reached on the way.
 import ./records { Address, Id, Records, Value }
-import ./shapes { Query, Shape, worst_size }
+import ./shapes { Field, Query, Shape, worst_size }
 import ./trees { Tree, size_of }
+
+// What a field's shape is applied to. For `@id` that's the record itself, whatever it holds.
+fn value_for(records: Records, id: Id, field: Field) -> Value {
+  if field.shape is :id { :link(id) } else { records.get(id, field.name) }
+}
 
 // What a shape means. A value that's missing, or isn't of the kind that the shape asks for, is
 // null.
 pub spec fn meaning(records: Records, value: Value, shape: Shape) -> Tree {
   match shape {
     :scalar => if value is :scalar(scalar) { :scalar(scalar) } else { :null }
+    :id => if value is :link(id) { :id(id) } else { :null }
     :record(fields) => {
       :link(id) = value else return :null
-      :branch(fields.map(field => meaning(records, records.get(id, field.name), field.shape)))
+      :branch(fields.map(field => meaning(records, value_for(records, id, field), field.shape)))
     }
     :list(count, item) => {
       :links(ids) = value else return :null
@@ -35,8 +41,8 @@ proof fn meanings_by_item(records: Records, ids: [Id], item: Shape) {
 pub spec fn reaches(records: Records, value: Value, shape: Shape, address: Address) -> Bool {
   match (shape, value) {
     (:record(fields), :link(id)) => any field in fields {
-      (address.id == id and address.name == field.name)
-        or reaches(records, records.get(id, field.name), field.shape, address)
+      (field.shape is not :id and address.id == id and address.name == field.name)
+        or reaches(records, value_for(records, id, field), field.shape, address)
     }
     (:list(count, item), :links(ids)) => any id in ids[..min(count, ids.size)] {
       reaches(records, :link(id), item, address)
@@ -72,9 +78,10 @@ fn follow(records: Records, value: Value, shape: Shape, edit reached: Set<Addres
   var children = List<Tree>()
   match (shape, value) {
     (:scalar, :scalar(scalar)) => return :scalar(scalar)
+    (:id, :link(id)) => return :id(id)
     (:record(fields), :link(id)) => for field in fields {
-      reached.add(Address { id, name: field.name })
-      children.push(follow(records, records.get(id, field.name), field.shape, edit reached))
+      if field.shape is not :id { reached.add(Address { id, name: field.name }) }
+      children.push(follow(records, value_for(records, id, field), field.shape, edit reached))
     }
     (:list(count, item), :links(ids)) => for id in ids.first_items(count) {
       children.push(follow(records, :link(id), item, edit reached))
@@ -91,10 +98,10 @@ proof fn stays_within_worst_size(records: Records, value: Value, shape: Shape) {
   match (shape, value) {
     (:record(fields), :link(id)) => {
       prove every field in fields {
-        size_of(meaning(records, records.get(id, field.name), field.shape))
+        size_of(meaning(records, value_for(records, id, field), field.shape))
           <= worst_size(field.shape)
       } by {
-        stays_within_worst_size(records, records.get(id, field.name), field.shape)
+        stays_within_worst_size(records, value_for(records, id, field), field.shape)
       }
     }
     (:list(_, item), :links(ids)) => {
@@ -125,13 +132,13 @@ pub proof fn only_reached_fields_matter(
   match (shape, value) {
     (:record(fields), :link(id)) => {
       prove every field in fields {
-        reaches(before, value, shape, Address { id, name: field.name })
+        field.shape is :id or reaches(before, value, shape, Address { id, name: field.name })
       }
 
       prove every field in fields {
-        looks_the_same(before, after, before.get(id, field.name), field.shape)
+        looks_the_same(before, after, value_for(before, id, field), field.shape)
       } by {
-        only_reached_fields_matter(before, after, before.get(id, field.name), field.shape)
+        only_reached_fields_matter(before, after, value_for(before, id, field), field.shape)
       }
     }
     (:list(count, item), :links(ids)) => {

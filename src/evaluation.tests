@@ -39,3 +39,10 @@ test "a cycle is followed only as deep as the shape goes" {
   expect found.tree == :branch([:branch([:branch([:scalar(Frozen.of("1"))])])])
   expect found.reached.size == 2
 }
+
+test "`@id` reaches no field, not even one named id" {
+  record = `r {"id":1,"next":{"link":"gone"}}`
+  expect evaluated([record], `r { @id next { @id } }`).tree
+    == :branch([:id("r"), :branch([:id("gone")])])
+  expect reached([record], `r { @id next { @id } }`) == "r.next"
+}

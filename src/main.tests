@@ -123,6 +123,44 @@ test "updates go out in the order of subscribing, whoever has unsubscribed" {
   })
 }
 
+// Five stories, and a front page that lists the first four.
+fn publish_stories() {
+  for at, title in ["A", "B", "C", "D", "E"] { publish(["s{at + 1} \{\"title\":\"{title}\"}"]) }
+  publish([`front {"lead":{"link":"s1"},"latest":{"links":["s1","s2","s3","s4"]}}`])
+}
+
+const latest_box = `box front { latest[3] { title @id } }`
+
+test "any braces may select the record's id" {
+  with_server(() => {
+    publish_stories()
+    expect send("editor", "subscribe {latest_box}")
+      == `snapshot box {"latest":[{"@id":"s1","title":"A"},{"@id":"s2","title":"B"},`
+        + `{"@id":"s3","title":"C"}]}`
+    expect stats().watched_fields == 4
+
+    expect send("editor", `get nobody { title @id }`) == `result {"@id":"nobody","title":null}`
+    expect send("editor", `get front { latest[499] { @id } }`)
+      == `result {"latest":[{"@id":"s1"},{"@id":"s2"},{"@id":"s3"},{"@id":"s4"}]}`
+    expect send("editor", `get front { @id latest[499] { @id } }`).starts_with("error too_large")
+    for line in [`get s1 { @title }`, `get s1 { @id { title } }`, `publish s1 {"@id":"x"}`] {
+      expect send("editor", line).starts_with("error malformed")
+    }
+  })
+}
+
+test "a single link's id is replaced when it moves, and stays when its record is deleted" {
+  with_server(() => {
+    publish_stories()
+    _ = send("page", `subscribe box front { lead { @id title } }`)
+    expect send("editor", "delete s1") == "ok"
+    expect receive("page") == update("box", "/lead/title", "null")
+
+    publish([`front {"lead":{"link":"s9"}}`])
+    expect receive("page") == update("box", "/lead/@id", `"s9"`)
+  })
+}
+
 test "a shape that could be too large is refused, though it's empty now" {
   with_server(() => {
     expect send("page", `subscribe box r { a[40] { b[40] { x } } }`)

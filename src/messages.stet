@@ -53,11 +53,12 @@ fn write_tree<E>(edit out: Text, send: fn(Str) fails E, shape: Shape, tree: Tree
   match (shape, tree) {
     (_, :null) => out.add("null")
     (_, :scalar(text)) => out.add(text.value)
+    (_, :id(id)) => out.add("\"{id}\"")
     (:record(fields), :branch(children)) => {
       out.push('{')
       for at, field in fields {
         if at > 0 { out.push(',') }
-        out.add("\"{field.name}\":")
+        out.add("\"{field.label()}\":")
         write_tree(edit out, send, field.shape, children[at])
       }
 
@@ -72,7 +73,7 @@ fn write_tree<E>(edit out: Text, send: fn(Str) fails E, shape: Shape, tree: Tree
 
       out.push(']')
     }
-    (:scalar, :branch(_)) => panic("a tree comes from evaluating its shape")
+    (:scalar | :id, :branch(_)) => panic("a tree comes from evaluating its shape")
   }
 }
 
@@ -97,13 +98,13 @@ fn write_path(edit out: Text, shape: Shape, path: [Size]) -> read Shape {
   at = path.first() else return shape
   match shape {
     :record(fields) => {
-      out.add("/{fields[at].name}")
+      out.add("/{fields[at].label()}")
       write_path(edit out, fields[at].shape, path[1..])
     }
     :list(_, item) => {
       out.add("/{at}")
       write_path(edit out, item, path[1..])
     }
-    :scalar => panic("a path comes from a result of its shape")
+    :scalar | :id => panic("a path comes from a result of its shape")
   }
 }

@@ -36,6 +36,7 @@ fn random_picks(edit rng: Rng, depth: Int) -> List<Pick> {
     picks.push(Pick { name, count, fields })
   }
 
+  if rng.below(2) == 0 { picks.push(Pick { name: "@id" }) }
   picks
 }
 

@@ -7,6 +7,7 @@ pub const max_fields = 256
 pub const max_id_size = 128
 pub const max_name_size = 64
 
+// None of these needs an escape in a JSON string.
 pub const id_bytes = ascii_set_where(c => c.is_letter() or c.is_digit() or "_-.:/".has(c))
 
 // None of these needs an escape in a JSON string or a JSON Pointer.

@@ -68,6 +68,7 @@ pub fn Published.result(self, id: Text, picks: [Pick]) -> Tree {
 }
 
 fn Published.value(self, id: Text, pick: Pick) -> Tree {
+  if pick.name == "@id" { return json.from_text(id) }
   value = @fields.get((id, pick.name)) else return :null
   if pick.fields.is_empty() {
     return if value is :object(_) { :null } else { value }

@@ -2,7 +2,7 @@
 //
 //     query     = id selection
 //     selection = "{" field+ "}"
-//     field     = name | name selection | name "[" count "]" selection
+//     field     = "@id" | name | name selection | name "[" count "]" selection
 //
 // Commas between fields are optional. Fields are sorted by name, so two ways of writing one shape
 // give equal queries, and those share their work.
@@ -14,6 +14,9 @@ import ./shapes { Count, Field, Query, Shape }
 pub const max_nesting = 32
 
 const digits = ascii_set("0123456789")
+
+// `@` is part of a word, so that `title@id` isn't taken for two fields.
+const label_bytes = ascii_set_where(c => records.name_bytes.has(c) or c == '@')
 
 pub fn parse(text: Str) -> Query fails Refusal {
   (root, shape) = parse_whole(text) catch e {
@@ -45,31 +48,35 @@ fn parse_selection(edit input: Scanner) -> Shape {
   max_depth max_nesting
 
   input.expect_token("\{")
-  var fields = List<Field>(), names = Set<Name>()
+  var fields = List<Field>(), labels = Set<Text>()
   loop {
-    name = parse_name(edit input)
-    if not names.add(name) { fail input.error("{name} is selected twice") }
+    label = input.eat_word(label_bytes)
+    if not labels.add(label) { fail input.error("{label} is selected twice") }
 
-    shape: Shape = if input.eat_token("[") {
-      count = parse_count(edit input)
-      input.expect_token("]")
-      :list(count, parse_selection(edit input))
-    } else if input.skip_to_token() == '{' {
-      parse_selection(edit input)
-    } else {
-      :scalar
-    }
-
-    fields.push(Field { name, shape })
+    fields.push(
+      if label == shapes.id_label { shapes.id_field } else { parse_field(edit input, label) }
+    )
     _ = input.eat_token(",")
     if input.eat_token("}") { break }
   }
 
-  :record(fields.sorted_by(field => field.name[..]))
+  :record(fields.sorted_by(field => field.label()))
 }
 
-fn parse_name(edit input: Scanner) -> Name {
-  Name.of(input.eat_word(records.name_bytes)) else fail input.error("expected a field's name")
+// Reads what follows a field's name.
+fn parse_field(edit input: Scanner, label: Str) -> Field {
+  name = Name.of(label) else fail input.error("expected a field's name")
+  shape: Shape = if input.eat_token("[") {
+    count = parse_count(edit input)
+    input.expect_token("]")
+    :list(count, parse_selection(edit input))
+  } else if input.skip_to_token() == '{' {
+    parse_selection(edit input)
+  } else {
+    :scalar
+  }
+
+  Field { name, shape }
 }
 
 fn parse_count(edit input: Scanner) -> Count {

@@ -22,6 +22,13 @@ test "spaces, commas and the order of fields make no difference" {
   expect parse(`r{b[2]{y,x},a,}`) == parse(` r { a  b [ 02 ] { x y } } `)
 }
 
+test "`@id` has size 1, and sorts with the names by ASCII" {
+  query = parse(`r { id _ Z @id 9 - }`)
+  :record(fields) = query.shape else panic("a shape starts at a record")
+  expect fields.map(field => field.label()) == ["-", "9", "@id", "Z", "_", "id"]
+  expect query.size == 7
+}
+
 test "a root, a name or a count does" {
   expect parse(`r { a[2] { x } }`)
     != parse(each(`s { a[2] { x } }`, `r { a[2] { X } }`, `r { a[3] { x } }`, `r { a { x } }`))
@@ -47,6 +54,15 @@ test "anything outside the grammar is refused" {
     `r { a[-1] { x } }`,
     `r { a.b }`,
     `r { é }`,
+    `r { @ }`,
+    `r { @ id }`,
+    `r { @ID }`,
+    `r { @idx }`,
+    `r { @title }`,
+    `r { title@id }`,
+    `r { @id @id }`,
+    `r { @id { x } }`,
+    `r { @id[2] { x } }`,
   )
   expect parse(text) fails Refusal { code: :malformed, .. }
 }

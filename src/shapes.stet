@@ -8,17 +8,27 @@ pub type Count = Int where it >= 1
 
 pub type Shape =
   | scalar               // title
+  | id                   // @id
   | record(List<Field>)  // author { name }
   | list(Count, Shape)   // related[3] { title }
 
 pub data Field { name: Name, shape: Shape }
+
+// The record's own id, which has nothing to do with a field that was published as `id`.
+pub const id_field = Field { name: "id", shape: :id }
+pub const id_label = "@id"
+
+// How the field is written, in a shape and in its result.
+pub fn Field.label(self) -> Str {
+  if @shape is :id { id_label } else { @name }
+}
 
 // The size of the shape's result when every link is set and every list is full.
 pub spec fn worst_size(shape: Shape) -> Int {
   claim result >= 1
 
   match shape {
-    :scalar => 1
+    :scalar | :id => 1
     :record(fields) => 1 + fields.sum(field => worst_size(field.shape))
     :list(count, item) => 1 + count * worst_size(item)
   }
@@ -32,7 +42,7 @@ fn size_within_limit(shape: Shape) -> Size? {
 
   var size = 1
   match shape {
-    :scalar => {}
+    :scalar | :id => {}
     :record(fields) => for field in fields { size += try size_within_limit(field.shape) }
     :list(count, _) if count > max_size => return none
     :list(count, item) => size += count * try size_within_limit(item)

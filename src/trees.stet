@@ -1,8 +1,8 @@
 // The result of evaluating a shape.
-import ./records { Scalar }
+import ./records { Id, Scalar }
 
 // A branch is an object or a list. Its shape says which, and has the names of an object's members.
-pub type Tree = null | scalar(Scalar) | branch(List<Tree>)
+pub type Tree = null | scalar(Scalar) | id(Id) | branch(List<Tree>)
 
 // The number of JSON values in the tree.
 pub spec fn size_of(tree: Tree) -> Int {
