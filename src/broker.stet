@@ -107,7 +107,7 @@ pub fn Broker.publish(edit self, edit tx: Tx, id: Id, edits: Edits) {
   }
 
   claim if fails {
-    identical(self, old self) and @catalog.records.would_overfill(id, edits)
+    identical(self, old self) and @catalog.records.cannot_take(id, edits)
   }
 
   claim if records.only_removes(edits) { succeeds }

@@ -121,7 +121,7 @@ pub fn Catalog.publish(edit self, id: Id, edits: Edits) -> List<ViewId> {
   claim if (old self).is_up_to_date() { @is_up_to_date() }
   claim if succeeds { @records.is_after_edits(old @records, id, edits) }
   claim if fails {
-    identical(self, old self) and @records.would_overfill(id, edits)
+    identical(self, old self) and @records.cannot_take(id, edits)
   }
 
   claim if records.only_removes(edits) { succeeds }

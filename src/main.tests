@@ -161,6 +161,35 @@ test "a single link's id is replaced when it moves, and stays when its record is
   })
 }
 
+test "an insert is held to the limit on links, unless it keeps fewer" {
+  with_server(() => {
+    publish(["wire \{\"all\":\{\"links\":{json.encode(List.filled_by(1_000, i => "w{i}"))}}}"])
+    expect send("editor", `publish wire {"all":{"insert":"new","at":0}}`)
+      == "error too_large all: a list can have at most 1000 links"
+
+    publish([
+      `wire {"all":{"insert":"w999","at":0}}`,
+      `wire {"all":{"insert":"new","at":1,"keep":3}}`,
+    ])
+    expect send("editor", `get wire { all[9] { @id } }`)
+      == `result {"all":[{"@id":"w999"},{"@id":"new"},{"@id":"w0"}]}`
+  })
+}
+
+test "when memory is short, a publish of only removes and nulls goes ahead, and an insert doesn't" {
+  with_server(() => {
+    publish_stories()
+    runtime.simulate_memory_shortage(true)
+    for fields in [`{"latest":{"insert":"s5","at":0}}`, `{"latest":{"remove":"s2"},"lead":1}`] {
+      expect send("editor", "publish front {fields}") == "error full the broker is short of memory"
+    }
+
+    publish([`front {"latest":{"remove":"s1"},"lead":null}`])
+    expect send("editor", `get front { latest[1] { @id } lead { @id } }`)
+      == `result {"latest":[{"@id":"s2"}],"lead":null}`
+  })
+}
+
 test "a shape that could be too large is refused, though it's empty now" {
   with_server(() => {
     expect send("page", `subscribe box r { a[40] { b[40] { x } } }`)
@@ -429,6 +458,8 @@ test "a request that's wrong in itself is told so, even when memory is short" {
       `publish r {"x":1}`,
       `publish r {"x":null}`,
       `publish r {"x":[]}`,
+      `publish r {"x":{"insert":"s"}}`,
+      `publish r {"x":{"remove":"s"}}`,
       "delete r",
       `subscribe box r { y }`,
       `subscribe other r { a[40] { b[40] { x } } }`,

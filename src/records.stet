@@ -1,6 +1,7 @@
 // The records that editors publish. A record is just its fields, so one that was never published
 // reads the same as one whose fields are all null.
 import shared_state { Table, Visitor }
+import ./editing { Edit }
 import ./refusal
 
 pub const max_fields = 256
@@ -24,8 +25,8 @@ pub type Value = null | scalar(Scalar) | link(Id) | links(Frozen<List<Id>>)
 // One field of one record.
 pub data Address { id: Id, name: Name }
 
-// The new values of some of a record's fields. Null removes a field.
-pub type Edits = Map<Name, Value>
+// What a publish does to some of a record's fields.
+pub type Edits = Map<Name, Edit>
 
 pub type Records { rows: Table<Id, Map<Name, Value>> = Table() }
   // No record is over the limit, and what has been removed takes no room.
@@ -59,12 +60,11 @@ pub spec fn Records.has_same_fields(self, other: Records) -> Bool {
 // The named fields have their new values, and no other field of any record has changed.
 pub spec fn Records.is_after_edits(self, before: Records, id: Id, edits: Edits) -> Bool {
   every address: Address {
-    @at(address)
-      == if address.id == id and edits.get(address.name) is some(value) {
-        value
-      } else {
-        before.at(address)
-      }
+    if address.id == id and edits.get(address.name) is some(change) {
+      change.turns(before.at(address), @at(address))
+    } else {
+      @at(address) == before.at(address)
+    }
   }
 }
 
@@ -75,21 +75,31 @@ pub spec fn Records.is_after_delete(self, before: Records, id: Id) -> Bool {
   }
 }
 
+// The only reasons to refuse a publish for what its record holds.
+pub spec fn Records.cannot_take(self, id: Id, edits: Edits) -> Bool {
+  @would_overfill(id, edits) or any name, change in edits { change.is_refused_for(@get(id, name)) }
+}
+
 // Whether the edits would leave the record with more fields than it may have.
-pub spec fn Records.would_overfill(self, id: Id, edits: Edits) -> Bool {
+spec fn Records.would_overfill(self, id: Id, edits: Edits) -> Bool {
   any fields: Map<Name, Value> {
     fields.size > max_fields
-      and every name, _ in fields { (edits.get(name) else @get(id, name)) is not :null }
+      and every name, value in fields { value is not :null and @would_hold(id, edits, name, value) }
   }
 }
 
+spec fn Records.would_hold(self, id: Id, edits: Edits, name: Name, value: Value) -> Bool {
+  change = edits.get(name) else return value == @get(id, name)
+  change.turns(@get(id, name), value)
+}
+
 pub spec fn only_removes(edits: Edits) -> Bool {
-  every _, value in edits { value is :null }
+  every _, change in edits { change is :set(:null) | :remove(_) }
 }
 
 // Makes all of the edits or none, and returns the fields whose values changed.
 pub fn Records.publish(edit self, id: Id, edits: Edits) -> List<Address> {
-  claim if fails { identical(self, old self) and @would_overfill(id, edits) }
+  claim if fails { identical(self, old self) and @cannot_take(id, edits) }
   claim if only_removes(edits) { succeeds }
 
   claim if succeeds { @is_after_edits(old self, id, edits) }
@@ -100,10 +110,10 @@ pub fn Records.publish(edit self, id: Id, edits: Edits) -> List<Address> {
   }
 
   var fields = @rows.get(id) else Map<Name, Value>(), changed = List<Address>()
-  for name, value in edits {
+  for name, change in edits {
     invariant every each: Name {
-      (fields.get(each) else :null)
-        == if not _rest.has(each) and edits.get(each) is some(new) { new } else { @get(id, each) }
+      now = fields.get(each) else :null
+      if _rest.has(each) { now == @get(id, each) } else { @would_hold(id, edits, each, now) }
     }
 
     invariant every address: Address {
@@ -114,7 +124,9 @@ pub fn Records.publish(edit self, id: Id, edits: Edits) -> List<Address> {
     invariant every _, each in fields { each is not :null }
     invariant if only_removes(edits) { fields.size <= max_fields }
 
-    if value == @get(id, name) { continue }
+    before = @get(id, name)
+    value = change.apply(before) catch e { fail e.in_field(name) }
+    if value == before { continue }
     if value is :null { fields.swap_remove(name) } else { fields[name] = value }
     changed.push(Address { id, name })
   }
@@ -130,9 +142,9 @@ pub fn Records.publish(edit self, id: Id, edits: Edits) -> List<Address> {
 
 // Returns the edits that would leave the record with no fields.
 pub fn Records.edits_to_delete(self, id: Id) -> Edits {
-  claim only_removes(result)
+  claim every _, change in result { change is :set(:null) }
   claim every name: Name { result.has(name) == (@get(id, name) is not :null) }
 
   fields = @rows.get(id) else return Map()
-  Map.of(fields.keys(), name => (name, Value.null))
+  Map.of(fields.keys(), name => (name, Edit.set(:null)))
 }

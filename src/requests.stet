@@ -1,5 +1,6 @@
 // Parses a client's line into a request.
 import json
+import ./editing { Edit, Length, Position, max_links }
 import ./records { Edits, Id, Name, Value }
 import ./refusal { Refusal }
 import ./selection
@@ -7,7 +8,6 @@ import ./shapes { Query }
 
 pub const max_line_size = 256 << 10
 pub const max_scalar_size = 16 << 10
-pub const max_links = 1_000
 
 pub type Request =
   | sign_in(token: Text)
@@ -64,15 +64,50 @@ fn parse_edits(text: Str) -> Edits {
   document = json.parse(text) catch e { fail refusal.malformed("the fields aren't JSON: {e}") }
   members = document.root().as_object() else fail refusal.malformed("the fields aren't an object")
 
-  var edits = Map<Name, Value>()
+  var edits = Map<Name, Edit>()
   for member in members {
     name = parse_name(member.name)
-    edits[name] = parse_value(member.value) catch e {
-      fail Refusal { ..e, detail: "{name}: {e.detail}" }
-    }
+    edits[name] = parse_edit(member.value) catch e { fail e.in_field(name) }
   }
 
   edits
+}
+
+fn parse_edit(node: json.Node) -> Edit {
+  members = node.as_object() else return :set(parse_value(node))
+  if node.at("insert").as_text() is some(id) { return parse_insert(parse_id(id), members) }
+  if members.count() == 1 and node.at("remove").as_text() is some(id) {
+    return :remove(parse_id(id))
+  }
+
+  :set(parse_value(node))
+}
+
+// Reads {"insert": ID, "at": N}, which may also have "keep": K.
+fn parse_insert(id: Id, members: json.Members) -> Edit {
+  var at: Position? = none, keep: Length? = none
+  for member in members {
+    match (member.name, plain_digits(member.value)) {
+      ("insert", _) => {}
+      ("at", some(number)) => at = Position.of(number) else fail not_an_insert()
+      ("keep", some(number)) => keep = Length.of(number) else fail not_an_insert()
+      else => fail not_an_insert()
+    }
+  }
+
+  :insert(id, at else fail not_an_insert(), keep)
+}
+
+// A sign, a fraction or an exponent gives none.
+fn plain_digits(node: json.Node) -> Int? {
+  :number(text) = node.value() else return none
+  if text.starts_with("-") { none } else { text.to_int() }
+}
+
+fn not_an_insert() -> Refusal {
+  refusal.malformed(
+    "an insert has an `at` of 0 to {max_links}, and may have a `keep` of 1 to {max_links}"
+  )
 }
 
 fn parse_value(node: json.Node) -> Value {
@@ -97,10 +132,7 @@ fn parse_scalar(node: json.Node) -> Value {
 fn parse_links(node: json.Node) -> Value {
   if node.at("link").as_text() is some(id) { return :link(parse_id(id)) }
   items = node.at("links").as_list() else fail not_a_value()
-  if items.count() > max_links {
-    fail refusal.too_large("a list can have at most {max_links} links")
-  }
-
+  if items.count() > max_links { fail editing.too_many_links() }
   :links(Frozen.of(items.map(item => parse_id(item.as_text() else fail not_a_value()))))
 }
 

@@ -1,6 +1,11 @@
-fn published(value: Str) -> Value {
+fn edit_for(value: Str) -> Edit {
   :publish(_, edits) = parse("publish s \{\"f\": {value}}") else panic("it's a publish")
   edits["f"]
+}
+
+fn published(text: Str) -> Value {
+  :set(value) = edit_for(text) else panic("it sets a value")
+  value
 }
 
 fn links_to(count: Int) -> Text { "\{\"links\":{json.encode(List.filled(count, "s"))}}" }
@@ -28,6 +33,42 @@ test "anything else isn't a value" {
     `{"link": "a", "links": []}`,
   )
   expect published(value) fails Refusal { code: :malformed, .. }
+}
+
+test edit_for {
+  `{"insert":"x","at":0}`                => :insert("x", 0, none)
+  `{"keep":1,"at":1000,"insert":"x"}`    => :insert("x", 1_000, 1)
+  `{"at": 7, "insert":"x", "keep":1000}` => :insert("x", 7, 1_000)
+  `{"remove":"x"}`                       => :remove("x")
+}
+
+test "any other insert or remove is malformed" {
+  value = each(
+    `{"insert":"x"}`,
+    `{"insert":"x","keep":1}`,
+    `{"insert":"x","at":1001}`,
+    `{"insert":"x","at":18446744073709551616}`,
+    `{"insert":"x","at":-1}`,
+    `{"insert":"x","at":-0}`,
+    `{"insert":"x","at":01}`,
+    `{"insert":"x","at":1.0}`,
+    `{"insert":"x","at":1e0}`,
+    `{"insert":"x","at":"1"}`,
+    `{"insert":"x","at":0,"at":0}`,
+    `{"insert":"x","at":0,"keep":0}`,
+    `{"insert":"x","at":0,"keep":1001}`,
+    `{"insert":"x","at":0,"keep":null}`,
+    `{"insert":"x","at":0,"link":"x"}`,
+    `{"insert":"x","at":0,"remove":"y"}`,
+    `{"insert":"a b","at":0}`,
+    `{"insert":1,"at":0}`,
+    `{"at":0}`,
+    `{"remove":"x","at":0}`,
+    `{"remove":""}`,
+    `{"remove":null}`,
+    `{"remove":["x"]}`,
+  )
+  expect edit_for(value) fails Refusal { code: :malformed, .. }
 }
 
 test "a publish needs an id and an object with distinct names" {

@@ -119,7 +119,7 @@ fn Session.run(edit self, request: Request, socket: net.Conn, tokens: config.Tok
       @is_editor = true
     }
     :publish(id, edits) => {
-      adds = edits.any((_, value) => value is not :null)
+      adds = edits.any((_, change) => not change.is_removal())
       @change_records(adds, (broker, tx) => broker.publish(edit tx, id, edits))
     }
     :delete(id) => @change_records(adds: false, (broker, tx) => broker.delete(edit tx, id))

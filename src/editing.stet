@@ -1,0 +1,101 @@
+// What a publish does to one field: it sets the whole value, or edits one link of a list.
+import ./records { Id, Value }
+import ./refusal { Refusal }
+
+pub const max_links = 1_000
+
+pub type Position = Int where 0 <= it <= max_links
+pub type Length = Int where 1 <= it <= max_links
+
+pub type Edit =
+  | set(Value)  // Null removes the field.
+  | insert(Id, at: Position, keep: Length?)
+  | remove(Id)
+
+// A removal adds nothing to its record, so it goes ahead however full the broker is.
+pub fn Edit.is_removal(self) -> Bool { self is :set(:null) | :remove(_) }
+
+// Returns the field's new value.
+pub fn Edit.apply(self, value: Value) -> Value fails Refusal {
+  claim if succeeds { @turns(value, result) }
+  claim fails == @is_refused_for(value)
+  claim if self is :insert(_, _, _) and value is :scalar(_) | :link(_) {
+    fails Refusal { code: :not_a_list, .. }
+  }
+
+  match (self, value) {
+    (:set(new), _) => new
+    (:insert(id, at, keep), :null) => insert([], id, at, keep)
+    (:insert(id, at, keep), :links(ids)) => insert(ids.value, id, at, keep)
+    (:insert(_, _, _), :scalar(_) | :link(_)) => {
+      fail Refusal { code: :not_a_list, detail: "a link can only be inserted into a list" }
+    }
+    (:remove(id), :links(ids)) if ids.has(id) => :links(Frozen.of(ids.filter(each => each != id)))
+    (:remove(id), :link(target)) if target == id => :null
+    (:remove(_), _) => value
+  }
+}
+
+fn insert(ids: [Id], id: Id, at: Position, keep: Length?) -> Value {
+  var links = ids.filter(each => each != id)
+  links.insert(min(at, links.size), id)
+  if keep is some(count) { links.truncate(count) }
+  if links.size > max_links { fail too_many_links() }
+  :links(Frozen.of(links))
+}
+
+pub fn too_many_links() -> Refusal {
+  refusal.too_large("a list can have at most {max_links} links")
+}
+
+// What an edit means: whether it leaves a field that held `before` with `after`.
+pub spec fn Edit.turns(self, before: Value, after: Value) -> Bool {
+  match self {
+    :set(value) => after == value
+    :insert(id, at, keep) => {
+      others = other_links(before, id)
+      place = min(at, others.size)
+      all = others[..place] + [id] + others[place..]
+      not @is_refused_for(before)
+        and after is :links(ids)
+        and ids.value == all[..min(all.size, keep else max_links)]
+    }
+    :remove(id) => match before {
+      :links(_) => after is :links(ids) and ids.value == other_links(before, id)
+      :link(target) if target == id => after is :null
+      else => after == before
+    }
+  }
+}
+
+pub spec fn Edit.is_refused_for(self, value: Value) -> Bool {
+  :insert(id, _, keep) = self else return false
+  value is :scalar(_) | :link(_) or (keep is none and other_links(value, id).size >= max_links)
+}
+
+// A list's links to records other than this one, in order.
+pub spec fn other_links(value: Value, id: Id) -> [Id] {
+  if value is :links(ids) { ids.filter(each => each != id) } else { [] }
+}
+
+// Whatever other editors have done to a list, an insert or a remove leaves its other links in
+// order. None is lost, except from the end of a list that's left with as many as `keep` asked for.
+pub proof fn spares_other_links(change: Edit, before: Value, after: Value) {
+  require change.turns(before, after)
+
+  claim if change is :remove(id) { other_links(after, id) == other_links(before, id) }
+  claim if change is :insert(id, _, keep) {
+    other_links(after, id) == other_links(before, id)
+      or (after is :links(ids)
+        and keep == ids.size
+        and other_links(after, id).is_prefix_of(other_links(before, id)))
+  }
+}
+
+// An edit that's sent again isn't refused, and changes nothing more.
+pub proof fn twice_is_once(change: Edit, before: Value, once: Value, twice: Value) {
+  require change.turns(before, once)
+
+  claim not change.is_refused_for(once)
+  claim if change.turns(once, twice) { twice == once }
+}

@@ -1,0 +1,44 @@
+// Each letter is an id.
+fn list_of(letters: Str) -> Value {
+  :links(Frozen.of(letters.char_list().map(letter => Id("{letter}"))))
+}
+
+fn inserted(letters: Str, at: Position, keep: Length?) -> Value {
+  Edit.insert("x", at, keep).apply(list_of(letters))
+}
+
+test inserted {
+  "", 0, none        => list_of("x")
+  "abc", 1, none     => list_of("axbc")
+  "abc", 1_000, none => list_of("abcx")
+  "xaxbac", 2, none  => list_of("abxac")
+  "abc", 0, 3        => list_of("xab")
+  "abc", 0, 5        => list_of("xabc")
+  "xabc", 2, 2       => list_of("ab")
+}
+
+test "an insert makes a list of a missing field, and is refused for one of another kind" {
+  change = Edit.insert("x", 5, none)
+  expect change.apply(:null) == list_of("x")
+  other: Value = each(Value.link("x"), :scalar(Frozen.of("1")))
+  expect change.apply(other) fails Refusal { code: :not_a_list, .. }
+}
+
+test "an insert is only too large if over 1,000 links would be left" {
+  expect inserted("a".repeat(999), 0, none) == list_of("x" + "a".repeat(999))
+  expect inserted("a".repeat(1_000), each(0, 1_000), none) fails Refusal { code: :too_large, .. }
+  expect inserted("a".repeat(1_000), 0, 1_000) == list_of("x" + "a".repeat(999))
+  expect inserted("a".repeat(999) + "x", 0, none) == list_of("x" + "a".repeat(999))
+}
+
+fn removed(value: Value) -> Value { Edit.remove("x").apply(value) }
+
+test removed {
+  list_of("xaxba")          => list_of("aba")
+  list_of("ab")             => list_of("ab")
+  list_of("x")              => list_of("")
+  :link("x")                => :null
+  :link("a")                => :link("a")
+  :scalar(Frozen.of(`"x"`)) => :scalar(Frozen.of(`"x"`))
+  :null                     => :null
+}
