@@ -341,7 +341,8 @@ test "silent pages keep up with a random newsroom, as others come and go" (seed:
         }
         1..=9 => visitor.toggle("s{rng.below(4)}", shapes[rng.below(shapes.size)])
         else => {
-          expect send("editor", newsroom.random_edit(edit rng, edit published)) == "ok"
+          (request, reply) = newsroom.random_edit(edit rng, edit published)
+          expect send("editor", request).split(' ').list().first_items(2).join(" ") == reply
           for edit each in visitors { each.listen(published) }
         }
       }

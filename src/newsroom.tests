@@ -16,9 +16,21 @@ fn kind_for(edit rng: Rng, name: Text) -> Text {
 
 fn random_value(edit rng: Rng, name: Text) -> Text {
   if rng.below(8) == 0 { return "null" }
+  if rng.below(8) == 0 {
+    return json.object().put("remove", one_of(edit rng, ids)).finish()
+  }
+
   match kind_for(edit rng, name) {
     "x" => one_of(edit rng, ["1", "false", `"a"`, `"\"\n"`])
     "y" => json.object().put("link", one_of(edit rng, ids)).finish()
+    _ if rng.below(2) == 0 => {
+      insert = json.object().put("insert", one_of(edit rng, ids)).put("at", rng.below(5))
+      if rng.below(3) == 0 {
+        insert.put("keep", 1 + rng.below(3)).finish()
+      } else {
+        insert.finish()
+      }
+    }
     else => {
       count = rng.below(4)
       json.object().put("links", List.filled_by(count, _ => one_of(edit rng, ids))).finish()
@@ -50,21 +62,23 @@ pub fn random_shapes(edit rng: Rng) -> List<Wanted> {
   })
 }
 
-// Makes a publish or a delete in the reference, and returns the request for it.
-pub fn random_edit(edit rng: Rng, edit published: Published) -> Text {
+// Makes a publish or a delete in the reference, and returns the request for it and how its reply
+// begins.
+pub fn random_edit(edit rng: Rng, edit published: Published) -> (Text, Text) {
   target = one_of(edit rng, ids)
   if rng.below(10) == 0 {
     published.fields.retain((key, _) => key.0 != target)
-    return "delete {target}"
+    return ("delete {target}", "ok")
   }
 
-  var fields = json.object()
+  var fields = json.object(), values = List<(Text, json.Tree)>()
   for name in names {
     if rng.below(2) == 0 { continue }
     value = random_value(edit rng, name)
     fields = fields.raw(name, value)
-    published.fields[(target, name)] = parse_json(value)
+    values.push((name, parse_json(value)))
   }
 
-  "publish {target} {fields.finish()}"
+  reply = if published.publish(target, values) { "ok" } else { "error not_a_list" }
+  ("publish {target} {fields.finish()}", reply)
 }

@@ -60,6 +60,35 @@ pub fn selection_text(picks: [Pick]) -> Text {
 // The JSON that was last published for each record's each field.
 pub data Published { fields: Map<(Text, Text), Tree> = Map() }
 
+// Makes a publish as README.md describes one, or returns false if it's `not_a_list`.
+pub fn Published.publish(edit self, id: Text, values: [(Text, Tree)]) -> Bool {
+  var fields = @fields
+  for (name, value) in values {
+    held = fields.get((id, name)) else :null
+    fields[(id, name)] = edited(held, value) else return false
+  }
+
+  @fields = fields
+  true
+}
+
+fn edited(held: Tree, value: Tree) -> Tree? {
+  if value.get("remove") is some(target) {
+    if held.get("link") == target { return Tree.null }
+    links = held.list_at("links") else return held
+    return list_of(links.filter(link => link != target))
+  }
+
+  target = value.get("insert") else return value
+  links: [Tree] = if held is :null { [] } else { try held.list_at("links") }
+  others = links.filter(link => link != target)
+  first = others.first_items(value.at("at").as_int() else panic("an insert has a position"))
+  all = first + [copy target] + others[first.size..]
+  list_of(all.first_items(value.at("keep").as_int() else all.size))
+}
+
+fn list_of(links: [Tree]) -> Tree { json.from_members([("links", :list(copy links))]) }
+
 pub fn Published.result(self, id: Text, picks: [Pick]) -> Tree {
   var members = json.from_members([])
   for pick in picks { _ = members.put(pick.name, @value(id, pick)) }

@@ -36,12 +36,20 @@ fn Client.catch_up(edit self, published: Published) {
 }
 
 fn publish_at_random(edit rng: Rng, edit published: Published) {
-  match requests.parse(newsroom.random_edit(edit rng, edit published)) {
+  (request, expected) = newsroom.random_edit(edit rng, edit published)
+  reply = carry_out(request) catch e { "error {e.code.name}" }
+  expect reply == expected
+}
+
+fn carry_out(request: Str) -> Text {
+  match requests.parse(request) {
     :publish(id, edits) =>
       shared_state.change(Shared, (broker, tx) => broker.publish(edit tx, id, edits))
     :delete(id) => shared_state.change(Shared, (broker, tx) => broker.delete(edit tx, id))
     else => panic("it's an edit")
   }
+
+  "ok"
 }
 
 fn stats() -> catalog.Stats { shared_state.read(Shared, broker => broker.catalog.stats()) }
