@@ -1,83 +1,153 @@
-// The paths at which two results differ.
+// The changes that turn one result into another.
+import ./matching { are_partners }
+import ./rearranging { Step }
+import ./records { Id }
 import ./trees { Tree }
 
-// Replaces what's at `path` with `value`. Each step of a path is a child's position in a branch.
-pub data Change { path: List<Size>, value: Tree }
+// Each step of a path is a child's position in an object or a list.
+pub data Change { path: List<Size>, action: Action }
 
-// Branches of one size are compared child by child, so a list that grew or shrank is replaced
-// whole.
+// `replace` is of the value at the path. The others are of an item in the keyed list that's there.
+pub type Action =
+  | replace(Tree)
+  | remove(at: Size)
+  | move(from: Size, to: Size)
+  | add(at: Size, Tree)
+
+// Keyed lists are compared by their items' ids. Branches of one size are compared child by child,
+// so any other list that grew or shrank is replaced whole.
 pub fn between(before: Tree, after: Tree) -> List<Change> {
   claim are_between(result, before, after)
 
+  if before is :keyed(olds) and after is :keyed(news) { return between_keyed(olds, news) }
   if before is :branch(olds) and after is :branch(news) and olds.size == news.size {
     var changes = List<Change>()
-    for at, child in olds {
-      invariant applied(before, changes) == :branch(news[..at] + olds[at..])
-      invariant every change in changes { change.path.size > 0 and change.path[0] < at }
-
-      inner = between(child, news[at])
-      moved = inner.map(change => Change { path: [at] + change.path, value: change.value })
-      proof applied_to_child(news[..at] + olds[at..], at, inner, moved)
-      proof applied_in_turn(before, changes, moved)
-      changes.append(moved)
-    }
-
+    for at, child in olds { changes.append(in_child(at, between(child, news[at]))) }
     return changes
   }
 
-  if before == after { [] } else { [Change { path: [], value: after }] }
+  if before == after { [] } else { [Change { path: [], action: :replace(after) }] }
 }
 
-// Applying the changes gives the new tree, and there are none if it's the same. Each names a path
-// that's there, is as deep as it can be, and replaces its value with another. No path comes twice.
+// The list is rearranged first, so the changes inside its items are at their new positions.
+fn between_keyed(olds: [Tree], news: [Tree]) -> List<Change> {
+  claim are_between(result, :keyed(olds), :keyed(news))
+
+  places = matching.places_in(ids_of(news), ids_of(olds))
+  var changes = rearranging.steps_for(places, news.size).map(step => change_for(step, news))
+  for at, item in news {
+    was = places.find(at) else continue
+    changes.append(in_child(at, between(olds[was], item)))
+  }
+
+  changes
+}
+
+fn ids_of(items: [Tree]) -> List<Id?> { items.map(item => trees.id_of(item)) }
+
+fn change_for(step: Step, news: [Tree]) -> Change {
+  action: Action = match step {
+    :remove(at) => :remove(at)
+    :move(from, to) => :move(from, to)
+    :add(at) => :add(at, news[at])
+  }
+
+  Change { path: [], action }
+}
+
+fn in_child(at: Size, changes: [Change]) -> List<Change> {
+  changes.map(change => Change { path: [at] + change.path, action: change.action })
+}
+
+// Applying the changes gives the new tree, and there are none if it's the same. Each is called for,
+// and nothing more is done at a path once it has been replaced.
 pub spec fn are_between(changes: [Change], before: Tree, after: Tree) -> Bool {
-  applied(before, changes) == after
+  applied(before, changes, after) == after
     and changes.is_empty() == (before == after)
-    and every change in changes { is_deepest_news(before, change.path, change.value) }
+    and every change in changes { is_called_for(before, after, change.path, change.action) }
     and every j in 0..changes.size {
-      every i in 0..j { changes[i].path != changes[j].path }
+      every i in 0..j {
+        changes[i].action is not :replace(_) or changes[i].path != changes[j].path
+      }
     }
 }
 
-// What a subscriber has once it has made these changes, in order.
-pub spec fn applied(tree: Tree, changes: [Change]) -> Tree {
+// What a subscriber has once it has made these changes, in order. It's none if one of them names a
+// place that isn't there, or adds to a list that's already as long as it is in `goal`.
+pub spec fn applied(tree: Tree, changes: [Change], goal: Tree) -> Tree? {
   last = changes.last() else return tree
-  replaced(applied(tree, changes[..changes.size - 1]), last.path, last.value)
+  changed(try applied(tree, changes[..changes.size - 1], goal), last.path, last.action, goal)
 }
 
-spec fn replaced(tree: Tree, path: [Size], value: Tree) -> Tree {
-  at = path.first() else return value
-  :branch(children) = tree else return tree
-  child = children.get(at) else return tree
-  :branch(children.with_item_at(at, replaced(child, path[1..], value)))
+spec fn changed(tree: Tree, path: [Size], action: Action, goal: Tree) -> Tree? {
+  at = path.first() else return changed_here(tree, action, goal)
+  child =
+    try changed(try children_of(tree).get(at), path[1..], action, try children_of(goal).get(at))
+  with_children(tree, children_of(tree).with_item_at(at, child))
 }
 
-// Whether the tree has this path, with some other value there, which couldn't be turned into this
-// one by changing its children.
-spec fn is_deepest_news(tree: Tree, path: [Size], value: Tree) -> Bool {
-  at = path.first()
-    else return tree != value
-      and not (tree is :branch(olds) and value is :branch(news) and olds.size == news.size)
-
-  :branch(children) = tree else return false
-  child = children.get(at) else return false
-  is_deepest_news(child, path[1..], value)
-}
-
-proof fn applied_in_turn(tree: Tree, first: [Change], second: [Change]) {
-  claim applied(tree, first + second) == applied(applied(tree, first), second)
-}
-
-proof fn applied_to_child(children: [Tree], at: Size, inner: [Change], outer: [Change]) {
-  require at < children.size and inner.size == outer.size
-  require every i, change in inner {
-    outer[i].path == [at] + change.path and outer[i].value == change.value
+spec fn changed_here(tree: Tree, action: Action, goal: Tree) -> Tree? {
+  match (action, tree) {
+    (:replace(value), _) => value
+    (:remove(at), :keyed(items)) if at < items.size => Tree.keyed(items.without(at))
+    (:move(from, to), :keyed(items)) if from < items.size and to < items.size => {
+      Tree.keyed(items.without(from)[..to] + [items[from]] + items.without(from)[to..])
+    }
+    (:add(at, item), :keyed(items)) if at <= items.size < children_of(goal).size => {
+      Tree.keyed(items[..at] + [item] + items[at..])
+    }
+    else => none
   }
+}
 
-  claim applied(:branch(children), outer)
-    == :branch(children.with_item_at(at, applied(children[at], inner)))
-
-  if inner.size > 0 {
-    applied_to_child(children, at, inner[..inner.size - 1], outer[..outer.size - 1])
+spec fn children_of(tree: Tree) -> [Tree] {
+  match tree {
+    :branch(children) | :keyed(children) => children
+    else => []
   }
+}
+
+spec fn with_children(tree: Tree, children: [Tree]) -> Tree {
+  if tree is :keyed(_) { :keyed(children) } else { :branch(children) }
+}
+
+// Whether the path leads to something that's in both trees, and the action says what became of it.
+// In a keyed list, the path follows an item from its old position to its new one.
+spec fn is_called_for(before: Tree, after: Tree, path: [Size], action: Action) -> Bool {
+  at = path.first() else return before != after and is_called_for_here(before, after, action)
+  match (before, after) {
+    (:branch(olds), :branch(news)) => {
+      at < olds.size
+        and olds.size == news.size
+        and is_called_for(olds[at], news[at], path[1..], action)
+    }
+    (:keyed(olds), :keyed(news)) => any was in 0..olds.size {
+      at < news.size
+        and stayed(olds, was, news, at)
+        and is_called_for(olds[was], news[at], path[1..], action)
+    }
+    else => false
+  }
+}
+
+// A value is only replaced if it couldn't be changed piece by piece. Only an item that went is
+// removed, and only one that's new is added, so one that stayed is never sent again.
+spec fn is_called_for_here(before: Tree, after: Tree, action: Action) -> Bool {
+  match (action, before, after) {
+    (:remove(was), :keyed(olds), :keyed(news)) => {
+      was < olds.size and every now in 0..news.size { not stayed(olds, was, news, now) }
+    }
+    (:move(_, _), :keyed(_), :keyed(_)) => true
+    (:add(now, item), :keyed(olds), :keyed(news)) => {
+      news.get(now) == item and every was in 0..olds.size { not stayed(olds, was, news, now) }
+    }
+    (:replace(_), :keyed(_), :keyed(_)) => false
+    (:replace(value), :branch(olds), :branch(news)) => olds.size != news.size and value == after
+    (:replace(value), _, _) => value == after
+    else => false
+  }
+}
+
+spec fn stayed(olds: [Tree], was: Int, news: [Tree], now: Int) -> Bool {
+  are_partners(olds.map(item => trees.id_of(item)), was, news.map(item => trees.id_of(item)), now)
 }

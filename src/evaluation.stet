@@ -20,7 +20,8 @@ pub spec fn meaning(records: Records, value: Value, shape: Shape) -> Tree {
     }
     :list(count, item) => {
       :links(ids) = value else return :null
-      :branch(meanings(records, ids[..min(count, ids.size)], item))
+      items = meanings(records, ids[..min(count, ids.size)], item)
+      if item.selects_id() { :keyed(items) } else { :branch(items) }
     }
   }
 }
@@ -89,7 +90,7 @@ fn follow(records: Records, value: Value, shape: Shape, edit reached: Set<Addres
     else => return :null
   }
 
-  :branch(children)
+  if shape is :list(_, item) and item.selects_id() { :keyed(children) } else { :branch(children) }
 }
 
 proof fn stays_within_worst_size(records: Records, value: Value, shape: Shape) {

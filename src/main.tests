@@ -161,6 +161,73 @@ test "a single link's id is replaced when it moves, and stays when its record is
   })
 }
 
+// The editor's own subscriptions get exactly these updates.
+fn expect_updates(line: Str, updates: [Text]) {
+  expect send("editor", "publish {line}") == "ok" + updates.map(each => "\n{each}").join("")
+}
+
+test "a list with ids changes one story at a time" {
+  with_server(() => {
+    publish_stories()
+    _ = send("editor", "subscribe {latest_box}")
+    _ = send("editor", `subscribe plain front { latest[2] { title } }`)
+
+    on_top = `front {"latest":{"insert":"s5","at":0}}`
+    expect_updates(on_top, [
+      `update box [{"op":"remove","path":"/latest/2"},`
+        + `{"op":"add","path":"/latest/0","value":{"@id":"s5","title":"E"}}]`,
+      `update plain [{"op":"replace","path":"/latest/0/title","value":"E"},`
+        + `{"op":"replace","path":"/latest/1/title","value":"A"}]`,
+    ])
+    expect_updates(on_top, [])
+    expect send("editor", "unsubscribe plain") == "ok"
+
+    expect_updates(`front {"latest":{"at":0,"insert":"s2"}}`, [
+      `update box [{"op":"move","from":"/latest/2","path":"/latest/0"}]`,
+    ])
+    expect_updates(`front {"latest":{"remove":"s5"}}`, [
+      `update box [{"op":"remove","path":"/latest/1"},`
+        + `{"op":"add","path":"/latest/2","value":{"@id":"s3","title":"C"}}]`,
+    ])
+    expect_updates(`s5 {"title":"E2"}`, [])
+    expect_updates(`s3 {"title":"C2"}`, [update("box", "/latest/2/title", `"C2"`)])
+
+    expect send("editor", `publish front {"latest":{"remove":"s1"},"lead":{"insert":"s2","at":0}}`)
+      == "error not_a_list lead: a link can only be inserted into a list"
+    expect_updates(
+      `front {"latest":{"remove":"s1"},"lead":{"remove":"s1"},"other":{"remove":"s1"}}`,
+      [
+        `update box [{"op":"remove","path":"/latest/1"},`
+          + `{"op":"add","path":"/latest/2","value":{"@id":"s4","title":"D"}}]`,
+      ],
+    )
+    expect send("editor", `get front { lead { @id } other[1] { @id } }`)
+      == `result {"lead":null,"other":null}`
+  })
+}
+
+test "removes come first, then moves, then adds, and then changes in the stories that stayed" {
+  with_server(() => {
+    publish_stories()
+    publish([`hub {"title":"Old","items":{"links":["s1","s2","s1","hub"]}}`])
+    _ = send("editor", `subscribe h hub { items[4] { @id title } }`)
+    expect_updates(`hub {"title":"New","items":{"links":["hub","s4","s1","s2"]}}`, [
+      `update h [{"op":"remove","path":"/items/2"},{"op":"move","from":"/items/2","path":"/items/0"},`
+        + `{"op":"add","path":"/items/1","value":{"@id":"s4","title":"D"}},`
+        + `{"op":"replace","path":"/items/0/title","value":"New"}]`,
+    ])
+  })
+}
+
+test "a list with ids is replaced when it appears or goes, but not when it's emptied" {
+  with_server(() => {
+    _ = send("editor", `subscribe box r { all[2] { @id } }`)
+    expect_updates(`r {"all":{"insert":"a","at":0}}`, [update("box", "/all", `[{"@id":"a"}]`)])
+    expect_updates(`r {"all":{"remove":"a"}}`, [`update box [{"op":"remove","path":"/all/0"}]`])
+    expect_updates(`r {"all":null}`, [update("box", "/all", "null")])
+  })
+}
+
 test "an insert is held to the limit on links, unless it keeps fewer" {
   with_server(() => {
     publish(["wire \{\"all\":\{\"links\":{json.encode(List.filled_by(1_000, i => "w{i}"))}}}"])

@@ -44,12 +44,15 @@ pub fn Message.write<E>(self, send: fn(Str) fails E) fails E {
   send(out)
 }
 
-fn write_tree<E>(edit out: Text, send: fn(Str) fails E, shape: Shape, tree: Tree) fails E {
+fn send_if_full<E>(edit out: Text, send: fn(Str) fails E) fails E {
   if out.size >= piece_size {
     send(out)
     out.clear()
   }
+}
 
+fn write_tree<E>(edit out: Text, send: fn(Str) fails E, shape: Shape, tree: Tree) fails E {
+  send_if_full(edit out, send)
   match (shape, tree) {
     (_, :null) => out.add("null")
     (_, :scalar(text)) => out.add(text.value)
@@ -64,7 +67,7 @@ fn write_tree<E>(edit out: Text, send: fn(Str) fails E, shape: Shape, tree: Tree
 
       out.push('}')
     }
-    (:list(_, item), :branch(children)) => {
+    (:list(_, item), :branch(children) | :keyed(children)) => {
       out.push('[')
       for at, child in children {
         if at > 0 { out.push(',') }
@@ -73,27 +76,54 @@ fn write_tree<E>(edit out: Text, send: fn(Str) fails E, shape: Shape, tree: Tree
 
       out.push(']')
     }
-    (:scalar | :id, :branch(_)) => panic("a tree comes from evaluating its shape")
+    (:scalar | :id, :branch(_)) | (_, :keyed(_)) => panic("a tree comes from evaluating its shape")
   }
 }
 
-// Writes a JSON Patch (RFC 6902). Every path is in the subscriber's result already, so each
-// operation is a `replace`.
+// Writes a JSON Patch (RFC 6902).
 fn write_patch<E>(edit out: Text, send: fn(Str) fails E, shape: Shape, changes: [Change]) fails E {
   out.push('[')
   for at, change in changes {
     if at > 0 { out.push(',') }
-    out.add(`{"op":"replace","path":"`)
-    inner = write_path(edit out, shape, change.path)
-    out.add(`","value":`)
-    write_tree(edit out, send, inner, change.value)
+    match change.action {
+      :replace(value) => {
+        out.add(`{"op":"replace"`)
+        inner = write_pointer(edit out, "path", shape, change.path)
+        out.add(`,"value":`)
+        write_tree(edit out, send, inner, value)
+      }
+      :add(position, item) => {
+        out.add(`{"op":"add"`)
+        inner = write_pointer(edit out, "path", shape, change.path + [position])
+        out.add(`,"value":`)
+        write_tree(edit out, send, inner, item)
+      }
+      :remove(position) => {
+        out.add(`{"op":"remove"`)
+        _ = write_pointer(edit out, "path", shape, change.path + [position])
+      }
+      :move(from, to) => {
+        out.add(`{"op":"move"`)
+        _ = write_pointer(edit out, "from", shape, change.path + [from])
+        _ = write_pointer(edit out, "path", shape, change.path + [to])
+      }
+    }
+
     out.push('}')
+    send_if_full(edit out, send)
   }
 
   out.push(']')
 }
 
-// Returns the part of the shape that the path leads to.
+// Writes one of an operation's members, and returns the part of the shape that its path leads to.
+fn write_pointer(edit out: Text, member: Str, shape: Shape, path: [Size]) -> read Shape {
+  out.add(",\"{member}\":\"")
+  inner = write_path(edit out, shape, path)
+  out.push('"')
+  inner
+}
+
 fn write_path(edit out: Text, shape: Shape, path: [Size]) -> read Shape {
   at = path.first() else return shape
   match shape {

@@ -40,3 +40,20 @@ test "a long line goes out in pieces, of which none is much more than one value"
     List.filled_by(499, i => "\{\"op\":\"replace\",\"path\":\"/all/{i}/body\",\"value\":{body}}")
   expect pieces.join("") == "update box [{operations.join(",")}]\n"
 }
+
+test "so does one that has no values, since paths can be long too" {
+  name = "n".repeat(64)
+  query = selection.parse("r \{ {name}[499] \{ @id } }")
+  lists =
+    [499, 0].map(count => "r \{\"{name}\":\{\"links\":{json.encode(List.filled(count, "s"))}}}")
+  before = evaluate(records_of([lists[0]]), query).tree
+  after = evaluate(records_of([lists[1]]), query).tree
+
+  var pieces = List<Text>()
+  update = Message.update("box", Frozen.of(query), Frozen.of(changes.between(before, after)))
+  update.write(piece => pieces.push(piece))
+  expect pieces.all(piece => piece.size < piece_size + 100)
+
+  operations = List.filled_by(499, i => "\{\"op\":\"remove\",\"path\":\"/{name}/{498 - i}\"}")
+  expect pieces.join("") == "update box [{operations.join(",")}]\n"
+}

@@ -23,13 +23,50 @@ fn apply_patch(edit result: Tree, patch: Tree) {
   :list(operations) = patch else panic("a patch is a list")
   expect not operations.is_empty()
   for operation in operations {
-    expect operation.at("op").as_text() == "replace"
-    pointer = operation.at("path").as_text() else panic("an operation has a path")
-    value = operation.get("value") else panic("an operation has a value")
-    previous =
-      result.edit_at(pointer.split('/').list()[1..], place => replace(edit place, copy value))
-    expect previous is some(found) and found != value and not are_alike(found, value)
+    path = text_at(operation, "path")
+    match text_at(operation, "op") {
+      "remove" => _ = take_item(edit result, path)
+      "move" => {
+        item = take_item(edit result, text_at(operation, "from"))
+        put_item(edit result, path, item)
+      }
+      "add" => put_item(edit result, path, value_of(operation))
+      "replace" => {
+        value = value_of(operation)
+        previous = result.edit_at(steps_of(path), place => replace(edit place, copy value))
+        expect previous is some(found) and found != value and not are_alike(found, value)
+      }
+      else => panic("there's no other operation")
+    }
   }
+}
+
+fn text_at(object: Tree, name: Str) -> Text { object.at(name).as_text() else panic("no {name}") }
+
+fn value_of(operation: Tree) -> Tree { operation.get("value") else panic("no value") }
+
+fn steps_of(pointer: Str) -> List<Str> { copy pointer.split('/').list()[1..] }
+
+// Splits a pointer into that of a list, and a position in it.
+fn list_and_position(pointer: Str) -> (Str, Int) {
+  (list, last) = pointer.cut_last('/')
+  (list, last?.to_int() else panic("a position is a number"))
+}
+
+fn take_item(edit result: Tree, pointer: Str) -> Tree {
+  (list, at) = list_and_position(pointer)
+  result.edit_at(steps_of(list), place => {
+    :list(items) = edit place else panic("only a list has items")
+    items.remove(at)
+  }) else panic("the list is there")
+}
+
+fn put_item(edit result: Tree, pointer: Str, item: Tree) {
+  (list, at) = list_and_position(pointer)
+  result.edit_at(steps_of(list), place => {
+    :list(items) = edit place else panic("only a list has items")
+    items.insert(at, item)
+  }) else panic("the list is there")
 }
 
 // Two objects, or two lists of one length, should have been patched at deeper paths.

@@ -23,6 +23,10 @@ pub fn Field.label(self) -> Str {
   if @shape is :id { id_label } else { @name }
 }
 
+pub fn Shape.selects_id(self) -> Bool {
+  self is :record(fields) and fields.any(field => field.shape is :id)
+}
+
 // The size of the shape's result when every link is set and every list is full.
 pub spec fn worst_size(shape: Shape) -> Int {
   claim result >= 1

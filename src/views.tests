@@ -22,5 +22,5 @@ test "a subscriber who missed an edit and its undoing has nothing to change" {
 
   expect view.revision.changes_since(first).is_empty()
   expect view.revision.changes_since(second).value
-    == [Change { path: [0, 0], value: :scalar(Frozen.of(`"Rain"`)) }]
+    == [Change { path: [0, 0], action: :replace(:scalar(Frozen.of(`"Rain"`))) }]
 }
