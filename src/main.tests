@@ -6,7 +6,7 @@ import tasks
 import server/scenarios { checkpoint, close, send_sigterm, wait, write_bytes }
 import ./catalog { Stats }
 import ./newsroom { Wanted }
-import ./reference { Page, Published, parse_json }
+import ./reference { Page, Pick, Published, parse_json }
 import ./requests
 import ./samples { front_page, headline_box }
 
@@ -362,6 +362,34 @@ test "pages that subscribe while editors are publishing all end up with the fres
   })
 }
 
+test "editors who insert and remove at the same time disturb none of each other's links" {
+  with_server(() => {
+    picks = [Pick { name: "all", count: 4, fields: [Pick { name: "@id" }] }]
+    var page = Page { shapes: Map.of_pairs([("box", picks)]) }
+    page.receive(send("page", `subscribe box r { all[4] { @id } }`))
+    editors = ["a", "b", "c"]
+    for name in editors { expect send(name, "editor {token}") == "ok" }
+
+    simulate(only: [], () => {
+      _ = tasks.map(editors, name => {
+        inserts = List.filled_by(3, i => "\"insert\":\"{name}{i}\",\"at\":0")
+        for change in inserts + ["\"remove\":\"{name}1\""] {
+          expect send(name, "publish r \{\"all\":\{{change}}}") == "ok"
+        }
+      })
+    })
+
+    all = send("editor", `get r { all[99] { @id } }`).split('"').list()
+    for name in editors {
+      expect all.filter(word => word.size == 2 and word.starts_with(name)).join(" ")
+        == "{name}2 {name}0"
+    }
+
+    page.receive(receive("page"))
+    expect "result {page.results["box"].json()}" == send("editor", `get r { all[4] { @id } }`)
+  })
+}
+
 // What a connection has subscribed to, in order, and what it has been sent.
 type Visitor { connection: Text, wanted: Map<Text, Wanted> = Map(), page: Page = Page {} }
 
@@ -372,6 +400,7 @@ fn Visitor.toggle(edit self, name: Text, wanted: Wanted) {
   } else {
     @page.receive(send(@connection, "subscribe {name} {wanted.text()}"))
     @wanted[name] = wanted
+    @page.shapes[name] = wanted.picks
   }
 }
 

@@ -4,8 +4,9 @@ import json { Tree }
 
 pub fn parse_json(text: Str) -> Tree { Tree.read_json(text) else panic("not JSON: {text}") }
 
-// What a page has for each of its subscriptions.
-pub data Page { results: Map<Text, Tree> = Map() }
+// What a page has for each of its subscriptions. If it knows one's shape, it also checks that each
+// update has just the operations that it should.
+pub data Page { results: Map<Text, Tree> = Map(), shapes: Map<Text, List<Pick>> = Map() }
 
 pub fn Page.receive(edit self, lines: Str) {
   for line in lines.lines() {
@@ -13,31 +14,40 @@ pub fn Page.receive(edit self, lines: Str) {
     (name, body) = (rest else "").cut(' ')
     match kind {
       "snapshot" => @results[name] = parse_json(body else "")
-      "update" => apply_patch(edit @results[name], parse_json(body else ""))
+      "update" => @apply_patch(name, parse_json(body else ""))
       else => expect line == "ok"
     }
   }
 }
 
-fn apply_patch(edit result: Tree, patch: Tree) {
+fn Page.apply_patch(edit self, name: Str, patch: Tree) {
   :list(operations) = patch else panic("a patch is a list")
   expect not operations.is_empty()
+  before = copy @results[name]
   for operation in operations {
-    path = text_at(operation, "path")
-    match text_at(operation, "op") {
-      "remove" => _ = take_item(edit result, path)
-      "move" => {
-        item = take_item(edit result, text_at(operation, "from"))
-        put_item(edit result, path, item)
-      }
-      "add" => put_item(edit result, path, value_of(operation))
-      "replace" => {
-        value = value_of(operation)
-        previous = result.edit_at(steps_of(path), place => replace(edit place, copy value))
-        expect previous is some(found) and found != value and not are_alike(found, value)
-      }
-      else => panic("there's no other operation")
+    apply(edit @results[name], operation)
+    if @shapes.get(name) is some(picks) { expect is_within_counts(@results[name], picks) }
+  }
+
+  picks = @shapes.get(name) else return
+  expect operations.map(outline) == outline_between("", before, @results[name], picks)
+}
+
+fn apply(edit result: Tree, operation: Tree) {
+  path = text_at(operation, "path")
+  match text_at(operation, "op") {
+    "remove" => _ = take_item(edit result, path)
+    "move" => {
+      item = take_item(edit result, text_at(operation, "from"))
+      put_item(edit result, path, item)
     }
+    "add" => put_item(edit result, path, value_of(operation))
+    "replace" => {
+      value = value_of(operation)
+      previous = result.edit_at(steps_of(path), place => replace(edit place, copy value))
+      expect previous is some(found) and found != value and not are_alike(found, value)
+    }
+    else => panic("there's no other operation")
   }
 }
 
@@ -80,6 +90,81 @@ fn are_alike(a: Tree, b: Tree) -> Bool {
 
 // A field of a shape. With no fields of its own it's a scalar, and with a count it's a list.
 pub data Pick { name: Text, count: Int? = none, fields: List<Pick> = [] }
+
+fn member(object: Tree, pick: Pick) -> Tree { object.get(pick.name) else panic("no {pick.name}") }
+
+fn is_within_counts(result: Tree, picks: [Pick]) -> Bool {
+  picks.all(pick => match member(result, pick) {
+    :list(items) => {
+      pick.count is some(count)
+        and items.size <= count
+        and items.all(item => is_within_counts(item, pick.fields))
+    }
+    :object(_) => is_within_counts(member(result, pick), pick.fields)
+    else => true
+  })
+}
+
+// Leaves out a move's positions, since any equally short set of moves will do.
+fn outline(operation: Tree) -> Text {
+  path = text_at(operation, "path")
+  match text_at(operation, "op") {
+    "move" => "move in {list_and_position(path).0}"
+    "remove" => "remove {path}"
+    kind => "{kind} {path} {value_of(operation).json()}"
+  }
+}
+
+// Outlines the operations that should turn one object into another.
+fn outline_between(path: Str, before: Tree, after: Tree, picks: [Pick]) -> List<Text> {
+  picks.sorted_by(pick => pick.name[..]).flat_map(pick => {
+    (inner, was, now) = ("{path}/{pick.name}", member(before, pick), member(after, pick))
+    match (was, now) {
+      (:object(_), :object(_)) => outline_between(inner, was, now, pick.fields)
+      (:list(olds), :list(news)) if pick.fields.any(each => each.name == "@id") => {
+        outline_by_id(inner, olds, news, pick.fields)
+      }
+      (:list(olds), :list(news)) if olds.size == news.size => {
+        List
+          .filled_by(olds.size, i => outline_between("{inner}/{i}", olds[i], news[i], pick.fields))
+          .flatten()
+      }
+      else => if was == now { [] } else { ["replace {inner} {now.json()}"] }
+    }
+  })
+}
+
+fn outline_by_id(path: Str, olds: [Tree], news: [Tree], picks: [Pick]) -> List<Text> {
+  var unmatched = List.filled_by(olds.size, i => i), stayed = List<Int>()
+  var adds = List<Text>(), inside = List<Text>()
+  for now, item in news {
+    if unmatched.find_where(was => olds[was].get("@id") == item.get("@id")) is some(found) {
+      was = unmatched.remove(found)
+      stayed.push(was)
+      inside.append(outline_between("{path}/{now}", olds[was], item, picks))
+    } else {
+      adds.push("add {path}/{now} {item.json()}")
+    }
+  }
+
+  removes = unmatched.reversed().map(was => "remove {path}/{was}")
+  removes + List.filled(stayed.size - most_in_order(stayed), "move in {path}") + adds + inside
+}
+
+// How many of the numbers can stay where they are while the others are moved into order.
+fn most_in_order(numbers: [Int]) -> Int {
+  var ending_at = List<Int>()
+  for at, number in numbers {
+    var most = 1
+    for earlier in 0..at {
+      if numbers[earlier] < number { most = max(most, ending_at[earlier] + 1) }
+    }
+
+    ending_at.push(most)
+  }
+
+  ending_at.max() else 0
+}
 
 pub fn selection_text(picks: [Pick]) -> Text {
   words = picks.map(pick => {

@@ -1,7 +1,8 @@
 // Runs random newsrooms through the broker, and compares each page with the plain reference.
+import json
 import random { Rng }
 import ./newsroom { Wanted, names, one_of }
-import ./reference { Page, Published }
+import ./reference { Page, Pick, Published, parse_json }
 import ./requests
 import ./samples { line_of }
 import ./selection
@@ -20,6 +21,7 @@ fn Client.toggle(edit self, name: Text, wanted: Wanted) {
   }
 
   @wanted[name] = wanted
+  @page.shapes[name] = wanted.picks
   query = selection.parse(wanted.text())
   @page.receive(line_of(@subscriptions.add(name, query)))
 }
@@ -80,6 +82,27 @@ test "applying the updates always gives the result of evaluating afresh" (seed: 
   for edit client in clients { client.catch_up(published) }
   clients.clear()
   expect stats() is catalog.Stats { shapes: 0, watched_fields: 0, .. }
+}
+
+// The newsroom's lists are too short to need many moves.
+test "lists within lists follow their stories, however many edits were missed" (seed: u32)
+    with Shared = broker.new_shared() {
+  var rng = random.new(seed), published = Published {}, clients = List.filled_by(2, _ => Client {})
+  ids: List<Text> = ["a", "b", "c", "d", "e", "f"]
+  inner = Pick { name: "z", count: 5, fields: [Pick { name: "@id" }, Pick { name: "x" }] }
+  picks = [Pick { name: "z", count: 8, fields: [Pick { name: "@id" }, inner] }]
+  for edit client in clients { client.toggle("box", Wanted { root: "a", picks }) }
+
+  for step in 0..30 {
+    target = if rng.below(2) == 0 { "a" } else { one_of(edit rng, ids) }
+    count = rng.below(10)
+    links = json.object().put("links", List.filled_by(count, _ => one_of(edit rng, ids))).finish()
+    expect published.publish(target, [("x", json.from_int(step)), ("z", parse_json(links))])
+    expect carry_out("publish {target} \{\"x\":{step},\"z\":{links}}") == "ok"
+
+    clients[0].catch_up(published)
+    if rng.below(4) == 0 { clients[1].catch_up(published) }
+  }
 }
 
 // Its size is 1,000.

@@ -45,7 +45,7 @@ class Client:
     def apply(self, update):
         _, name, patch = update.split(" ", 2)
         for operation in json.loads(patch):
-            replace(self.results[name], operation["path"], operation["value"])
+            apply_operation(self.results[name], operation)
 
     def close(self):
         self.lines.close()
@@ -96,12 +96,30 @@ class Crowd(contextlib.AbstractContextManager):
         self.each(socket.socket.close)
 
 
-def replace(place, pointer, value):
-    for step in pointer.split("/")[1:]:
-        parent, key = place, int(step) if isinstance(place, list) else step
-        place = parent[key]
-    assert place != value
-    parent[key] = value
+def apply_operation(result, operation):
+    kind = operation["op"]
+    if kind == "move":
+        items, at = locate(result, operation["from"])
+        value = items.pop(at)
+    else:
+        value = operation.get("value")
+
+    parent, key = locate(result, operation["path"])
+    if kind == "replace":
+        assert parent[key] != value
+        parent[key] = value
+    elif kind == "remove":
+        del parent[key]
+    else:
+        assert kind in ["add", "move"] and key <= len(parent), operation
+        parent.insert(key, value)
+
+
+def locate(place, pointer):
+    """Returns the object or list that the pointer ends in, and its last step."""
+    step, slash, rest = pointer[1:].partition("/")
+    key = int(step) if isinstance(place, list) else step
+    return locate(place[key], slash + rest) if slash else (place, key)
 
 
 @contextlib.contextmanager

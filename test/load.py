@@ -1,10 +1,19 @@
 #!/usr/bin/env python3
 """Runs the built broker at its limits, for what a simulation can't show: real sockets and speed."""
+import json
 import socket
 import time
 from concurrent.futures import ThreadPoolExecutor
 
-from harness import MAX_TEXT, Client, broker, new_editor, pages_with_largest_shapes, run
+from harness import (
+    MAX_TEXT,
+    Client,
+    apply_operation,
+    broker,
+    new_editor,
+    pages_with_largest_shapes,
+    run,
+)
 
 
 def largest_result():
@@ -54,6 +63,51 @@ def many_pages_and_editors():
         assert stats["shapes"] == 1 and stats["evaluations"] <= 1 + 4 * 200 * 4, stats
 
 
+def editors_race_to_insert():
+    shape = "wire { all[30] { @id } }"
+
+    def insert_all(name):
+        editor = new_editor()
+        for i in range(100):
+            editor.publish("wire", {"all": {"insert": f"{name}{i}", "at": 0}})
+
+    with broker("64M") as editor, ThreadPoolExecutor(4) as pool:
+        page = Client()
+        page.subscribe("box", shape)
+        list(pool.map(insert_all, "abcd"))
+
+        ids = [item["@id"] for item in editor.query("get wire { all[499] { @id } }")["all"]]
+        assert len(ids) == 400
+        for name in "abcd":
+            own = [each for each in ids if each.startswith(name)]
+            assert own == [f"{name}{i}" for i in reversed(range(100))]
+
+        page.send("sync")
+        while (line := page.lines.readline()) != "ok\n":
+            for operation in json.loads(line.removeprefix("update box ")):
+                apply_operation(page.results["box"], operation)
+                assert len(page.results["box"]["all"]) <= 30
+        assert page.results["box"] == editor.query(f"get {shape}")
+
+
+def the_longest_list_is_reordered_in_every_shape():
+    ids = [f"{i:0128}" for i in range(1000)]
+    with broker("2G") as editor:
+        pages = [Client() for _ in range(10)]
+        for i in range(200):
+            pages[i // 20].subscribe(f"s{i}", f"r {{ all[498] {{ @id }} own{i} }}")
+
+        for links in [ids, ids[497::-1], ids[0:498:2] + ids[1:498:2], ids[::-1]]:
+            started = time.monotonic()
+            editor.publish("r", {"all": {"links": links}})
+            print(f"  changing 200 lists took {time.monotonic() - started:.2f}s")
+            pages[0].do("sync")
+            for result in pages[0].results.values():
+                assert result["all"] == [{"@id": each} for each in links[:498]]
+        for page in pages:
+            page.close()
+
+
 def one_link_moves_a_full_broker(memory="2G", shapes=200):
     with broker(memory) as editor:
         pages = pages_with_largest_shapes(shapes)
@@ -88,6 +142,8 @@ def a_page_closes_its_sending_side():
 run(
     largest_result,
     many_pages_and_editors,
+    editors_race_to_insert,
+    the_longest_list_is_reordered_in_every_shape,
     one_link_moves_a_full_broker,
     subscribers_cannot_crowd_out_an_editor,
     a_page_closes_its_sending_side,
