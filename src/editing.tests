@@ -1,10 +1,12 @@
+import ./samples { id }
+
 // Each letter is an id.
 fn list_of(letters: Str) -> Value {
-  :links(Frozen.of(letters.char_list().map(letter => Id("{letter}"))))
+  :links(Frozen.of(letters.char_list().map(letter => id("{letter}"))))
 }
 
 fn inserted(letters: Str, at: Position, keep: Length?) -> Value {
-  Edit.insert("x", at, keep).apply(list_of(letters))
+  Edit.insert(id("x"), at, keep).apply(list_of(letters))
 }
 
 test inserted {
@@ -18,9 +20,9 @@ test inserted {
 }
 
 test "an insert makes a list of a missing field, and is refused for one of another kind" {
-  change = Edit.insert("x", 5, none)
+  change = Edit.insert(id("x"), 5, none)
   expect change.apply(:null) == list_of("x")
-  other: Value = each(Value.link("x"), :scalar(Frozen.of("1")))
+  other: Value = each(Value.link(id("x")), :scalar(Frozen.of("1")))
   expect change.apply(other) fails Refusal { code: :not_a_list, .. }
 }
 
@@ -31,14 +33,14 @@ test "an insert is only too large if over 1,000 links would be left" {
   expect inserted("a".repeat(999) + "x", 0, none) == list_of("x" + "a".repeat(999))
 }
 
-fn removed(value: Value) -> Value { Edit.remove("x").apply(value) }
+fn removed(value: Value) -> Value { Edit.remove(id("x")).apply(value) }
 
 test removed {
   list_of("xaxba")          => list_of("aba")
   list_of("ab")             => list_of("ab")
   list_of("x")              => list_of("")
-  :link("x")                => :null
-  :link("a")                => :link("a")
+  :link(id("x"))            => :null
+  :link(id("a"))            => :link(id("a"))
   :scalar(Frozen.of(`"x"`)) => :scalar(Frozen.of(`"x"`))
   :null                     => :null
 }

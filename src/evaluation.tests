@@ -1,4 +1,4 @@
-import ./samples { front_page, headline_box, records_of }
+import ./samples { front_page, headline_box, id, records_of }
 import ./selection
 
 fn evaluated(lines: [Text], shape: Str) -> Evaluation {
@@ -6,7 +6,7 @@ fn evaluated(lines: [Text], shape: Str) -> Evaluation {
 }
 
 fn reached(lines: [Text], shape: Str) -> Text {
-  evaluated(lines, shape).reached.map(address => "{address.id}.{address.name}").join(" ")
+  evaluated(lines, shape).reached.map(address => "{address.id.value}.{address.name}").join(" ")
 }
 
 test "a shape reaches the fields that it names, through the links as they are" {
@@ -43,6 +43,6 @@ test "a cycle is followed only as deep as the shape goes" {
 test "`@id` reaches no field, not even one named id" {
   record = `r {"id":1,"next":{"link":"gone"}}`
   expect evaluated([record], `r { @id next { @id } }`).tree
-    == :branch([:id("r"), :branch([:id("gone")])])
+    == :branch([:id(id("r")), :branch([:id(id("gone"))])])
   expect reached([record], `r { @id next { @id } }`) == "r.next"
 }

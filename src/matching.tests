@@ -1,5 +1,7 @@
+import ./samples { id }
+
 // Each letter is an id.
-fn ids_of(letters: Str) -> List<Id?> { letters.char_list().map(letter => Id.of("{letter}")) }
+fn ids_of(letters: Str) -> List<Id?> { letters.char_list().map(letter => some(id("{letter}"))) }
 
 fn places(olds: Str, news: Str) -> List<Size?> { places_in(ids_of(news), ids_of(olds)) }
 

@@ -56,7 +56,7 @@ fn write_tree<E>(edit out: Text, send: fn(Str) fails E, shape: Shape, tree: Tree
   match (shape, tree) {
     (_, :null) => out.add("null")
     (_, :scalar(text)) => out.add(text.value)
-    (_, :id(id)) => out.add("\"{id}\"")
+    (_, :id(id)) => out.add("\"{id.value}\"")
     (:record(fields), :branch(children)) => {
       out.push('{')
       for at, field in fields {

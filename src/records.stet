@@ -14,8 +14,14 @@ pub const id_bytes = ascii_set_where(c => c.is_letter() or c.is_digit() or "_-.:
 // None of these needs an escape in a JSON string or a JSON Pointer.
 pub const name_bytes = ascii_set_where(c => c.is_letter() or c.is_digit() or c is '_' | '-')
 
-pub type Id = Text where 1 <= it.size <= max_id_size and it.bytes.all(c => id_bytes.has(c))
+pub type IdText = Text where 1 <= it.size <= max_id_size and it.bytes.all(c => id_bytes.has(c))
 pub type Name = Text where 1 <= it.size <= max_name_size and it.bytes.all(c => name_bytes.has(c))
+
+// The lists, results and interests that have an id all share the copy that was parsed. Otherwise
+// taking one link out of a record's lists would need as much memory again as they hold.
+pub type Id = Frozen<IdText>
+
+pub fn id_from(text: Str) -> Id? { Frozen.of(try IdText.of(text)) }
 
 // A string, a number or a Boolean, as JSON text. Every result that shows it shares this one copy.
 pub type Scalar = Frozen<Text>

@@ -51,7 +51,7 @@ fn first_word(text: Str) -> (Str, Str) {
 }
 
 fn parse_id(text: Str) -> Id {
-  Id.of(text)
+  records.id_from(text)
     else fail refusal.malformed("an id is 1 to {records.max_id_size} letters, digits or _-.:/")
 }
 

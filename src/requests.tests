@@ -1,3 +1,5 @@
+import ./samples { id }
+
 fn edit_for(value: Str) -> Edit {
   :publish(_, edits) = parse("publish s \{\"f\": {value}}") else panic("it's a publish")
   edits["f"]
@@ -15,8 +17,8 @@ test "each kind of value is read" {
   expect published("true") == :scalar(Frozen.of("true"))
   expect published("12345678901234567890.50") == :scalar(Frozen.of("12345678901234567890.50"))
   expect published(`"caf\u00e9\n"`) == :scalar(Frozen.of(`"café\n"`))
-  expect published(`{"link": "person:ann"}`) == :link("person:ann")
-  expect published(`{"links": ["a", "b", "a"]}`) == :links(Frozen.of(["a", "b", "a"]))
+  expect published(`{"link": "person:ann"}`) == :link(id("person:ann"))
+  expect published(`{"links": ["a", "b", "a"]}`) == :links(Frozen.of([id("a"), id("b"), id("a")]))
   expect published(`{"links": []}`) == :links(Frozen.of([]))
 }
 
@@ -36,10 +38,10 @@ test "anything else isn't a value" {
 }
 
 test edit_for {
-  `{"insert":"x","at":0}`                => :insert("x", 0, none)
-  `{"keep":1,"at":1000,"insert":"x"}`    => :insert("x", 1_000, 1)
-  `{"at": 7, "insert":"x", "keep":1000}` => :insert("x", 7, 1_000)
-  `{"remove":"x"}`                       => :remove("x")
+  `{"insert":"x","at":0}`                => :insert(id("x"), 0, none)
+  `{"keep":1,"at":1000,"insert":"x"}`    => :insert(id("x"), 1_000, 1)
+  `{"at": 7, "insert":"x", "keep":1000}` => :insert(id("x"), 7, 1_000)
+  `{"remove":"x"}`                       => :remove(id("x"))
 }
 
 test "any other insert or remove is malformed" {

@@ -14,16 +14,18 @@ pub const front_page: List<Text> = [
   `bo {"name":"Bo"}`,
 ]
 
+pub fn id(text: Str) -> Id { records.id_from(text) else panic("it's an id") }
+
 pub fn parse_publish(line: Str) -> (Id, Edits) {
-  :publish(id, edits) = requests.parse("publish {line}") else panic("it's a publish")
-  (id, edits)
+  :publish(target, edits) = requests.parse("publish {line}") else panic("it's a publish")
+  (target, edits)
 }
 
 pub fn records_of(lines: [Text]) -> Records {
   var all = Records()
   for line in lines {
-    (id, edits) = parse_publish(line)
-    _ = all.publish(id, edits)
+    (target, edits) = parse_publish(line)
+    _ = all.publish(target, edits)
   }
 
   all

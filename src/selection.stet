@@ -38,7 +38,8 @@ fn over_size_limit() -> Refusal {
 
 fn parse_whole(text: Str) -> (Id, Shape) {
   var input = scan.new(text)
-  root = Id.of(input.eat_word(records.id_bytes)) else fail input.error("expected a record's id")
+  root = records.id_from(input.eat_word(records.id_bytes))
+    else fail input.error("expected a record's id")
   shape = parse_selection(edit input)
   input.expect_end()
   (root, shape)

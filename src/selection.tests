@@ -1,3 +1,5 @@
+import ./samples { id }
+
 fn refusal_of(text: Str) -> Text {
   _ = parse(text) catch e { return "{e.code.name}: {e.detail}" }
   "accepted"
@@ -9,7 +11,7 @@ fn nested(levels: Size, field: Str) -> Text {
 
 test "a shape has scalars, links and lists of links" {
   query = parse(`story:1 { title related[3] { title } author { name } }`)
-  expect query.root == "story:1"
+  expect query.root == id("story:1")
   expect query.size == 11
   expect query.shape == :record([
     Field { name: "author", shape: :record([Field { name: "name", shape: :scalar }]) },

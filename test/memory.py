@@ -72,6 +72,20 @@ def a_link_in_every_shape_is_removed_when_memory_is_short():
                 assert all(result == {"lead": None} for result in page.results.values())
 
 
+def a_link_is_taken_out_of_the_largest_record():
+    """Its lists take most of the broker's memory, and each is drafted again."""
+    names, ids = [f"f{i}" for i in range(256)], [f"{i:0128}" for i in range(1000)]
+    with broker("64M") as editor:
+        for name in names:
+            editor.publish("r", {name: {"links": ids}})
+        editor.publish("r", dict.fromkeys(names, {"insert": ids[1], "at": 0}))
+        fill_memory(editor)
+        editor.publish("r", dict.fromkeys(names, {"remove": ids[0]}))
+        for name in names:
+            result = editor.query(f"get r {{ {name}[2] {{ @id }} }}")
+            assert result == {name: [{"@id": ids[1]}, {"@id": ids[2]}]}
+
+
 def a_link_fills_every_shape_when_memory_is_nearly_short():
     with broker("64M") as editor:
         pages = pages_with_largest_shapes(6)
@@ -124,6 +138,7 @@ run(
     memory_runs_short,
     a_tool_that_forgot_to_sign_in_is_not_told_to_wait,
     a_link_in_every_shape_is_removed_when_memory_is_short,
+    a_link_is_taken_out_of_the_largest_record,
     a_link_fills_every_shape_when_memory_is_nearly_short,
     a_link_in_every_shape_is_removed_among_many_subscribers,
     whatever_filled_the_broker_a_removal_goes_through,
