@@ -14,10 +14,11 @@ pub shared port Shared = SharedState<Broker>
 // The most that all open shapes' sizes may add up to, which bounds the work of one publish.
 const max_room = 200_000
 
-// Measured with the longest ids and names, while one publish moves every interest.
+// Kept free for a publish that moves every interest. It's generous, since that takes about 1,000.
 const worst_bytes_per_value = 2_500
 
-// A removal adds no interests, so it takes less. With the longest ids and names, it took 870.
+// Clients are kept from this much of it. Removing links can fill every view and then move all of
+// its interests, with no check for memory in between, and that took at most 1,050.
 const removal_bytes_per_value = 1_250
 
 // A publish can fill in the links of every view at once. So the views get only as much room as fits

@@ -5,7 +5,7 @@ import ./trees { Tree, size_of }
 
 // What a field's shape is applied to. For `@id` that's the record itself, whatever it holds.
 fn value_for(records: Records, id: Id, field: Field) -> Value {
-  if field.shape is :id { :link(id) } else { records.get(id, field.name) }
+  if field.shape is :id { :link(id) } else { records.get(id, field.name.value) }
 }
 
 // What a shape means. A value that's missing, or isn't of the kind that the shape asks for, is

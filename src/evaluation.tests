@@ -6,7 +6,9 @@ fn evaluated(lines: [Text], shape: Str) -> Evaluation {
 }
 
 fn reached(lines: [Text], shape: Str) -> Text {
-  evaluated(lines, shape).reached.map(address => "{address.id.value}.{address.name}").join(" ")
+  evaluated(lines, shape).reached
+    .map(address => "{address.id.value}.{address.name.value}")
+    .join(" ")
 }
 
 test "a shape reaches the fields that it names, through the links as they are" {

@@ -28,8 +28,9 @@ pub type Scalar = Frozen<Text>
 
 pub type Value = null | scalar(Scalar) | link(Id) | links(Frozen<List<Id>>)
 
-// One field of one record.
-pub data Address { id: Id, name: Name }
+// One field of one record. A view's addresses share their ids with the links and their names with
+// its shape, so that a removal which brings other fields into view needs little memory for them.
+pub data Address { id: Id, name: Frozen<Name> }
 
 // What a publish does to some of a record's fields.
 pub type Edits = Map<Name, Edit>
@@ -57,7 +58,7 @@ pub fn Records.get(self, id: Id, name: Name) -> Value {
   fields.get(name) else :null
 }
 
-pub spec fn Records.at(self, address: Address) -> Value { @get(address.id, address.name) }
+pub spec fn Records.at(self, address: Address) -> Value { @get(address.id, address.name.value) }
 
 pub spec fn Records.has_same_fields(self, other: Records) -> Bool {
   every address: Address { @at(address) == other.at(address) }
@@ -66,7 +67,7 @@ pub spec fn Records.has_same_fields(self, other: Records) -> Bool {
 // The named fields have their new values, and no other field of any record has changed.
 pub spec fn Records.is_after_edits(self, before: Records, id: Id, edits: Edits) -> Bool {
   every address: Address {
-    if address.id == id and edits.get(address.name) is some(change) {
+    if address.id == id and edits.get(address.name.value) is some(change) {
       change.turns(before.at(address), @at(address))
     } else {
       @at(address) == before.at(address)
@@ -124,7 +125,7 @@ pub fn Records.publish(edit self, id: Id, edits: Edits) -> List<Address> {
 
     invariant every address: Address {
       changed.has(address)
-        == (address.id == id and (fields.get(address.name) else :null) != @at(address))
+        == (address.id == id and (fields.get(address.name.value) else :null) != @at(address))
     }
 
     invariant every _, each in fields { each is not :null }
@@ -134,7 +135,7 @@ pub fn Records.publish(edit self, id: Id, edits: Edits) -> List<Address> {
     value = change.apply(before) catch e { fail e.in_field(name) }
     if value == before { continue }
     if value is :null { fields.swap_remove(name) } else { fields[name] = value }
-    changed.push(Address { id, name })
+    changed.push(Address { id, name: Frozen.of(name) })
   }
 
   if fields.size > max_fields {

@@ -1,5 +1,5 @@
 import ./refusal { Refusal }
-import ./samples { id }
+import ./samples { address, id }
 
 fn number(n: Int) -> Value { :scalar(Frozen.of("{n}")) }
 
@@ -12,7 +12,7 @@ test "a publish changes just the fields that it names, and reports those that di
   _ = records.publish(id("s"), setting([("a", number(1)), ("b", number(2)), ("c", number(3))]))
   changed =
     records.publish(id("s"), setting([("a", number(1)), ("b", :null), ("d", :link(id("t")))]))
-  expect changed == [Address { id: id("s"), name: "b" }, Address { id: id("s"), name: "d" }]
+  expect changed == [address("s", "b"), address("s", "d")]
   expect records.get(id("s"), "b") == :null
   expect records.get(id("s"), "c") == number(3)
   expect records.get(id("s"), "d") == :link(id("t"))

@@ -1,6 +1,6 @@
 // Records and shapes that several modules' tests use.
 import ./messages { Message }
-import ./records { Edits, Id, Records }
+import ./records { Address, Edits, Id, Name, Records }
 import ./requests
 
 pub const headline_box = `page:front { lead { title author { name } related[3] { title } } }`
@@ -15,6 +15,10 @@ pub const front_page: List<Text> = [
 ]
 
 pub fn id(text: Str) -> Id { records.id_from(text) else panic("it's an id") }
+
+pub fn address(record: Str, name: Name) -> Address {
+  Address { id: id(record), name: Frozen.of(name) }
+}
 
 pub fn parse_publish(line: Str) -> (Id, Edits) {
   :publish(target, edits) = requests.parse("publish {line}") else panic("it's a publish")

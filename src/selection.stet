@@ -55,7 +55,7 @@ fn parse_selection(edit input: Scanner) -> Shape {
     if not labels.add(label) { fail input.error("{label} is selected twice") }
 
     fields.push(
-      if label == shapes.id_label { shapes.id_field } else { parse_field(edit input, label) }
+      if label == shapes.id_label { shapes.id_field() } else { parse_field(edit input, label) }
     )
     _ = input.eat_token(",")
     if input.eat_token("}") { break }
@@ -77,7 +77,7 @@ fn parse_field(edit input: Scanner, label: Str) -> Field {
     :scalar
   }
 
-  Field { name, shape }
+  Field { name: Frozen.of(name), shape }
 }
 
 fn parse_count(edit input: Scanner) -> Count {

@@ -9,14 +9,16 @@ fn nested(levels: Size, field: Str) -> Text {
   "r {"\{ {field} ".repeat(levels - 1)}\{ x {"}".repeat(levels)}"
 }
 
+fn named(name: Name, shape: Shape) -> Field { Field { name: Frozen.of(name), shape } }
+
 test "a shape has scalars, links and lists of links" {
   query = parse(`story:1 { title related[3] { title } author { name } }`)
   expect query.root == id("story:1")
   expect query.size == 11
   expect query.shape == :record([
-    Field { name: "author", shape: :record([Field { name: "name", shape: :scalar }]) },
-    Field { name: "related", shape: :list(3, :record([Field { name: "title", shape: :scalar }])) },
-    Field { name: "title", shape: :scalar },
+    named("author", :record([named("name", :scalar)])),
+    named("related", :list(3, :record([named("title", :scalar)]))),
+    named("title", :scalar),
   ])
 }
 

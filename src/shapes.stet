@@ -12,15 +12,16 @@ pub type Shape =
   | record(List<Field>)  // author { name }
   | list(Count, Shape)   // related[3] { title }
 
-pub data Field { name: Name, shape: Shape }
+pub data Field { name: Frozen<Name>, shape: Shape }
 
 // The record's own id, which has nothing to do with a field that was published as `id`.
-pub const id_field = Field { name: "id", shape: :id }
+pub fn id_field() -> Field { Field { name: Frozen.of("id"), shape: :id } }
+
 pub const id_label = "@id"
 
 // How the field is written, in a shape and in its result.
 pub fn Field.label(self) -> Str {
-  if @shape is :id { id_label } else { @name }
+  if @shape is :id { id_label } else { @name.value }
 }
 
 pub fn Shape.selects_id(self) -> Bool {

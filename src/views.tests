@@ -1,4 +1,4 @@
-import ./samples { front_page, id, records_of }
+import ./samples { address, front_page, records_of }
 import ./selection
 
 fn lead_title() -> View {
@@ -9,8 +9,8 @@ test "a link that moves to a look-alike shifts the interests, and makes no revis
   var view = lead_title()
   view.refresh(records_of([`page:front {"lead":{"link":"copy"}}`, `copy {"title":"Rain"}`]))
   expect view.revision.number == 0
-  expect view.reached.has(Address { id: id("copy"), name: "title" })
-  expect not view.reached.has(Address { id: id("story:1"), name: "title" })
+  expect view.reached.has(address("copy", "title"))
+  expect not view.reached.has(address("story:1", "title"))
 }
 
 test "a subscriber who missed an edit and its undoing has nothing to change" {

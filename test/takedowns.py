@@ -5,14 +5,18 @@ import time
 
 from harness import (
     FRONT_BODIES,
+    SHORT_OF_MEMORY,
     Client,
     Crowd,
     broker,
     fill_memory,
     long_names,
     publish_front_page,
+    publish_long_list,
     run,
 )
+
+NO_ROOM = "error full the broker has no room for a new shape"
 
 
 def pages_that_show_the_lead():
@@ -79,6 +83,72 @@ def the_removal_comes_before_any_reader_has_fallen_behind():
     take_down_every_shape(f"get {shape}", 0.5)
 
 
+def pages_in_all_the_room(shape):
+    """Returns a page for each i, for as long as there's room for shape(i)."""
+    pages = []
+    while (reply := (page := Client()).ask(f"subscribe box {shape(len(pages))}")) != NO_ROOM:
+        page.results["box"] = json.loads(reply.removeprefix("snapshot box "))
+        pages.append(page)
+    page.close()
+    return pages
+
+
+def a_takedown_brings_another_story_into_view():
+    related = [f"story{i}" for i in range(400)]
+    with broker("64M") as editor:
+        large = publish_long_list(editor, 400)
+        editor.publish("front", {"latest": {"links": ["s1", "s2"]}})
+        editor.publish("s2", {"related": {"links": related}})
+        pages = pages_in_all_the_room(
+            lambda i: f"front {{ latest[1] {{ @id related[400] {{ f{i} }} }} }}"
+        )
+        assert len(pages) == 8
+        fill_memory(editor)
+        assert editor.ask('publish front {"latest":{"insert":"s3","at":0}}') == SHORT_OF_MEMORY
+        with Crowd(450) as crowd:
+            crowd.send(f"get {large}")
+            crowd.wait(2)
+            editor.publish("front", {"latest": {"remove": "s1"}})
+            for i, page in enumerate(pages):
+                story = {"@id": "s2", "related": [{f"f{i}": None}] * 400}
+                assert json.loads(page.lines.readline().removeprefix("update box ")) == [
+                    {"op": "remove", "path": "/latest/0"},
+                    {"op": "add", "path": "/latest/0", "value": story},
+                ]
+                page.send("sync")
+                assert page.lines.readline() == "ok\n"
+
+
+def as_many_idle_clients_as_fit():
+    """They hold memory, but have read all that they were sent, so nobody cuts them off."""
+    clients = []
+    while (client := Client()).ask("sync") == "ok":
+        clients.append(client)
+    return clients
+
+
+def takedowns_fill_every_shape_and_then_move_all_its_interests():
+    """With the longest ids and names, that's the most memory that removals can need."""
+    stories = [f"s{i}" for i in range(6)]
+    with broker("32M") as editor:
+        for story in stories[1:]:
+            editor.publish(story, {"lead": {"link": story.ljust(128, "x")}})
+        editor.publish("front", {"latest": {"links": stories}})
+        pages = pages_in_all_the_room(
+            lambda i: f"front {{ latest[1] {{ @id lead {{ {long_names(995, i)} }} }} }}"
+        )
+        fill_memory(editor)
+        idlers = as_many_idle_clients_as_fit()
+        for story, following in zip(stories, stories[1:]):
+            editor.publish("front", {"latest": {"remove": story}})
+            for page in pages:
+                page.do("sync")
+                [shown] = page.results["box"]["latest"]
+                assert shown["@id"] == following and len(shown["lead"]) == 995
+        for client in idlers:
+            client.close()
+
+
 def a_few_readers_may_stall_on_a_full_broker():
     with broker("64M") as editor:
         publish_front_page(editor)
@@ -101,5 +171,7 @@ run(
     readers_trickle,
     readers_stall_and_the_removal_touches_every_shape,
     the_removal_comes_before_any_reader_has_fallen_behind,
+    a_takedown_brings_another_story_into_view,
+    takedowns_fill_every_shape_and_then_move_all_its_interests,
     a_few_readers_may_stall_on_a_full_broker,
 )
