@@ -4,15 +4,18 @@ import ./rearranging { Step }
 import ./records { Id }
 import ./trees { Tree }
 
-// Each step of a path is a child's position in an object or a list.
-pub data Change { path: List<Size>, action: Action }
+// A child's position in an object or a list, of which no result has more than 1,000. It's kept
+// small because a removal may have to draft a long path for every value in every view.
+pub type Index = u16
+
+pub data Change { path: List<Index>, action: Action }
 
 // `replace` is of the value at the path. The others are of an item in the keyed list that's there.
 pub type Action =
   | replace(Tree)
-  | remove(at: Size)
-  | move(from: Size, to: Size)
-  | add(at: Size, Tree)
+  | remove(at: Index)
+  | move(from: Index, to: Index)
+  | add(at: Index, Tree)
 
 // Keyed lists are compared by their items' ids. Branches of one size are compared child by child,
 // so any other list that grew or shrank is replaced whole.
@@ -47,16 +50,16 @@ fn ids_of(items: [Tree]) -> List<Id?> { items.map(item => trees.id_of(item)) }
 
 fn change_for(step: Step, news: [Tree]) -> Change {
   action: Action = match step {
-    :remove(at) => :remove(at)
-    :move(from, to) => :move(from, to)
-    :add(at) => :add(at, news[at])
+    :remove(at) => :remove(Index(at))
+    :move(from, to) => :move(Index(from), Index(to))
+    :add(at) => :add(Index(at), news[at])
   }
 
   Change { path: [], action }
 }
 
 fn in_child(at: Size, changes: [Change]) -> List<Change> {
-  changes.map(change => Change { path: [at] + change.path, action: change.action })
+  changes.map(change => Change { path: [Index(at)] + change.path, action: change.action })
 }
 
 // Applying the changes gives the new tree, and there are none if it's the same. Each is called for,
@@ -79,7 +82,7 @@ pub spec fn applied(tree: Tree, changes: [Change], goal: Tree) -> Tree? {
   changed(try applied(tree, changes[..changes.size - 1], goal), last.path, last.action, goal)
 }
 
-spec fn changed(tree: Tree, path: [Size], action: Action, goal: Tree) -> Tree? {
+spec fn changed(tree: Tree, path: [Index], action: Action, goal: Tree) -> Tree? {
   at = path.first() else return changed_here(tree, action, goal)
   child =
     try changed(try children_of(tree).get(at), path[1..], action, try children_of(goal).get(at))
@@ -113,7 +116,7 @@ spec fn with_children(tree: Tree, children: [Tree]) -> Tree {
 
 // Whether the path leads to something that's in both trees, and the action says what became of it.
 // In a keyed list, the path follows an item from its old position to its new one.
-spec fn is_called_for(before: Tree, after: Tree, path: [Size], action: Action) -> Bool {
+spec fn is_called_for(before: Tree, after: Tree, path: [Index], action: Action) -> Bool {
   at = path.first() else return before != after and is_called_for_here(before, after, action)
   match (before, after) {
     (:branch(olds), :branch(news)) => {

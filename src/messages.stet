@@ -1,7 +1,7 @@
 // The lines that the server sends.
 import json
 import ./catalog { Stats }
-import ./changes { Change }
+import ./changes { Change, Index }
 import ./records { Name }
 import ./refusal { Refusal }
 import ./shapes { Query, Shape }
@@ -117,14 +117,14 @@ fn write_patch<E>(edit out: Text, send: fn(Str) fails E, shape: Shape, changes: 
 }
 
 // Writes one of an operation's members, and returns the part of the shape that its path leads to.
-fn write_pointer(edit out: Text, member: Str, shape: Shape, path: [Size]) -> read Shape {
+fn write_pointer(edit out: Text, member: Str, shape: Shape, path: [Index]) -> read Shape {
   out.add(",\"{member}\":\"")
   inner = write_path(edit out, shape, path)
   out.push('"')
   inner
 }
 
-fn write_path(edit out: Text, shape: Shape, path: [Size]) -> read Shape {
+fn write_path(edit out: Text, shape: Shape, path: [Index]) -> read Shape {
   at = path.first() else return shape
   match shape {
     :record(fields) => {

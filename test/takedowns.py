@@ -10,6 +10,7 @@ from harness import (
     Crowd,
     broker,
     fill_memory,
+    locate,
     long_names,
     publish_front_page,
     publish_long_list,
@@ -149,6 +150,26 @@ def takedowns_fill_every_shape_and_then_move_all_its_interests():
             client.close()
 
 
+def takedowns_change_every_value_at_the_longest_paths():
+    """The list links to each story many times, so taking one out changes all of its items."""
+    with broker("32M") as editor:
+        links = ["a"] * 466 + ["b"] * 466 + ["c"] * 68
+        editor.publish("r", {"down": {"links": ["r"]}, "all": {"links": links}})
+        pages = pages_in_all_the_room(
+            lambda i: f"r {{ own{i} {'down[1] { ' * 30} all[466] {{ @id }} {'} ' * 30}}}"
+        )
+        fill_memory(editor)
+        idlers = as_many_idle_clients_as_fit()
+        for story, left in [("a", ["b"] * 466), ("b", ["c"] * 68), ("c", [])]:
+            editor.publish("r", {"all": {"remove": story}})
+            for page in pages:
+                page.do("sync")
+                items, _ = locate(page.results["box"], "/down/0" * 30 + "/all/0")
+                assert items == [{"@id": each} for each in left]
+        for client in idlers:
+            client.close()
+
+
 def a_few_readers_may_stall_on_a_full_broker():
     with broker("64M") as editor:
         publish_front_page(editor)
@@ -173,5 +194,6 @@ run(
     the_removal_comes_before_any_reader_has_fallen_behind,
     a_takedown_brings_another_story_into_view,
     takedowns_fill_every_shape_and_then_move_all_its_interests,
+    takedowns_change_every_value_at_the_longest_paths,
     a_few_readers_may_stall_on_a_full_broker,
 )
