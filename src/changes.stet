@@ -25,7 +25,20 @@ pub fn between(before: Tree, after: Tree) -> List<Change> {
   if before is :keyed(olds) and after is :keyed(news) { return between_keyed(olds, news) }
   if before is :branch(olds) and after is :branch(news) and olds.size == news.size {
     var changes = List<Change>()
-    for at, child in olds { changes.append(in_child(at, between(child, news[at]))) }
+    for at, child in olds {
+      invariant applied(before, changes, after) == Tree.branch(news[..at] + olds[at..])
+      invariant every change in changes { change.path.size > 0 and change.path[0] < at }
+      invariant every change in changes { is_called_for(before, after, change.path, change.action) }
+      invariant replace_once(changes)
+      invariant if before == after { changes.is_empty() }
+
+      inner = between(child, news[at])
+      outer = in_child(at, inner)
+      proof applied_to_child(:branch(news[..at] + olds[at..]), at, inner, outer, after)
+      proof applied_in_turn(before, changes, outer, after)
+      changes.append(outer)
+    }
+
     return changes
   }
 
@@ -37,10 +50,48 @@ fn between_keyed(olds: [Tree], news: [Tree]) -> List<Change> {
   claim are_between(result, :keyed(olds), :keyed(news))
 
   places = matching.places_in(ids_of(news), ids_of(olds))
-  var changes = rearranging.steps_for(places, news.size).map(step => change_for(step, news))
+  spec before = Tree.keyed(olds)
+  spec after = Tree.keyed(news)
+  prove every was in 0..olds.size {
+    every now in 0..news.size { (places[was] == now) == stayed(olds, was, news, now) }
+  }
+
+  prove if olds == news { rearranging.is_finished(places, news.size) } by {
+    prove every at in 0..olds.size { stayed(olds, at, news, at) }
+  }
+
+  steps = rearranging.steps_for(places, news.size)
+  var changes = steps.map(step => change_for(step, news))
+  prove changes.size == steps.size
+    and every i, step in steps { is_change_for(changes[i], step, news) }
+
+  // The items in their new order, before anything inside them has changed.
+  spec arranged = range_list(0, news.size)
+    .map(at => if places.find(at) is some(was) { olds[was] } else { news[at] })
+  prove stand_for(places, olds, arranged)
+  prove every i, step in steps { is_change_for(changes[i], step, arranged) }
+  proof applied_as_replayed(places, steps, olds, changes, arranged, after)
+  prove applied(before, changes, after) == Tree.keyed(arranged)
+  prove every change in changes { is_called_for_here(before, after, change.action) }
+
   for at, item in news {
+    invariant applied(before, changes, after) == Tree.keyed(news[..at] + arranged[at..])
+    invariant every change in changes {
+      if change.path.is_empty() { change.action is not :replace(_) } else { change.path[0] < at }
+    }
+
+    invariant every change in changes { is_called_for(before, after, change.path, change.action) }
+    invariant replace_once(changes)
+    invariant if olds == news { changes.is_empty() }
+
     was = places.find(at) else continue
-    changes.append(in_child(at, between(olds[was], item)))
+    inner = between(olds[was], item)
+    outer = in_child(at, inner)
+    prove stayed(olds, was, news, at)
+    prove every change in outer { is_called_for(before, after, change.path, change.action) }
+    proof applied_to_child(:keyed(news[..at] + arranged[at..]), at, inner, outer, after)
+    proof applied_in_turn(before, changes, outer, after)
+    changes.append(outer)
   }
 
   changes
@@ -68,11 +119,15 @@ pub spec fn are_between(changes: [Change], before: Tree, after: Tree) -> Bool {
   applied(before, changes, after) == after
     and changes.is_empty() == (before == after)
     and every change in changes { is_called_for(before, after, change.path, change.action) }
-    and every j in 0..changes.size {
-      every i in 0..j {
-        changes[i].action is not :replace(_) or changes[i].path != changes[j].path
-      }
+    and replace_once(changes)
+}
+
+spec fn replace_once(changes: [Change]) -> Bool {
+  every j in 0..changes.size {
+    every i in 0..j {
+      changes[i].action is not :replace(_) or changes[i].path != changes[j].path
     }
+  }
 }
 
 // What a subscriber has once it has made these changes, in order. It's none if one of them names a
@@ -153,4 +208,73 @@ spec fn is_called_for_here(before: Tree, after: Tree, action: Action) -> Bool {
 
 spec fn stayed(olds: [Tree], was: Int, news: [Tree], now: Int) -> Bool {
   are_partners(olds.map(item => trees.id_of(item)), was, news.map(item => trees.id_of(item)), now)
+}
+
+proof fn applied_in_turn(tree: Tree, first: [Change], second: [Change], goal: Tree) {
+  claim if applied(tree, first, goal) is some(halfway) {
+    applied(tree, first + second, goal) == applied(halfway, second, goal)
+  }
+}
+
+proof fn applied_to_child(tree: Tree, at: Size, inner: [Change], outer: [Change], goal: Tree) {
+  require at < children_of(tree).size and at < children_of(goal).size and inner.size == outer.size
+  require every i, change in inner {
+    outer[i].path.size > 0
+      and outer[i].path[0] == at
+      and outer[i].path[1..] == change.path
+      and outer[i].action == change.action
+  }
+
+  claim if applied(children_of(tree)[at], inner, children_of(goal)[at]) is some(child) {
+    applied(tree, outer, goal) == with_children(tree, children_of(tree).with_item_at(at, child))
+  }
+
+  if inner.size > 0 {
+    applied_to_child(tree, at, inner[..inner.size - 1], outer[..outer.size - 1], goal)
+  }
+}
+
+spec fn is_change_for(change: Change, step: Step, items: [Tree]) -> Bool {
+  change.path.is_empty() and match (step, change.action) {
+    (:remove(at), :remove(same)) => same == at
+    (:move(from, to), :move(same_from, same_to)) => same_from == from and same_to == to
+    (:add(at), :add(same, item)) => same == at and items.get(at) == item
+    else => false
+  }
+}
+
+// Each item that has a place is the one which `arranged` has there.
+spec fn stand_for(places: [Size?], items: [Tree], arranged: [Tree]) -> Bool {
+  places.size == items.size and every i, item in items {
+    if places[i] is some(at) { arranged.get(at) == item }
+  }
+}
+
+// The changes do to a list's items what the steps do to their places.
+proof fn applied_as_replayed(
+  places: [Size?],
+  steps: [Step],
+  items: [Tree],
+  changes: [Change],
+  arranged: [Tree],
+  goal: Tree,
+) {
+  require stand_for(places, items, arranged) and children_of(goal).size == arranged.size
+  require changes.size == steps.size
+  require every i, step in steps { is_change_for(changes[i], step, arranged) }
+
+  claim if rearranging.replayed(places, steps, arranged.size) is some(last) {
+    applied(:keyed(items), changes, goal) is some(:keyed(now)) and stand_for(last, now, arranged)
+  }
+
+  if steps.size > 0 {
+    applied_as_replayed(
+      places,
+      steps[..steps.size - 1],
+      items,
+      changes[..steps.size - 1],
+      arranged,
+      goal,
+    )
+  }
 }

@@ -4,7 +4,7 @@ import ./shapes { Field, Query, Shape, worst_size }
 import ./trees { Tree, size_of }
 
 // What a field's shape is applied to. For `@id` that's the record itself, whatever it holds.
-fn value_for(records: Records, id: Id, field: Field) -> Value {
+spec fn value_for(records: Records, id: Id, field: Field) -> Value {
   if field.shape is :id { :link(id) } else { records.get(id, field.name.value) }
 }
 
@@ -21,7 +21,25 @@ pub spec fn meaning(records: Records, value: Value, shape: Shape) -> Tree {
     :list(count, item) => {
       :links(ids) = value else return :null
       items = meanings(records, ids[..min(count, ids.size)], item)
-      if item.selects_id() { :keyed(items) } else { :branch(items) }
+      if has_id(item) { :keyed(items) } else { :branch(items) }
+    }
+  }
+}
+
+spec fn has_id(shape: Shape) -> Bool {
+  shape is :record(fields) and any field in fields { field.shape is :id }
+}
+
+// So the items of a keyed list are matched by the records that they show, whatever those hold.
+pub proof fn an_item_has_its_records_id(records: Records, id: Id, item: Shape) {
+  require has_id(item)
+
+  claim trees.id_of(meaning(records, :link(id), item)) == id
+
+  if item is :record(fields) and meaning(records, :link(id), item) is :branch(children) {
+    prove every at, field in fields {
+      (children[at] is :id(_)) == (field.shape is :id)
+        and (children[at] is not :id(_) or children[at] == :id(id))
     }
   }
 }
@@ -81,8 +99,12 @@ fn follow(records: Records, value: Value, shape: Shape, edit reached: Set<Addres
     (:scalar, :scalar(scalar)) => return :scalar(scalar)
     (:id, :link(id)) => return :id(id)
     (:record(fields), :link(id)) => for field in fields {
-      if field.shape is not :id { reached.add(Address { id, name: field.name }) }
-      children.push(follow(records, value_for(records, id, field), field.shape, edit reached))
+      if field.shape is :id {
+        children.push(:id(id))
+      } else {
+        reached.add(Address { id, name: field.name })
+        children.push(follow(records, records.get(id, field.name.value), field.shape, edit reached))
+      }
     }
     (:list(count, item), :links(ids)) => for id in ids.first_items(count) {
       children.push(follow(records, :link(id), item, edit reached))

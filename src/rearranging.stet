@@ -19,43 +19,126 @@ pub fn steps_for(places: [Size?], new_size: Size) -> List<Step> {
     }
   }
 
-  var steps = List<Step>()
-  for at, place in reverse places {
-    if place is none { steps.push(:remove(at)) }
+  (removes, stayed) = remove_unplaced(places)
+  (moves, sorted) = sort_by_moves(stayed)
+  adds = add_missing(sorted, new_size)
+  proof replayed_in_turn(places, removes, moves, new_size)
+  proof replayed_in_turn(places, removes + moves, adds, new_size)
+  prove if is_finished(places, new_size) {
+    removes.is_empty() and stayed.size == new_size and every i in 0..new_size { stayed[i] == i }
   }
 
-  var order = places.filter_map(place => place)
-  steps.append(sort_by_moves(edit order))
+  removes + moves + adds
+}
 
-  var next = 0
+// Also returns the list that the steps leave.
+fn remove_unplaced(places: [Size?]) -> (List<Step>, List<Size>) {
+  claim every size: Size { replayed(places, result.0, size) == placed(result.1) }
+  claim every step in result.0 {
+    step is :remove(at) and at < places.size and places[at] is none
+  }
+
+  claim every place: Size { result.1.has(place) == places.has(place) }
+  claim every size: Size {
+    if are_places(places, size) { are_distinct(result.1) }
+  }
+
+  var steps = List<Step>(), stayed = List<Size>()
+  for at, place in reverse places {
+    invariant every size: Size {
+      replayed(places, steps, size) == places[..at] + placed(stayed)
+    }
+
+    invariant every step in steps { step is :remove(i) and i < places.size and places[i] is none }
+    invariant every each: Size { stayed.has(each) == places[at..].has(each) }
+    invariant every size: Size {
+      if are_places(places, size) { are_distinct(stayed) }
+    }
+
+    if place is some(kept) { stayed.insert(0, kept) } else { steps.push(:remove(at)) }
+  }
+
+  (steps, stayed)
+}
+
+// The items of a longest rising sequence stay where they are, and each of the others moves once.
+fn sort_by_moves(places: [Size]) -> (List<Step>, List<Size>) {
+  proved require are_distinct(places)
+
+  claim every size: Size { replayed(placed(places), result.0, size) == placed(result.1) }
+  claim every step in result.0 { step is :move(_, _) }
+  claim every place: Size { result.1.has(place) == places.has(place) }
+  claim are_distinct(result.1) and result.1.is_sorted()
+  claim if places.is_sorted() { result.0.is_empty() }
+
+  var moves = List<Step>(), order = copy places
+  if order.is_sorted() { return (moves, order) }
+
+  var is_settled = longest_rising(order)
+  while is_settled.find(false) is some(from) {
+    invariant rise_where_marked(order, is_settled) and are_distinct(order)
+    invariant every size: Size { replayed(placed(places), moves, size) == placed(order) }
+    invariant every step in moves { step is :move(_, _) }
+    invariant every each: Size { order.has(each) == places.has(each) }
+
+    spec before = order
+    place = order.remove(from)
+    is_settled.remove(from)
+    prove rise_where_marked(order, is_settled) and are_distinct(order) and not order.has(place)
+
+    var to = 0
+    while to < order.size and not (is_settled[to] and order[to] > place) {
+      invariant to <= order.size and every i in 0..to { not is_settled[i] or order[i] < place }
+
+      to += 1
+    }
+
+    prove every i in to..order.size { not is_settled[i] or order[i] > place }
+    order.insert(to, place)
+    is_settled.insert(to, true)
+    moves.push(:move(from, to))
+    prove placed(order)
+      == placed(before).without(from)[..to]
+        + [placed(before)[from]]
+        + placed(before).without(from)[to..]
+  }
+
+  (moves, order)
+}
+
+fn add_missing(sorted: [Size], new_size: Size) -> List<Step> {
+  proved require are_distinct(sorted) and sorted.is_sorted()
+  proved require every place in sorted { place < new_size }
+
+  claim replayed(placed(sorted), result, new_size) is some(last) and is_finished(last, new_size)
+  claim every step in result { step is :add(at) and at < new_size and not sorted.has(at) }
+
+  var steps = List<Step>(), next = 0
   for at in 0..new_size {
-    if order.get(next) == at { next += 1 } else { steps.push(:add(at)) }
+    invariant next <= sorted.size and every i, place in sorted { (i < next) == (place < at) }
+    invariant replayed(placed(sorted), steps, new_size) is some(list)
+      and list.size == at + sorted.size - next
+      and every i in 0..list.size {
+        list[i] == if i < at { i } else { sorted[next + i - at] }
+      }
+
+    invariant every step in steps { step is :add(i) and i < new_size and not sorted.has(i) }
+
+    if sorted.get(next) == at {
+      next += 1
+    } else {
+      proof pigeonhole_in_range(sorted[next..], place => place, at + 1, new_size)
+      steps.push(:add(at))
+    }
   }
 
   steps
 }
 
-// The items of a longest rising sequence stay where they are, and each of the others moves once.
-fn sort_by_moves(edit order: List<Size>) -> List<Step> {
-  if order.is_sorted() { return [] }
-
-  var moves = List<Step>(), is_settled = longest_rising(order)
-  while is_settled.find(false) is some(from) {
-    place = order.remove(from)
-    is_settled.remove(from)
-
-    var to = 0
-    while to < order.size and not (is_settled[to] and order[to] > place) { to += 1 }
-    order.insert(to, place)
-    is_settled.insert(to, true)
-    moves.push(:move(from, to))
-  }
-
-  moves
-}
-
 // Marks as many of the numbers as it can that rise from first to last.
 fn longest_rising(numbers: [Size]) -> List<Bool> {
+  claim rise_where_marked(numbers, result)
+
   // lengths[i] is that of the longest rising sequence which ends at i, and ends[k] is the lowest
   // number so far that ends one of length k + 1.
   var lengths = List<Size>(), ends = List<Size>()
@@ -67,6 +150,9 @@ fn longest_rising(numbers: [Size]) -> List<Bool> {
 
   var marks = List.filled(numbers.size, false), wanted = ends.size, bound = Int.max_value()
   for at, number in reverse numbers {
+    invariant rise_where_marked(numbers, marks)
+    invariant every i, is_marked in marks { not is_marked or (i >= at and numbers[i] >= bound) }
+
     if lengths[at] == wanted and number < bound {
       marks[at] = true
       wanted -= 1
@@ -103,5 +189,21 @@ pub spec fn replayed(places: [Size?], steps: [Step], new_size: Int) -> [Size?]? 
     }
     :add(at) if at <= list.size < new_size => list[..at] + [some(at)] + list[at..]
     else => none
+  }
+}
+
+spec fn placed(places: [Size]) -> [Size?] { places.map(place => some(place)) }
+
+spec fn are_distinct(places: [Size]) -> Bool { places.all_distinct(place => place) }
+
+spec fn rise_where_marked(numbers: [Size], marks: [Bool]) -> Bool {
+  marks.size == numbers.size and every j in 0..numbers.size {
+    every i in 0..j { not (marks[i] and marks[j]) or numbers[i] < numbers[j] }
+  }
+}
+
+proof fn replayed_in_turn(places: [Size?], first: [Step], second: [Step], new_size: Int) {
+  claim if replayed(places, first, new_size) is some(between) {
+    replayed(places, first + second, new_size) == replayed(between, second, new_size)
   }
 }
