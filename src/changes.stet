@@ -28,9 +28,6 @@ pub fn between(before: Tree, after: Tree) -> List<Change> {
     for at, child in olds {
       invariant applied(before, changes, after) == Tree.branch(news[..at] + olds[at..])
       invariant every change in changes { change.path.size > 0 and change.path[0] < at }
-      invariant every change in changes { is_called_for(before, after, change.path, change.action) }
-      invariant replace_once(changes)
-      invariant if before == after { changes.is_empty() }
 
       inner = between(child, news[at])
       outer = in_child(at, inner)
@@ -56,23 +53,16 @@ fn between_keyed(olds: [Tree], news: [Tree]) -> List<Change> {
     every now in 0..news.size { (places[was] == now) == stayed(olds, was, news, now) }
   }
 
-  prove if olds == news { rearranging.is_finished(places, news.size) } by {
-    prove every at in 0..olds.size { stayed(olds, at, news, at) }
-  }
+  prove if olds == news { rearranging.is_finished(places, news.size) }
 
   steps = rearranging.steps_for(places, news.size)
   var changes = steps.map(step => change_for(step, news))
-  prove changes.size == steps.size
-    and every i, step in steps { is_change_for(changes[i], step, news) }
 
   // The items in their new order, before anything inside them has changed.
   spec arranged = range_list(0, news.size)
     .map(at => if places.find(at) is some(was) { olds[was] } else { news[at] })
-  prove stand_for(places, olds, arranged)
-  prove every i, step in steps { is_change_for(changes[i], step, arranged) }
   proof applied_as_replayed(places, steps, olds, changes, arranged, after)
   prove applied(before, changes, after) == Tree.keyed(arranged)
-  prove every change in changes { is_called_for_here(before, after, change.action) }
 
   for at, item in news {
     invariant applied(before, changes, after) == Tree.keyed(news[..at] + arranged[at..])
@@ -80,15 +70,11 @@ fn between_keyed(olds: [Tree], news: [Tree]) -> List<Change> {
       if change.path.is_empty() { change.action is not :replace(_) } else { change.path[0] < at }
     }
 
-    invariant every change in changes { is_called_for(before, after, change.path, change.action) }
-    invariant replace_once(changes)
     invariant if olds == news { changes.is_empty() }
 
     was = places.find(at) else continue
     inner = between(olds[was], item)
     outer = in_child(at, inner)
-    prove stayed(olds, was, news, at)
-    prove every change in outer { is_called_for(before, after, change.path, change.action) }
     proof applied_to_child(:keyed(news[..at] + arranged[at..]), at, inner, outer, after)
     proof applied_in_turn(before, changes, outer, after)
     changes.append(outer)

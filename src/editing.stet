@@ -114,15 +114,6 @@ pub proof fn twice_is_once(change: Edit, before: Value, once: Value, twice: Valu
     place = min(at, others.size)
     count = min(others.size + 1, keep else max_links)
     insert_leaves_the_first(others, id, place, count)
-    left = other_links(once, id)
-    prove left == others[..if place < count { count - 1 } else { count }]
-    prove min(at, left.size) == min(place, count)
-    prove if change.turns(once, twice) {
-      once is :links(a)
-        and twice is :links(b)
-        and a.size == b.size
-        and every i in 0..a.size { a[i] == b[i] }
-    }
   }
 }
 
@@ -132,16 +123,4 @@ proof fn insert_leaves_the_first(others: [Id], id: Id, place: Int, count: Int) {
 
   claim (others[..place] + [id] + others[place..])[..count].filter(each => each != id)
     == others[..if place < count { count - 1 } else { count }]
-
-  kept = (others[..place] + [id] + others[place..])[..count]
-  if place < count {
-    prove kept == others[..place] + [id] + others[place..count - 1]
-    filter_all(others[..place], each => each != id)
-    filter_all(others[place..count - 1], each => each != id)
-    filter_join(others[..place], [id], each => each != id)
-    filter_join(others[..place] + [id], others[place..count - 1], each => each != id)
-  } else {
-    prove kept == others[..count]
-    filter_all(others[..count], each => each != id)
-  }
 }

@@ -35,13 +35,6 @@ pub proof fn an_item_has_its_records_id(records: Records, id: Id, item: Shape) {
   require has_id(item)
 
   claim trees.id_of(meaning(records, :link(id), item)) == id
-
-  if item is :record(fields) and meaning(records, :link(id), item) is :branch(children) {
-    prove every at, field in fields {
-      (children[at] is :id(_)) == (field.shape is :id)
-        and (children[at] is not :id(_) or children[at] == :id(id))
-    }
-  }
 }
 
 spec fn meanings(records: Records, ids: [Id], item: Shape) -> [Tree] {

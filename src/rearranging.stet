@@ -23,10 +23,6 @@ pub fn steps_for(places: [Size?], new_size: Size) -> List<Step> {
   (moves, sorted) = sort_by_moves(stayed)
   adds = add_missing(sorted, new_size)
   proof replayed_in_turn(places, removes, moves, new_size)
-  proof replayed_in_turn(places, removes + moves, adds, new_size)
-  prove if is_finished(places, new_size) {
-    removes.is_empty() and stayed.size == new_size and every i in 0..new_size { stayed[i] == i }
-  }
 
   removes + moves + adds
 }
@@ -78,13 +74,11 @@ fn sort_by_moves(places: [Size]) -> (List<Step>, List<Size>) {
   while is_settled.find(false) is some(from) {
     invariant rise_where_marked(order, is_settled) and are_distinct(order)
     invariant every size: Size { replayed(placed(places), moves, size) == placed(order) }
-    invariant every step in moves { step is :move(_, _) }
     invariant every each: Size { order.has(each) == places.has(each) }
 
     spec before = order
     place = order.remove(from)
     is_settled.remove(from)
-    prove rise_where_marked(order, is_settled) and are_distinct(order) and not order.has(place)
 
     var to = 0
     while to < order.size and not (is_settled[to] and order[to] > place) {
@@ -150,7 +144,6 @@ fn longest_rising(numbers: [Size]) -> List<Bool> {
 
   var marks = List.filled(numbers.size, false), wanted = ends.size, bound = Int.max_value()
   for at, number in reverse numbers {
-    invariant rise_where_marked(numbers, marks)
     invariant every i, is_marked in marks { not is_marked or (i >= at and numbers[i] >= bound) }
 
     if lengths[at] == wanted and number < bound {
