@@ -91,38 +91,52 @@ def no_message_is_too_large_to_wait_for_its_client():
                 assert json.loads(reader.reply().removeprefix("result ")) == result(new), seed
 
 
-@contextlib.contextmanager
-def crowd_with_all_the_memory(editor):
-    """Fills the broker, and takes what's left for longer than the runtime retries a cleanup. Only
-    editors can, since their requests don't wait for memory."""
+def leave_while_a_crowd_has_all_the_memory(editor, leave):
+    """Fills the broker, and takes what's left for several seconds. Only editors can, since their
+    requests don't wait for memory. Returns how many shapes were still open just after the call of
+    `leave`."""
     crowd = [new_editor() for _ in range(480)]
     fill_memory(editor)
 
     def keep_busy(seconds):
-        for _ in range(seconds * 4):
+        for _ in range(int(seconds * 4)):
             for client in crowd:
                 with contextlib.suppress(ConnectionError):
                     client.send(f"get r {{ {long_names(200)} }}")
             time.sleep(0.25)
 
     keep_busy(1)
-    yield
-    keep_busy(6)
+    leave()
+    keep_busy(0.5)
+    still_open = editor.query("stats")["shapes"]
+    keep_busy(5.5)
     for client in crowd:
         client.close()
+    return still_open
+
+
+def repeat_until_shapes_had_to_wait(scenario):
+    """Closing a shape only fails from 7/8 of the limit, and a run that stays below that shows
+    nothing. The crowd gets there while the shapes' sizes add up to 5,000 or less. A full broker
+    keeps too much free for more than that."""
+    assert any(scenario() for _ in range(4)), "there was always memory to close a shape"
 
 
 def a_page_leaves_while_a_crowd_has_all_the_memory():
-    with broker("64M") as editor:
-        pages = pages_with_largest_shapes(6)
-        editor.publish("r", {"lead": {"link": "a" * 128}})
-        with crowd_with_all_the_memory(editor):
-            pages[0].close()
-        wait_for_shapes(editor, 0)
+    def scenario():
+        with broker("64M") as editor:
+            pages = pages_with_largest_shapes(5)
+            editor.publish("r", {"lead": {"link": "a" * 128}})
+            still_open = leave_while_a_crowd_has_all_the_memory(editor, pages[0].close)
+            wait_for_shapes(editor, 0)
+            return still_open == 5
+
+    repeat_until_shapes_had_to_wait(scenario)
 
 
-def only_the_shapes_of_those_who_stay_are_left():
-    """Pages with drawn shapes, some of them shared, go in every way while there's no memory."""
+def pages_leave_in_every_way(connect):
+    """Two pages go in each way. They have a large shape that's only theirs, so that one of them has
+    to close it, and draw small ones that they share with the others."""
     ways_to_go = [
         Client.close,
         lambda page: page.socket.shutdown(socket.SHUT_WR),
@@ -132,25 +146,35 @@ def only_the_shapes_of_those_who_stay_are_left():
         lambda page: page.send(f"get r {{ {' '.join(f'f{i}' for i in range(30_000))} }}\n"),
     ]
     rng = random.Random(0)
-    sizes = [1, 10, 100] + [998] * 5
-    shapes = [
-        f"r {{ lead {{ {' '.join(f'{i:032}{field:032}' for field in range(size))} }} }}"
-        for i, size in enumerate(sizes)
-    ]
+    sizes = [1, 10, 100] + [900] * 5
+    shapes = [f"r {{ lead {{ {long_names(size, i)} }} }}" for i, size in enumerate(sizes)]
+    small, large = shapes[:3], shapes[3:]
     with broker("64M") as editor:
         stayer = Client()
         stayer.subscribe("box", shapes[1])
-        pages = [(Client(), go) for go in ways_to_go * 2]
-        for page, _ in pages:
-            for i, shape in enumerate(rng.sample(shapes, 3)):
+        pages = []
+        for go, own in list(zip(ways_to_go, large)) * 2:
+            page = connect()
+            for i, shape in enumerate(rng.sample(small, 2) + [own]):
                 page.subscribe(f"s{i}", shape)
+            pages.append((page, go))
         editor.publish("r", {"lead": {"link": "a" * 128}})
-        with crowd_with_all_the_memory(editor):
+
+        def leave():
             for page, go in pages:
                 with contextlib.suppress(ConnectionResetError):  # That's a way to go too.
                     go(page)
+
+        still_open = leave_while_a_crowd_has_all_the_memory(editor, leave)
         assert wait_for_shapes(editor, 1)["watched_fields"] == 1 + sizes[1]
         stayer.do("unsubscribe box")
+        return still_open > len(large)
+
+
+def only_the_shapes_of_those_who_stay_are_left():
+    """A stranger's last request waits until there's memory, and an editor's doesn't."""
+    for connect in [Client, new_editor]:
+        repeat_until_shapes_had_to_wait(lambda: pages_leave_in_every_way(connect))
 
 
 run(
