@@ -53,14 +53,18 @@ proof fn meanings_by_item(records: Records, ids: [Id], item: Shape) {
 pub spec fn reaches(records: Records, value: Value, shape: Shape, address: Address) -> Bool {
   match (shape, value) {
     (:record(fields), :link(id)) => any field in fields {
-      (field.shape is not :id and address.id == id and address.name == field.name)
-        or reaches(records, value_for(records, id, field), field.shape, address)
+      field_reaches(records, id, field, address)
     }
     (:list(count, item), :links(ids)) => any id in ids[..min(count, ids.size)] {
       reaches(records, :link(id), item, address)
     }
     else => false
   }
+}
+
+spec fn field_reaches(records: Records, id: Id, field: Field, address: Address) -> Bool {
+  (field.shape is not :id and address.id == id and address.name == field.name)
+    or reaches(records, value_for(records, id, field), field.shape, address)
 }
 
 // `reached` includes fields that are null, since publishing one would change the result.
@@ -91,7 +95,13 @@ fn follow(records: Records, value: Value, shape: Shape, edit reached: Set<Addres
   match (shape, value) {
     (:scalar, :scalar(scalar)) => return :scalar(scalar)
     (:id, :link(id)) => return :id(id)
-    (:record(fields), :link(id)) => for field in fields {
+    (:record(fields), :link(id)) => for at, field in fields {
+      invariant every address: Address {
+        reached.has(address)
+          == ((old reached).has(address)
+            or any each in fields[..at] { field_reaches(records, id, each, address) })
+      }
+
       if field.shape is :id {
         children.push(:id(id))
       } else {
