@@ -1,7 +1,7 @@
 # Notes
 
 ## Open questions
-None.
+- **Where should a story go when `keep` drops the neighbor that it names?** By the ticket "Put a story next to another", `{"insert":"x","before":"c","keep":3}` turns `a, b, c` into `a, b, x`. Sent again, it finds no `c` and gives `x, a, b`, which breaks rule 10. So the rule wins: a neighbor that `keep` would drop counts as missing, and the story goes on top the first time. Refusing such an insert would keep the rule too, but the ticket has no error for it.
 
 ## Rules that must always hold
 1. If I apply my updates in order, I have what evaluating my shape afresh would give, and no list passes its count even partway through a patch.
@@ -14,6 +14,7 @@ None.
 8. If I read my updates as they come, I'm never cut off because others stall, and I'm told of that removal.
 9. In a list with `@id`, a story that stays in view is never sent again. I'm sent only its moves, and what changed in it.
 10. However editors race, an insert or a remove never reorders the other links, or loses any but those that `keep` drops. Sending it twice in a row is the same as once.
+11. When both stories are in the list after my insert, mine is right beside the one that I named, on the side that I asked for, whatever other editors did since I last looked.
 
 ## Other rules
 - Records are only in memory. The newsroom's own system keeps the stories, and publishes them again after a restart.
@@ -28,7 +29,7 @@ None.
 - A shape can't select one field twice in the same braces, have empty braces, or ask for a list of 0.
 - A list whose items don't select `@id` is replaced whole when it grows or shrinks, along with any lists inside it. Otherwise it's compared position by position, so a link that moves to a look-alike record sends nothing.
 - `@id` is a word like any other name, so `title@id` is malformed, and so is selecting it twice.
-- An insert at or past its `keep` takes the old links to that id out, and then drops the new one too.
+- An insert at or past its `keep` takes the old links to that id out, and then drops the new one too. So does one after the last link that `keep` leaves.
 - If several fields of a publish would be refused for what the record holds, the first of them gives the error.
 - Numbers are passed on as they were written, so changing `1` to `1.0` is a change.
 - Updates that are due together go out in the order of subscribing, and show the records at one moment.
