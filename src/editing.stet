@@ -7,9 +7,12 @@ pub const max_links = 1_000
 pub type Position = Int where 0 <= it <= max_links
 pub type Length = Int where 1 <= it <= max_links
 
+// Where an insert puts its link: at a position, or beside the first link to a neighbor.
+pub type Place = at(Position) | before(Id) | after(Id)
+
 pub type Edit =
   | set(Value)  // Null removes the field.
-  | insert(Id, at: Position, keep: Length?)
+  | insert(Id, Place, keep: Length?)
   | remove(Id)
 
 // A removal adds nothing to its record, so it goes ahead however full the broker is.
@@ -25,8 +28,8 @@ pub fn Edit.apply(self, value: Value) -> Value fails Refusal {
 
   match (self, value) {
     (:set(new), _) => new
-    (:insert(id, at, keep), :null) => insert([], id, at, keep)
-    (:insert(id, at, keep), :links(ids)) => insert(ids.value, id, at, keep)
+    (:insert(id, place, keep), :null) => insert([], id, place, keep)
+    (:insert(id, place, keep), :links(ids)) => insert(ids.value, id, place, keep)
     (:insert(_, _, _), :scalar(_) | :link(_)) => {
       fail Refusal { code: :not_a_list, detail: "a link can only be inserted into a list" }
     }
@@ -36,12 +39,22 @@ pub fn Edit.apply(self, value: Value) -> Value fails Refusal {
   }
 }
 
-fn insert(ids: [Id], id: Id, at: Position, keep: Length?) -> Value {
+fn insert(ids: [Id], id: Id, place: Place, keep: Length?) -> Value {
   var links = ids.filter(each => each != id)
-  links.insert(min(at, links.size), id)
+  links.insert(place.position_among(links, keep else max_links), id)
   if keep is some(count) { links.truncate(count) }
   if links.size > max_links { fail too_many_links() }
   :links(Frozen.of(links))
+}
+
+// With its neighbor missing, a link goes on top. A neighbor that wouldn't be kept counts as missing
+// already, or sending the insert again would move the link to the top.
+fn Place.position_among(self, others: [Id], kept: Length) -> Int {
+  match self {
+    :at(position) => min(position, others.size)
+    :before(neighbor) => others.first_items(kept - 1).find(neighbor) else 0
+    :after(neighbor) => others.first_items(kept).find(neighbor).map(at => at + 1) else 0
+  }
 }
 
 pub fn too_many_links() -> Refusal {
@@ -52,10 +65,10 @@ pub fn too_many_links() -> Refusal {
 pub spec fn Edit.turns(self, before: Value, after: Value) -> Bool {
   match self {
     :set(value) => after == value
-    :insert(id, at, keep) => {
+    :insert(id, place, keep) => {
       others = other_links(before, id)
-      place = min(at, others.size)
-      all = others[..place] + [id] + others[place..]
+      at = place.links_above(others, keep else max_links)
+      all = others[..at] + [id] + others[at..]
       not @is_refused_for(before)
         and after is :links(ids)
         and ids.value == all[..min(all.size, keep else max_links)]
@@ -65,6 +78,15 @@ pub spec fn Edit.turns(self, before: Value, after: Value) -> Bool {
       :link(target) if target == id => after is :null
       else => after == before
     }
+  }
+}
+
+// How many of the other links come before the one that's inserted.
+spec fn Place.links_above(self, others: [Id], kept: Int) -> Int {
+  match self {
+    :at(position) => min(position, others.size)
+    :before(neighbor) => if others.find(neighbor) is some(at) and at + 1 < kept { at } else { 0 }
+    :after(neighbor) => if others.find(neighbor) is some(at) and at < kept { at + 1 } else { 0 }
   }
 }
 
@@ -91,12 +113,12 @@ pub proof fn spares_other_links(change: Edit, before: Value, after: Value) {
         and other_links(after, id).is_prefix_of(other_links(before, id)))
   }
 
-  if change is :insert(id, at, keep) {
+  if change is :insert(id, place, keep) {
     others = other_links(before, id)
     insert_leaves_the_first(
       others,
       id,
-      min(at, others.size),
+      place.links_above(others, keep else max_links),
       min(others.size + 1, keep else max_links),
     )
   }
@@ -109,18 +131,18 @@ pub proof fn twice_is_once(change: Edit, before: Value, once: Value, twice: Valu
   claim not change.is_refused_for(once)
   claim if change.turns(once, twice) { twice == once }
 
-  if change is :insert(id, at, keep) {
+  if change is :insert(id, place, keep) {
     others = other_links(before, id)
-    place = min(at, others.size)
+    at = place.links_above(others, keep else max_links)
     count = min(others.size + 1, keep else max_links)
-    insert_leaves_the_first(others, id, place, count)
+    insert_leaves_the_first(others, id, at, count)
   }
 }
 
-proof fn insert_leaves_the_first(others: [Id], id: Id, place: Int, count: Int) {
+proof fn insert_leaves_the_first(others: [Id], id: Id, at: Int, count: Int) {
   require every each in others { each != id }
-  require 0 <= place <= others.size and 0 <= count <= others.size + 1
+  require 0 <= at <= others.size and 0 <= count <= others.size + 1
 
-  claim (others[..place] + [id] + others[place..])[..count].filter(each => each != id)
-    == others[..if place < count { count - 1 } else { count }]
+  claim (others[..at] + [id] + others[at..])[..count].filter(each => each != id)
+    == others[..if at < count { count - 1 } else { count }]
 }

@@ -6,7 +6,7 @@ fn list_of(letters: Str) -> Value {
 }
 
 fn inserted(letters: Str, at: Position, keep: Length?) -> Value {
-  Edit.insert(id("x"), at, keep).apply(list_of(letters))
+  Edit.insert(id("x"), :at(at), keep).apply(list_of(letters))
 }
 
 test inserted {
@@ -19,8 +19,46 @@ test inserted {
   "xabc", 2, 2       => list_of("ab")
 }
 
+fn before(neighbor: Str) -> Place { :before(id(neighbor)) }
+
+fn after(neighbor: Str) -> Place { :after(id(neighbor)) }
+
+fn placed(letters: Str, place: Place, keep: Length?) -> Value {
+  Edit.insert(id("x"), place, keep).apply(list_of(letters))
+}
+
+test placed {
+  "abc", before("a"), none   => list_of("xabc")
+  "abc", before("c"), none   => list_of("abxc")
+  "abc", after("c"), none    => list_of("abcx")
+  "xabax", after("a"), none  => list_of("axba")
+  "xbaxa", before("a"), none => list_of("bxaa")
+  "abx", before("z"), none   => list_of("xab")
+  "", after("z"), none       => list_of("x")
+  "abx", after("z"), 3       => list_of("xab")
+  "abc", before("b"), 3      => list_of("axb")
+  "abc", after("b"), 3       => list_of("abx")
+  "xabc", after("b"), 2      => list_of("ab")
+}
+
+test "a neighbor that `keep` would drop counts as missing, so sending it again changes nothing" {
+  place = each(before("c"), before("d"), after("d"))
+  expect placed("abcd", place, 3) == list_of("xab")
+  expect placed("xab", place, 3) == list_of("xab")
+}
+
+test "a neighbor is found at the end of the longest list" {
+  most = "a".repeat(998)
+  expect placed("x{most}b", before("b"), each(none, 1_000)) == list_of("{most}xb")
+  expect placed("x{most}b", after("b"), each(none, 1_000)) == list_of("{most}bx")
+  expect placed("a{most}b", each(before("b"), after("b"), after("z")), none) fails Refusal {
+    code: :too_large,
+    ..,
+  }
+}
+
 test "an insert makes a list of a missing field, and is refused for one of another kind" {
-  change = Edit.insert(id("x"), 5, none)
+  change = Edit.insert(id("x"), each(Place.at(5), before("a"), after("a")), none)
   expect change.apply(:null) == list_of("x")
   other: Value = each(Value.link(id("x")), :scalar(Frozen.of("1")))
   expect change.apply(other) fails Refusal { code: :not_a_list, .. }

@@ -243,6 +243,91 @@ test "an insert is held to the limit on links, unless it keeps fewer" {
   })
 }
 
+// The ids in a short list, with spaces between them.
+fn links_of(record: Str, field: Str) -> Text {
+  result =
+    parse_json(send("editor", "get {record} \{ {field}[99] \{ @id } }").trim_prefix("result "))
+  items = result.list_at(field) else panic("it's a list")
+  items.map(item => copy item.at("@id").text()).join(" ")
+}
+
+test "a story goes next to the one that its editor names, or on top if that's gone" {
+  with_server(() => {
+    publish([`home {"lead":{"link":"a"},"latest":{"links":["a","b","c"]}}`])
+    _ = send("editor", `subscribe near home { latest[4] { @id } }`)
+    expect_updates(`home {"latest":{"insert":"x","after":"b"}}`, [
+      `update near [{"op":"add","path":"/latest/2","value":{"@id":"x"}}]`,
+    ])
+    expect_updates(`home {"latest":{"before":"b","insert":"y"}}`, [
+      `update near [{"op":"remove","path":"/latest/3"},`
+        + `{"op":"add","path":"/latest/1","value":{"@id":"y"}}]`,
+    ])
+    expect links_of("home", "latest") == "a y b x c"
+
+    expect_updates(`home {"latest":{"insert":"a","after":"b"}}`, [
+      `update near [{"op":"move","from":"/latest/0","path":"/latest/2"}]`,
+    ])
+    expect links_of("home", "latest") == "y b a x c"
+
+    expect_updates(`home {"latest":{"insert":"z","after":"gone"}}`, [
+      `update near [{"op":"remove","path":"/latest/3"},`
+        + `{"op":"add","path":"/latest/0","value":{"@id":"z"}}]`,
+    ])
+    publish([`home {"more":{"insert":"a","before":"b"}}`])
+    expect links_of("home", "more") == "a"
+
+    expect_updates(`home {"latest":{"insert":"w","after":"z","keep":3}}`, [
+      `update near [{"op":"remove","path":"/latest/3"},{"op":"remove","path":"/latest/2"},`
+        + `{"op":"add","path":"/latest/1","value":{"@id":"w"}}]`,
+    ])
+    expect links_of("home", "latest") == "z w y"
+
+    publish([
+      `home {"more":{"links":["x","a","b","a","x"]}}`,
+      `home {"more":{"insert":"x","after":"a"}}`,
+    ])
+    expect links_of("home", "more") == "a x b a"
+  })
+}
+
+test "an insert beside a neighbor changes nothing if it's refused" {
+  with_server(() => {
+    publish([`home {"lead":{"link":"a"},"latest":{"links":["z","w","y"]}}`])
+    _ = send("page", `subscribe near home { latest[4] { @id } }`)
+    for value in [
+      `{"insert":"w","before":"w"}`,
+      `{"insert":"x","before":"z","at":0}`,
+      `{"insert":"x","before":"w","after":"z"}`,
+      `{"insert":"x","after":2}`,
+      `{"insert":"x","after":""}`,
+      `{"remove":"w","after":"z"}`,
+    ] {
+      expect send("editor", "publish home \{\"latest\":{value}}").starts_with("error malformed")
+    }
+
+    both = `{"latest":{"insert":"v","after":"z"},"lead":{"insert":"v","after":"a"}}`
+    expect send("editor", "publish home {both}").starts_with("error not_a_list")
+
+    runtime.simulate_memory_shortage(true)
+    expect send("editor", `publish home {"latest":{"insert":"y","before":"z"}}`)
+      .starts_with("error full")
+    expect links_of("home", "latest") == "z w y"
+    expect receive("page") == ""
+  })
+}
+
+test "the longest list takes no new story beside a neighbor, but one of its own can move" {
+  with_server(() => {
+    publish(["archive \{\"all\":\{\"links\":{json.encode(List.filled_by(1_000, i => "w{i}"))}}}"])
+    expect send("editor", `publish archive {"all":{"insert":"new","after":"w5"}}`)
+      .starts_with("error too_large")
+
+    publish([`archive {"all":{"insert":"w999","before":"w1"}}`])
+    expect send("editor", `get archive { all[3] { @id } }`)
+      == `result {"all":[{"@id":"w0"},{"@id":"w999"},{"@id":"w1"}]}`
+  })
+}
+
 test "when memory is short, a publish of only removes and nulls goes ahead, and an insert doesn't" {
   with_server(() => {
     publish_stories()

@@ -36,7 +36,7 @@ test "a publish that would leave too many fields changes nothing" {
   expect records.publish(id("s"), one_more) fails Refusal { code: :too_large, .. }
   expect records.get(id("s"), "f0") == number(0)
 
-  new_list: Edits = Map.of_pairs([("extra", :insert(id("t"), 0, none))])
+  new_list: Edits = Map.of_pairs([("extra", :insert(id("t"), :at(0), none))])
   expect records.publish(id("s"), new_list) fails Refusal { code: :too_large, .. }
 
   expect records.publish(id("s"), setting([("extra", number(1)), ("f0", :null)])).size == 2

@@ -1,6 +1,6 @@
 // Parses a client's line into a request.
 import json
-import ./editing { Edit, Length, Position, max_links }
+import ./editing { Edit, Length, Place, Position, max_links }
 import ./records { Edits, Id, Name, Value }
 import ./refusal { Refusal }
 import ./selection
@@ -83,19 +83,28 @@ fn parse_edit(node: json.Node) -> Edit {
   :set(parse_value(node))
 }
 
-// Reads {"insert": ID, "at": N}, which may also have "keep": K.
+// Reads {"insert": ID} with one of "at": N, "before": ID and "after": ID, and perhaps "keep": K.
 fn parse_insert(id: Id, members: json.Members) -> Edit {
-  var at: Position? = none, keep: Length? = none
+  var place: Place? = none, keep: Length? = none
   for member in members {
     match (member.name, plain_digits(member.value)) {
       ("insert", _) => {}
-      ("at", some(number)) => at = Position.of(number) else fail not_an_insert()
       ("keep", some(number)) => keep = Length.of(number) else fail not_an_insert()
+      _ if place is not none => fail not_an_insert()
+      ("at", some(number)) => place = :at(Position.of(number) else fail not_an_insert())
+      ("before", _) => place = :before(parse_neighbor(id, member.value))
+      ("after", _) => place = :after(parse_neighbor(id, member.value))
       else => fail not_an_insert()
     }
   }
 
-  :insert(id, at else fail not_an_insert(), keep)
+  :insert(id, place else fail not_an_insert(), keep)
+}
+
+fn parse_neighbor(inserted: Id, node: json.Node) -> Id {
+  neighbor = parse_id(node.as_text() else fail not_an_insert())
+  if neighbor == inserted { fail not_an_insert() }
+  neighbor
 }
 
 // A sign, a fraction or an exponent gives none.
@@ -106,7 +115,8 @@ fn plain_digits(node: json.Node) -> Int? {
 
 fn not_an_insert() -> Refusal {
   refusal.malformed(
-    "an insert has an `at` of 0 to {max_links}, and may have a `keep` of 1 to {max_links}"
+    "an insert has either an `at` of 0 to {max_links}, or another id as `before` or `after`, "
+      + "and may have a `keep` of 1 to {max_links}"
   )
 }
 

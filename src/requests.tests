@@ -38,9 +38,11 @@ test "anything else isn't a value" {
 }
 
 test edit_for {
-  `{"insert":"x","at":0}`                => :insert(id("x"), 0, none)
-  `{"keep":1,"at":1000,"insert":"x"}`    => :insert(id("x"), 1_000, 1)
-  `{"at": 7, "insert":"x", "keep":1000}` => :insert(id("x"), 7, 1_000)
+  `{"insert":"x","at":0}`                => :insert(id("x"), :at(0), none)
+  `{"keep":1,"at":1000,"insert":"x"}`    => :insert(id("x"), :at(1_000), 1)
+  `{"at": 7, "insert":"x", "keep":1000}` => :insert(id("x"), :at(7), 1_000)
+  `{"insert":"x","before":"y"}`          => :insert(id("x"), :before(id("y")), none)
+  `{"after":"7","keep":2,"insert":"x"}`  => :insert(id("x"), :after(id("7")), 2)
   `{"remove":"x"}`                       => :remove(id("x"))
 }
 
@@ -64,6 +66,20 @@ test "any other insert or remove is malformed" {
     `{"insert":"x","at":0,"remove":"y"}`,
     `{"insert":"a b","at":0}`,
     `{"insert":1,"at":0}`,
+    `{"insert":"x","before":"x"}`,
+    `{"after":"\u0078","insert":"x"}`,
+    `{"insert":"x","at":0,"after":"y"}`,
+    `{"insert":"x","after":"y","before":"y"}`,
+    `{"insert":"x","after":"y","after":"y"}`,
+    `{"insert":"x","at":0,"before":null}`,
+    `{"insert":"x","at":null,"before":"y"}`,
+    `{"insert":"x","before":null}`,
+    `{"insert":"x","before":["y"]}`,
+    `{"insert":"x","before":"a b"}`,
+    `{"insert":"x","before":"y","keep":0}`,
+    `{"insert":"x","before":"y","keep":"1"}`,
+    `{"insert":"x","before":"y","link":"x"}`,
+    `{"before":"y"}`,
     `{"at":0}`,
     `{"remove":"x","at":0}`,
     `{"remove":""}`,
