@@ -47,6 +47,32 @@ test "a neighbor that `keep` would drop counts as missing, so sending it again c
   expect placed("xab", place, 3) == list_of("xab")
 }
 
+// Puts x beside n with no thought for what sending it again would do.
+fn naively_placed(letters: Str, is_after: Bool, keep: Int) -> Text {
+  others = letters.replace("x", "")
+  all = match others.cut('n') {
+    (above, some(below)) => if is_after { "{above}nx{below}" } else { "{above}xn{below}" }
+    (_, none) => "x{others}"
+  }
+
+  all.first_bytes(keep)
+}
+
+test "a neighbor only counts as missing where a second insert would otherwise undo the first" {
+  var lists: List<Text> = [""]
+  for _ in 0..5 {
+    lists = [""] + lists.flat_map(list => ["a{list}", "n{list}", "x{list}"])
+  }
+
+  (is_after, keep) = (each(false, true), each(1..7))
+  place = if is_after { after("n") } else { before("n") }
+  for letters in lists {
+    // This is also what it gives the first time, unless the two differ.
+    twice = naively_placed(naively_placed(letters, is_after, keep), is_after, keep)
+    expect placed(letters, place, keep) == list_of(twice)
+  }
+}
+
 test "a neighbor is found at the end of the longest list" {
   most = "a".repeat(998)
   expect placed("x{most}b", before("b"), each(none, 1_000)) == list_of("{most}xb")

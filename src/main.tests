@@ -475,6 +475,26 @@ test "editors who insert and remove at the same time disturb none of each other'
   })
 }
 
+test "follow-ups land beside their stories while a colleague adds flashes on top" {
+  with_server(() => {
+    publish([`r {"all":{"links":["s1","s2","s3"]}}`])
+    desks: List<(Text, List<Text>)> = [
+      ("flashes", [`{"insert":"f1","at":0}`, `{"insert":"f2","at":0}`]),
+      ("follow-ups", [`{"insert":"a1","after":"s2"}`, `{"insert":"a2","after":"a1"}`]),
+      ("previews", [`{"insert":"b1","before":"s2"}`, `{"remove":"s1"}`]),
+    ]
+    for (name, _) in desks { expect send(name, "editor {token}") == "ok" }
+
+    simulate(only: [], () => {
+      _ = tasks.map(desks, ((name, changes)) => {
+        for change in changes { expect send(name, "publish r \{\"all\":{change}}") == "ok" }
+      })
+    })
+
+    expect links_of("r", "all") == "f2 f1 b1 s2 a1 a2 s3"
+  })
+}
+
 // What a connection has subscribed to, in order, and what it has been sent.
 type Visitor { connection: Text, wanted: Map<Text, Wanted> = Map(), page: Page = Page {} }
 

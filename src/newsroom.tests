@@ -23,19 +23,24 @@ fn random_value(edit rng: Rng, name: Text) -> Text {
   match kind_for(edit rng, name) {
     "x" => one_of(edit rng, ["1", "false", `"a"`, `"\"\n"`])
     "y" => json.object().put("link", one_of(edit rng, ids)).finish()
-    _ if rng.below(2) == 0 => {
-      insert = json.object().put("insert", one_of(edit rng, ids)).put("at", rng.below(5))
-      if rng.below(3) == 0 {
-        insert.put("keep", 1 + rng.below(3)).finish()
-      } else {
-        insert.finish()
-      }
-    }
+    _ if rng.below(2) == 0 => random_insert(edit rng)
     else => {
       count = rng.below(4)
       json.object().put("links", List.filled_by(count, _ => one_of(edit rng, ids))).finish()
     }
   }
+}
+
+fn random_insert(edit rng: Rng) -> Text {
+  target = one_of(edit rng, ids)
+  var insert = json.object().put("insert", target)
+  insert = match one_of(edit rng, ["at", "before", "after"]) {
+    "at" => insert.put("at", rng.below(5))
+    side => insert.put(side, one_of(edit rng, ids.filter(id => id != target)))
+  }
+
+  if rng.below(3) == 0 { insert = insert.put("keep", 1 + rng.below(3)) }
+  insert.finish()
 }
 
 fn random_picks(edit rng: Rng, depth: Int) -> List<Pick> {

@@ -204,9 +204,22 @@ fn edited(held: Tree, value: Tree) -> Tree? {
   target = value.get("insert") else return value
   links: [Tree] = if held is :null { [] } else { try held.list_at("links") }
   others = links.filter(link => link != target)
-  first = others.first_items(value.at("at").as_int() else panic("an insert has a position"))
-  all = first + [copy target] + others[first.size..]
-  list_of(all.first_items(value.at("keep").as_int() else all.size))
+  keep = value.at("keep").as_int() else others.size + 1
+  if value.at("at").as_int() is some(at) { return list_of(with_link(others, target, at, keep)) }
+
+  neighbor = value.get("before") else value.get("after") else panic("an insert has a place")
+  if others.find(neighbor) is some(at) {
+    beside = with_link(others, target, if value.get("after") is none { at } else { at + 1 }, keep)
+    if beside.has(neighbor) { return list_of(beside) }
+  }
+
+  list_of(with_link(others, target, 0, keep))
+}
+
+fn with_link(others: [Tree], link: Tree, at: Int, keep: Int) -> List<Tree> {
+  first = others.first_items(at)
+  all = first + [copy link] + others[first.size..]
+  copy all.first_items(keep)
 }
 
 fn list_of(links: [Tree]) -> Tree { json.from_members([("links", :list(copy links))]) }

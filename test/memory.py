@@ -86,6 +86,21 @@ def a_link_is_taken_out_of_the_largest_record():
             assert result == {name: [{"@id": ids[1]}, {"@id": ids[2]}]}
 
 
+def a_link_moves_beside_the_last_in_every_list_of_the_largest_record():
+    names, ids = [f"f{i}" for i in range(256)], [f"{i:0128}" for i in range(1000)]
+    with broker("64M") as editor:
+        for name in names:
+            editor.publish("r", {name: {"links": ids}})
+        editor.publish("r", dict.fromkeys(names, {"insert": ids[0], "after": ids[-1]}))
+        editor.publish("r", dict.fromkeys(names, {"insert": ids[1], "before": ids[0]}))
+
+        # Only the start of a list can be read, so bring the end there.
+        for taken in ids[2:-1]:
+            editor.publish("r", {names[-1]: {"remove": taken}})
+        result = editor.query(f"get r {{ {names[-1]}[9] {{ @id }} }}")
+        assert result == {names[-1]: [{"@id": each} for each in [ids[-1], ids[1], ids[0]]]}
+
+
 def a_link_fills_every_shape_when_memory_is_nearly_short():
     with broker("64M") as editor:
         pages = pages_with_largest_shapes(6)
@@ -139,6 +154,7 @@ run(
     a_tool_that_forgot_to_sign_in_is_not_told_to_wait,
     a_link_in_every_shape_is_removed_when_memory_is_short,
     a_link_is_taken_out_of_the_largest_record,
+    a_link_moves_beside_the_last_in_every_list_of_the_largest_record,
     a_link_fills_every_shape_when_memory_is_nearly_short,
     a_link_in_every_shape_is_removed_among_many_subscribers,
     whatever_filled_the_broker_a_removal_goes_through,
