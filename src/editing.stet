@@ -124,6 +124,33 @@ pub proof fn spares_other_links(change: Edit, before: Value, after: Value) {
   }
 }
 
+// Whatever other editors have done to a list, if it has both stories after an insert, then the new
+// one is right beside the first link to the one that was named, on the side that was asked for.
+pub proof fn lands_beside_its_neighbor(
+  id: Id,
+  place: Place,
+  keep: Length?,
+  before: Value,
+  after: Value,
+) {
+  require Edit.insert(id, place, keep).turns(before, after)
+
+  claim if after is :links(ids) and ids.find(id) is some(mine) {
+    ids.count(each => each == id) == 1 and match place {
+      :before(other) => other == id or not ids.has(other) or ids.find(other) == mine + 1
+      :after(other) => other == id or not ids.has(other) or ids.find(other) == mine - 1
+      :at(_) => true
+    }
+  }
+
+  // Only `keep` can leave either of them out.
+  claim if keep is none and place is :before(other) | :after(other) {
+    after is :links(ids)
+      and ids.has(id)
+      and (ids.has(other) or not other_links(before, id).has(other))
+  }
+}
+
 // An edit that's sent again isn't refused, and changes nothing more.
 pub proof fn twice_is_once(change: Edit, before: Value, once: Value, twice: Value) {
   require change.turns(before, once)
