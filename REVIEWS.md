@@ -50,3 +50,39 @@ These are as README.md or NOTES.md says, or follow from it, but could hurt a use
 - Removals while up to 1,900 clients stall partway through a long request.
 - Filling brokers of 16 to 200 MB with tiny records, and inserting into all 256 lists of the largest record on a nearly full one.
 - Speed: 66,000 distinct shapes, 8,000 pages on one list, and a burst of 80 publishes that each move every shape. One such publish took about 0.2 seconds, and others were served between them.
+
+## 2027-01-09, at 97cc954
+A second look at the same code, where the review above didn't look: long runs, what follows a full broker, and editors who race or subscribe. Two more bugs, both when memory is short, and no wrong result or patch. The three above are still open. Everything was run against the built program, as above.
+
+### Bugs, worst first
+**4. A broker that has filled up stays full after most of its records are deleted.**
+- Input, with `STET_MEMORY=64M`, one editor and no subscribers:
+  1. For N from 0 up, send `publish sN {"title":"Headline number N of the day","author":{"link":"ann"}}`, until one gets `error full`. About 113,900 fit.
+  2. Send `delete sN` for each N that isn't a multiple of 10. All get `ok`, and `stats` shows about 11,400 records.
+  3. Send `publish s0 {"title":"Fix"}`, and the publish of `s1` again. On a new connection, send `subscribe a s0 { title }`.
+- Right answer: `ok`, `ok` and a snapshot, since the broker holds a tenth of what fitted. NOTES.md says that deleting a record frees all but about 120 bytes, and that another record can use those. README.md lets removals through on a full broker, and they're an editor's only way to make room.
+- What it did: all three got `error full the broker is short of memory`, in three runs of three, and at `256M` and `1G` too. So no story can be published or corrected, and no page can subscribe. In the run that I followed, it was the same four minutes later, after the editor had reconnected, and with only every 100th record left. It recovered with every 1,000th left.
+- It depends on which records go. Deleting just the oldest tenth made room at once, and so did deleting them all. Deleting a random half made room for nothing.
+- It happens to longer stories too. I gave each a `body`, filled the broker, and deleted every other one:
+  - With 300 or 1,000 letters, all three requests were refused.
+  - With 3,000, all three were refused in two runs of three, one of them two minutes later, and the subscription in the third. All three were refused at `256M`, and none at `1G`.
+  - With 5,000, 8,000 or 15,000, none was.
+- A broker that never filled up loses room too. After publishing 100,000 headlines and deleting nine in ten as in step 2, it took 253 stories of 15,000 letters. After deleting the oldest nine tenths instead, it took 1,905.
+
+**5. An editor who also subscribes can wait 17 seconds for a small removal.** The crowd is that of bug 3, but there the `delete` got `ok` at once.
+- Input, with `STET_MEMORY=64M`:
+  1. Publish `story` with a `body` of 15,000 letters, `a0` to `a59` and `b0` to `b59` with `{"t":1}`, and `front` with a list `l` of `a0` to `a59`.
+  2. Two editors sign in. One sends `subscribe p front { l[60] { t } }`, as one connection does both in README.md's session. 480 pages subscribe to `list { all[499] { body } }`.
+  3. The other editor calls `fill_memory`, deletes `r0` to `r59`, and gives `list` 499 links to `story`. Each page reads its update at 350 KiB a second, from its first byte on.
+  4. Twice a second, the editor with no subscription deletes the next `b`, and then the one who subscribed deletes the next `a`, reading all that it's sent.
+- Right answer: each gets `ok` promptly. README.md says that removals come first on a crowded broker, and that a signed-in editor's gets `ok` "usually at once. A large one may wait a second or two". These remove one field.
+- What it did: in three runs, one of the subscribed editor's first three deletes took 16.9, 8.4 and 13.5 seconds. None of the other editor's took a tenth of a second. When the 480 stalled instead of reading, the longest wait was 0.2 seconds.
+
+### What else I tried, and found right
+- Long runs at `32M`: a feed of 1.4 million stories with `keep` and the oldest deleted, 12 million subscriptions opened and closed, and 160,000 connections that ended in a reset. The room for records fell by under 4%, and then held.
+- Six editors racing for a minute, with every kind of list edit and deletes, while pages came and went. In 132,000 checks, a `sync` on another connection followed the update for a publish that had got `ok`. Shapes on one connection agreed with each other, and ended equal to a `get`.
+- A page that's always behind on updates still has its requests read, up to 250 KB long. Updates don't stretch the 30 seconds for a half-sent request.
+- First lines that look like HTTP, such as `get /front { title }`, and line breaks in what an error might echo. Lines at 1 KiB and 256 KiB, with either ending.
+- 3,000 pipelined publishes before a line that closes the connection, and 24 MB of results for a client that has closed its sending side. No reply was lost.
+- Empty, repeated and malformed `EDITOR_TOKENS`, which stop it from starting.
+- Speed, with memory to spare: 2,000 pages with 256 subscriptions each all left in 2 seconds. Moving a link in 200 of the deepest shapes, with the longest ids and names, took under half a second. Four shuffles of a list of 499 took 3.4 seconds in all, with 6,000 subscriptions to it.
