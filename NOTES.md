@@ -1,8 +1,5 @@
 # Notes
 
-## Open questions
-- **Where should a story go when `keep` drops the neighbor that it names?** By the ticket "Put a story next to another", `{"insert":"x","before":"c","keep":3}` turns `a, b, c` into `a, b, x`. Sent again, it finds no `c` and gives `x, a, b`, which breaks rule 10. So the rule wins: a neighbor that `keep` would drop counts as missing, and the story goes on top the first time. Refusing such an insert would keep the rule too, but the ticket has no error for it.
-
 ## Rules that must always hold
 1. If I apply my updates in order, I have what evaluating my shape afresh would give, and no list passes its count even partway through a patch.
 2. Once a link has moved, edits to its old target don't reach me through it, and edits to its new target do.
@@ -29,6 +26,7 @@
 - A shape can't select one field twice in the same braces, have empty braces, or ask for a list of 0.
 - A list whose items don't select `@id` is replaced whole when it grows or shrinks, along with any lists inside it. Otherwise it's compared position by position, so a link that moves to a look-alike record sends nothing.
 - `@id` is a word like any other name, so `title@id` is malformed, and so is selecting it twice.
+- A neighbor that `keep` would drop counts as missing, so the story goes on top. Otherwise sending the insert twice would break rule 10.
 - An insert at or past its `keep` takes the old links to that id out, and then drops the new one too. So does one after the last link that `keep` leaves.
 - If several fields of a publish would be refused for what the record holds, the first of them gives the error.
 - Numbers are passed on as they were written, so changing `1` to `1.0` is a change.
