@@ -1,6 +1,7 @@
 """What the scripts here share: a way to start the built broker, and a client with a JSON parser
 that isn't the broker's."""
 import contextlib
+import itertools
 import json
 import os
 import socket
@@ -206,6 +207,30 @@ def publish_until_full(editor, prefix, fields):
         count += 1
     assert reply == SHORT_OF_MEMORY, reply
     return count
+
+
+def headline(number, letters=0):
+    fields = {"title": f"Headline number {number} of the day", "author": {"link": "ann"}}
+    if letters:
+        fields["body"] = "x" * letters
+    return f"publish s{number} {json.dumps(fields)}"
+
+
+def send_until_full(editor, requests):
+    """Returns how many went through before the first was refused, if any was."""
+    count, requests = 0, iter(requests)
+    while batch := list(itertools.islice(requests, 50)):
+        for reply in editor.ask_all(batch):
+            if reply != "ok":
+                assert reply == SHORT_OF_MEMORY, reply
+                return count
+            count += 1
+    return count
+
+
+def do_all(editor, requests):
+    done = send_until_full(editor, requests)
+    assert done == len(requests), f"{done} of {len(requests)} went through"
 
 
 def wait_for_shapes(client, count):
