@@ -2,6 +2,7 @@
 """Deletes scattered records from the built broker, to see that their room comes back."""
 import itertools
 import json
+import random
 
 from harness import Client, broker, do_all, headline, run, send_until_full
 
@@ -49,8 +50,72 @@ def headlines_make_way_for_long_stories_on_a_broker_that_never_filled():
         assert fitted >= 1000
 
 
+def draw_story(rng, most_letters):
+    related = [f"s{rng.randrange(1000)}" for _ in range(rng.choice([0, 0, 5]))]
+    return {"title": "t" * rng.randrange(1, most_letters), "related": {"links": related}}
+
+
+def publishes(stories):
+    return [f"publish {name} {json.dumps(fields)}" for name, fields in stories]
+
+
+def follow(page, name):
+    page.subscribe(name, f"{name} {{ title related[2] {{ @id }} }}")
+
+
+def room_left(editor, page, stories):
+    """Returns how many long stories fit, and checks that making room for them changed nothing."""
+    room = long_stories_that_fit(editor)
+    page.send("sync")
+    assert page.lines.readline() == "ok\n"
+    for name in list(stories)[::100]:
+        assert editor.query(f"get {name} {{ title }}") == {"title": stories[name]["title"]}
+    return room
+
+
+def whichever_records_go_their_room_comes_back():
+    """A broker with a drawn past has about the room of one that only ever had what's left. Pages
+    subscribed as it filled, and corrections have moved the stories about in memory."""
+    for seed, most_letters in enumerate([30, 30, 300, 300, 2000, 6000, 12_000]):
+        rng = random.Random(seed)
+        count = 22_000_000 // (600 + most_letters // 2)
+        stories = {f"s{i}": draw_story(rng, most_letters) for i in range(count)}
+        names = list(stories)
+        shown = rng.sample(names, rng.choice([0, 200]))
+        gone = list(set(rng.sample(names, int(count * rng.choice([0.3, 0.6, 0.95])))) - set(shown))
+        gone.sort()
+        rng.shuffle(gone)
+
+        with broker("64M") as editor:
+            page = Client()
+            for at in range(0, count, 100):
+                batch = names[at : at + 100]
+                do_all(editor, publishes((name, stories[name]) for name in batch))
+                for name in sorted(set(batch).intersection(shown)):
+                    follow(page, name)
+            corrected = rng.sample(names, rng.choice([0, count]))
+            stories.update((name, draw_story(rng, most_letters)) for name in corrected)
+            do_all(editor, publishes((name, stories[name]) for name in corrected))
+            do_all(editor, [f"delete {name}" for name in gone])
+            for name in gone:
+                del stories[name]
+            page.do("sync")
+            room = room_left(editor, page, stories)
+
+        with broker("64M") as editor:
+            page = Client()
+            do_all(editor, publishes(stories.items()))
+            for name in shown:
+                follow(page, name)
+            best = room_left(editor, page, stories)
+
+        print(f"  {len(gone)} of {count} went, which left room for {room}, against {best}")
+        assert (best - room) * 16_384 <= 120 * len(gone) + 0.05 * (64 << 20), seed
+
+
 run(
     nine_headlines_in_ten_are_deleted,
     every_other_longer_story_is_deleted,
     headlines_make_way_for_long_stories_on_a_broker_that_never_filled,
+    whichever_records_go_their_room_comes_back,
 )
