@@ -12,6 +12,7 @@
 9. In a list with `@id`, a story that stays in view is never sent again. I'm sent only its moves, and what changed in it.
 10. However editors race, an insert or a remove never reorders the other links, or loses any but those that `keep` drops. Sending it twice in a row is the same as once.
 11. When both stories are in the list after my insert, mine is right beside the one that I named, on the side that I asked for, whatever other editors did since I last looked.
+12. Deleting records gives me their room back, whichever ones I delete.
 
 ## Other rules
 - Records are only in memory. The newsroom's own system keeps the stories, and publishes them again after a restart.
@@ -37,7 +38,7 @@
 - A removal that runs out of memory is tried again twice a second, and the broker is crowded until it's done. If it still fails 5 seconds after any output last waited, its connection is reset.
 - Clients that have fallen behind are found by what the system says they haven't acknowledged. Where it doesn't say, as gVisor may not, none is cut off early.
 - On a small broker that's short of memory, a request with tens of thousands of fields or links may end in a reset instead of a refusal. It changes nothing.
-- Deleting a record frees all but about 120 bytes, which only another record can use.
+- While deleted records have left gaps, anything may go 1% of the limit past that 70%, and a publish whose values fit the gaps 2%. Tidying begins when a request is refused even so, and the gaps have grown by 1% of the limit since it last began. It isn't counted in `evaluations`.
 - When a connection ends, its shapes close one at a time. If there's no memory even for that, they keep their room until there is.
 - An editor or a subscriber may be silent indefinitely, and anyone else for a minute. A request has 30 seconds to arrive, and a client that reads nothing for a minute while output waits is dropped, or sooner if the broker is crowded.
 - Closing the sending side of a connection ends its subscriptions. A blank line isn't a command, so it closes the connection.

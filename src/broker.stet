@@ -4,7 +4,8 @@
 import shared_state { SharedState, Table, Tx, Visitor }
 import tasks
 import ./catalog { Catalog, ViewId }
-import ./records { Edits, Id }
+import ./gaps { Sizes }
+import ./records { Batch, Edits, Id }
 import ./refusal
 import ./relations { Relation }
 import ./shapes { Query }
@@ -144,6 +145,40 @@ pub fn Broker.delete(edit self, edit tx: Tx, id: Id) {
   @publish(edit tx, id, @catalog.records.edits_to_delete(id))
 }
 
+pub fn bytes_in_gaps() -> Int {
+  shared_state.read(Shared, broker => broker.catalog.records.gaps.total())
+}
+
+pub fn Broker.forget_gaps(edit self) { @catalog.forget_gaps() }
+
+pub fn Broker.copy_records(
+  edit self,
+  sizes: Sizes,
+  ids: [Id],
+  fields_done: Size,
+  bytes: Int,
+) -> Batch {
+  @catalog.copy_records(sizes, ids, fields_done, bytes)
+}
+
+// Those who watch the views are woken, to take up the new copies.
+pub fn Broker.copy_views(edit self, edit tx: Tx) {
+  views = @catalog.copy_views()
+  var view_ids = Table<Query, ViewId>()
+  for at, view in views {
+    invariant every query: Query {
+      every each: ViewId {
+        (view_ids.get(query) == each) == (views[..at].has(each) and @view_ids.get(query) == each)
+      }
+    }
+
+    view_ids.put(@catalog.view(view).revision.query.value, view)
+  }
+
+  @view_ids = view_ids
+  for client in @watchers.members_of_any(views) { wake(edit tx, client) }
+}
+
 pub fn Broker.join(edit self) -> ClientId {
   claim result > old @next_client and result == @next_client
 
@@ -201,7 +236,7 @@ pub fn Broker.unwatch(edit self, client: ClientId, view: ViewId) {
   @watched.remove(client, view)
   @watchers.remove(view, client)
   if @watchers.has_key(view) { return }
-  query = copy @catalog.view(view).query
+  query = copy @catalog.view(view).revision.query
   @open_size -= query.size
   @view_ids.remove(query.value)
   @catalog.close(view)

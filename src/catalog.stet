@@ -2,7 +2,8 @@
 // which it changed, and their interests then follow the links as they are now.
 import json { Json }
 import shared_state { Table, Visitor }
-import ./records { Address, Edits, Id, Records }
+import ./gaps { Sizes }
+import ./records { Address, Batch, Edits, Id, Records }
 import ./relations { Relation }
 import ./shapes { Query }
 import ./trees { Tree }
@@ -28,7 +29,7 @@ spec fn Catalog.is_fresh(self, id: ViewId) -> Bool {
   if @views.get(id) is some(view) { view.is_fresh(@records) } else { true }
 }
 
-pub spec fn Catalog.query_of(self, id: ViewId) -> Frozen<Query>? { @views.get(id)?.query }
+pub spec fn Catalog.query_of(self, id: ViewId) -> Frozen<Query>? { @views.get(id)?.revision.query }
 
 pub spec fn Catalog.result_of(self, id: ViewId) -> Frozen<Tree>? { @views.get(id)?.revision.tree }
 
@@ -58,24 +59,35 @@ pub fn Catalog.new() -> Catalog {
   Catalog {}
 }
 
-pub fn Catalog.visit_tables(edit self, edit visitor: Visitor) {
-  claim if (old self).is_up_to_date() { @is_up_to_date() }
-  claim @records.has_same_fields(old @records)
-  claim every id: ViewId {
-    @keeps(old self, id) and @result_of(id) == (old self).result_of(id)
-  }
+// No record or result has changed, and the views are as up to date as they were.
+pub spec fn Catalog.shows_the_same(self, before: Catalog) -> Bool {
+  @records.has_same_fields(before.records)
+    and (@is_up_to_date() or not before.is_up_to_date())
+    and every id: ViewId {
+      @keeps(before, id) and @result_of(id) == before.result_of(id)
+    }
+}
 
-  spec before = self
+proof fn same_fields_leave_it_fresh(before: Catalog, after: Catalog) {
+  require after.records.has_same_fields(before.records)
+  require every id: ViewId { identical(after.views.get(id), before.views.get(id)) }
+
+  claim every id: ViewId {
+    if before.is_fresh(id) { after.is_fresh(id) }
+  } by {
+    if after.views.get(id) is some(view) {
+      views.unreached_edits_leave_it_fresh(view, before.records, after.records)
+    }
+  }
+}
+
+pub fn Catalog.visit_tables(edit self, edit visitor: Visitor) {
+  claim @shows_the_same(old self)
+
   @records.visit_tables(edit visitor)
   @views.visit(edit visitor)
   @interests.visit_tables(edit visitor)
-  prove every id: ViewId {
-    if before.is_fresh(id) { @is_fresh(id) }
-  } by {
-    if @views.get(id) is some(view) {
-      views.unreached_edits_leave_it_fresh(view, before.records, @records)
-    }
-  }
+  proof same_fields_leave_it_fresh(old self, self)
 }
 
 pub fn Catalog.view(self, id: ViewId) -> read View { @views.at(id) }
@@ -188,6 +200,63 @@ fn Catalog.refresh(edit self, id: ViewId) -> Bool {
   is_revised = after.revision.number != before.revision.number
   @views.put(id, after)
   is_revised
+}
+
+pub fn Catalog.forget_gaps(edit self) {
+  claim @shows_the_same(old self)
+
+  @records.forget_gaps()
+  proof same_fields_leave_it_fresh(old self, self)
+}
+
+pub fn Catalog.copy_records(
+  edit self,
+  sizes: Sizes,
+  ids: [Id],
+  fields_done: Size,
+  bytes: Int,
+) -> Batch {
+  claim @shows_the_same(old self)
+
+  batch = @records.copy_some(sizes, ids, fields_done, bytes)
+  proof same_fields_leave_it_fresh(old self, self)
+  batch
+}
+
+// Replaces each view with a new copy, and returns their ids.
+pub fn Catalog.copy_views(edit self) -> List<ViewId> {
+  proved require @is_up_to_date()
+  claim @shows_the_same(old self)
+  claim every id: ViewId { result.has(id) == (@query_of(id) is not none) }
+
+  spec before = self
+  ids = @view_ids()
+  @interests = Relation()
+  for at, id in ids {
+    invariant every each: ViewId {
+      @is_fresh(each) and @keeps(before, each) and @result_of(each) == before.result_of(each)
+    }
+
+    invariant every each: ViewId {
+      every address: Address {
+        @interests.has(address, each)
+          == (ids[..at].has(each) and @views.get(each) is some(view) and view.reached.has(address))
+      }
+    }
+
+    var view = copy @view(id)
+    view.rebuild(@records)
+    shift(edit @interests, id, Set(), view.reached.value)
+    @views.put(id, view)
+  }
+
+  ids
+}
+
+fn Catalog.view_ids(self) -> List<ViewId> {
+  claim every id: ViewId { result.has(id) == @views.has(id) }
+
+  @views.keys()
 }
 
 // Moves a view's interests, and leaves alone those that it keeps.

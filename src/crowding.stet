@@ -2,19 +2,27 @@
 // removal needs, removals and the pages that keep up come first.
 import net
 import runtime
+import serving
 import shared_state
 import tasks
-import server/config
 import ./backlog { Backlog }
 import ./broker { Shared }
+import ./tidying
 
-// Once this much of the limit is in use, the runtime stops any task that needs much more.
+// Nothing is added once this much of the limit is in use.
+const full_percent = 70
+
+// Once this much is, the runtime stops any task that needs much more.
 const crowded_percent = 75
 
 // What can't be refused goes on until this much is, and then waits. Well beyond it, the runtime
 // stops even small tasks.
 const waiting_percent = 80
 
+// Growth may go this far past `full_percent`, on the strength of the gaps among the records.
+const slack_percent = 1
+
+const page_size = 4096
 const tick = 100ms
 
 // Longer than the runtime takes to reclaim what a finished or closed connection was using.
@@ -72,17 +80,31 @@ fn memory_in_use() -> Int {
 
 fn memory_of_connections() -> Int { memory_in_use() - (runtime.read(:memory_long_lived) else 0) }
 
-// Whether something may be added, if `reserved` bytes are to stay free. has_memory_for_growth only
-// counts what would outlast the connections. But a subscriber may stay for good, and a publish
-// can't use the memory that it holds.
-pub fn admit_growth(reserved: Int) -> Bool {
-  claim if result { config.has_memory_for_growth returned true }
+// Whether something may be added, if `reserved` bytes are to stay free.
+pub fn admit_growth(reserved: Int, fills_gaps: fn() -> Bool) -> Bool {
+  claim if result { serving.lasts_past(full_percent, _) returned false }
 
-  held = memory_of_connections()
-  if not config.has_memory_for_growth(reserved + held) { return false }
-  Demand.set_counted(held)
-  true
+  // What fills gaps takes no more memory, so it goes ahead when the rest has used up its slack. A
+  // little of anything else does too, so that a correction needn't wait for tidying.
+  is_admitted = has_room(reserved)
+    or has_room(
+      reserved - if fills_gaps() { 2 * slack() } else { min(broker.bytes_in_gaps(), slack()) }
+    )
+  if is_admitted { Demand.set_counted(memory_of_connections()) }
+  is_admitted
 }
+
+// lasts_past only counts what would outlast the connections. But a subscriber may stay for good,
+// and a publish can't use the memory that it holds.
+fn has_room(bytes: Int) -> Bool {
+  not serving.lasts_past(full_percent, (bytes + memory_of_connections()).ceil_div(page_size))
+}
+
+fn slack() -> Int { (runtime.read(:memory_limit) else 0) / 100 * slack_percent }
+
+// Call this when `admit_growth` has refused. It waits a little for room to be made, or returns
+// false if the broker is really full.
+pub fn wait_for_room() -> Bool { tidying.ask_for_pass() and tasks.sleep(tick) is :woke }
 
 // Whether the connections have taken memory that a removal may need.
 pub fn is_crowded() -> Bool { would_pass(crowded_percent, 0) }

@@ -13,6 +13,7 @@ import ./broker { Shared }
 import ./crowding { Demand, Senders }
 import ./records
 import ./talk
+import ./tidying { Passes }
 
 // No record changes, except for a connection that has itself given an editor's token.
 claim before records.Records.publish(_, _, _) inside talk.handle_connection {
@@ -29,7 +30,8 @@ fn main() {
   tokens = config.tokens_from_env("EDITOR_TOKENS")
   with Shared = broker.new_shared(broker.room_for(runtime.read(:memory_limit))),
       Senders = Backlog<net.ConnId>(),
-      Demand = crowding.Ledger() {
+      Demand = crowding.Ledger(),
+      Passes = tidying.Plan() {
     has_listened = listener.serve(
       address.host,
       address.port,
@@ -37,7 +39,7 @@ fn main() {
       port => Console.line("listening on {address.line_with_port(port)}"),
       connection => talk.handle_connection(edit connection, tokens),
       talk.send_goodbye,
-      background: crowding.cut_off_slow_readers,
+      background: () => _ = tasks.all(crowding.cut_off_slow_readers, tidying.make_passes),
     )
     if not has_listened { tasks.quit(1) }
   }

@@ -2,6 +2,7 @@
 // reads the same as one whose fields are all null.
 import shared_state { Table, Visitor }
 import ./editing { Edit }
+import ./gaps { Gaps, Sizes }
 import ./refusal
 
 pub const max_fields = 256
@@ -28,6 +29,18 @@ pub type Scalar = Frozen<Text>
 
 pub type Value = null | scalar(Scalar) | link(Id) | links(Frozen<List<Id>>)
 
+// A copy that shares no memory with the original.
+fn Value.new_copy(self) -> Value {
+  claim result == self
+
+  match self {
+    :null => :null
+    :scalar(text) => :scalar(Frozen.of(text.value))
+    :link(id) => :link(Frozen.of(id.value))
+    :links(ids) => :links(Frozen.of(ids.map(id => Frozen.of(id.value))))
+  }
+}
+
 // One field of one record. A view's addresses share their ids with the links and their names with
 // its shape, so that a removal which brings other fields into view needs little memory for them.
 pub data Address { id: Id, name: Frozen<Name> }
@@ -35,13 +48,20 @@ pub data Address { id: Id, name: Frozen<Name> }
 // What a publish does to some of a record's fields.
 pub type Edits = Map<Name, Edit>
 
-pub type Records { rows: Table<Id, Map<Name, Value>> = Table() }
+pub type Row { fields: Map<Name, Value> }
   // No record is over the limit, and what has been removed takes no room.
-  claim every id: Id {
-    if @rows.get(id) is some(fields) {
-      1 <= fields.size <= max_fields and every _, value in fields { value is not :null }
-    }
-  }
+  claim 1 <= @fields.size <= max_fields and every _, value in @fields { value is not :null }
+
+pub type Records {
+  rows: Table<Id, Frozen<Row>> = Table(),
+  // What publishes have left since `forget_gaps`.
+  pub readonly gaps: Frozen<Gaps> = Frozen.of(Gaps()),
+
+  // A Table keeps a row's old key unless it's gone for a whole change. So a row that has just been
+  // copied waits here until the next batch.
+  moved: Table<Id, Frozen<Row>> = Table(),
+}
+  claim every id: Id { not (@rows.has(id) and @moved.has(id)) }
 
 pub fn Records.new() -> Records { Records {} }
 
@@ -49,13 +69,16 @@ pub fn Records.visit_tables(edit self, edit visitor: Visitor) {
   claim @has_same_fields(old self)
 
   @rows.visit(edit visitor)
+  @moved.visit(edit visitor)
 }
 
-pub fn Records.count(self) -> Size { @rows.size() }
+pub fn Records.count(self) -> Size { @rows.size() + @moved.size() }
+
+fn Records.row(self, id: Id) -> read Frozen<Row>? { @rows.get(id) else @moved.get(id) }
 
 pub fn Records.get(self, id: Id, name: Name) -> Value {
-  fields = @rows.get(id) else return :null
-  fields.get(name) else :null
+  row = @row(id) else return :null
+  row.fields.get(name) else :null
 }
 
 pub spec fn Records.at(self, address: Address) -> Value { @get(address.id, address.name.value) }
@@ -116,7 +139,8 @@ pub fn Records.publish(edit self, id: Id, edits: Edits) -> List<Address> {
     }
   }
 
-  var fields = @rows.get(id) else Map<Name, Value>(), changed = List<Address>()
+  var fields = @row(id)?.fields else Map<Name, Value>()
+  var changed = List<Address>(), gaps_left = @gaps.value
   for name, change in edits {
     invariant every each: Name {
       now = fields.get(each) else :null
@@ -136,6 +160,7 @@ pub fn Records.publish(edit self, id: Id, edits: Edits) -> List<Address> {
     if value == before { continue }
     if value is :null { fields.swap_remove(name) } else { fields[name] = value }
     changed.push(Address { id, name: Frozen.of(name) })
+    gaps_left.replace(before, value)
   }
 
   if fields.size > max_fields {
@@ -143,7 +168,9 @@ pub fn Records.publish(edit self, id: Id, edits: Edits) -> List<Address> {
   }
 
   fields.shrink_to_fit()  // Or the record would keep the room of the fields that it once had.
-  if fields.is_empty() { @rows.remove(id) } else { @rows.put(id, fields) }
+  if @moved.has(id) { @moved.remove(id) }
+  if fields.is_empty() { @rows.remove(id) } else { @rows.put(id, Frozen.of(Row { fields })) }
+  if gaps_left != @gaps.value { @gaps = Frozen.of(gaps_left) }
   changed
 }
 
@@ -152,6 +179,102 @@ pub fn Records.edits_to_delete(self, id: Id) -> Edits {
   claim every _, change in result { change is :set(:null) }
   claim every name: Name { result.has(name) == (@get(id, name) is not :null) }
 
-  fields = @rows.get(id) else return Map()
-  Map.of(fields.keys(), name => (name, Edit.set(:null)))
+  row = @row(id) else return Map()
+  Map.of(row.fields.keys(), name => (name, Edit.set(:null)))
+}
+
+pub fn Records.forget_gaps(edit self) {
+  claim @has_same_fields(old self)
+
+  @gaps = Frozen.of(Gaps())
+}
+
+// The records in one of several parts that have something of these sizes. An id is always small.
+pub fn Records.ids_with(self, sizes: Sizes, part: Size, parts: Size) -> List<Id> {
+  @rows.keys_where((id, row) => {
+    hash_of(id) % parts == part
+      and (sizes is :small or row.fields.any((_, value) => gaps.sizes_of(value) == sizes))
+  })
+}
+
+fn hash_of(id: Id) -> Int {
+  var hash = u32(0)
+  for byte in id.bytes { hash = hash *% 31 +% u32(byte) }
+  hash
+}
+
+pub type Originals = Frozen<List<(Id, Frozen<Row>)>>
+
+// What was copied, and where to go on from. One record may be far larger than a batch.
+pub data Batch { originals: Originals, records_left: Size, fields_done: Size }
+
+// Replaces about `bytes` of these records' values with new copies, from the last record back. It
+// skips that record's first `fields_done` fields.
+pub fn Records.copy_some(
+  edit self,
+  sizes: Sizes,
+  ids: [Id],
+  fields_done: Size,
+  bytes: Int,
+) -> Batch {
+  claim @has_same_fields(old self)
+
+  @put_back()
+  var originals = List<(Id, Frozen<Row>)>(), budget = bytes, left = ids.size, done = fields_done
+  while left > 0 and budget > 0 {
+    invariant @has_same_fields(old self)
+
+    id = ids[left - 1]
+    if copy @rows.get(id) is some(row) {
+      originals.push((id, row))
+      @set_aside(id, row.new_copy(sizes, edit done, edit budget))
+      if done < row.fields.size { break }
+    }
+
+    left -= 1
+    done = 0
+  }
+
+  Batch { originals: Frozen.of(originals), records_left: left, fields_done: done }
+}
+
+// Copies the values of these sizes, from the field after `done`, until the budget runs out.
+fn Row.new_copy(self, sizes: Sizes, edit done: Size, edit budget: Int) -> Row {
+  claim identical(result, self)
+
+  var fields = @fields
+  budget -= gaps.bytes_per_field
+  while done < fields.size and budget > 0 {
+    invariant identical(fields, @fields)
+
+    edit value = fields.value_at(done)
+    if gaps.sizes_of(value) == sizes {
+      value = value.new_copy()
+      budget -= gaps.footprint(value)
+    }
+
+    done += 1
+  }
+
+  Row { fields }
+}
+
+fn Records.set_aside(edit self, id: Id, take row: Row) {
+  proved require @rows.get(id) is some(original) and identical(original.value, row)
+  claim @has_same_fields(old self)
+
+  @rows.remove(id)
+  @moved.put(Frozen.of(id.value), Frozen.of(row))
+}
+
+fn Records.put_back(edit self) {
+  claim @has_same_fields(old self)
+
+  for id in @moved.keys() {
+    invariant @has_same_fields(old self)
+
+    row = copy @moved.get(id) else continue
+    @moved.remove(id)
+    @rows.put(id, row)
+  }
 }

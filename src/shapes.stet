@@ -28,6 +28,20 @@ pub fn Shape.selects_id(self) -> Bool {
   self is :record(fields) and fields.any(field => field.shape is :id)
 }
 
+// A copy that shares no memory with the original.
+fn Shape.new_copy(self) -> Shape {
+  claim result == self
+
+  match self {
+    :scalar | :id => self
+    :record(fields) => :record(fields.map(field => Field {
+      name: Frozen.of(field.name.value),
+      shape: field.shape.new_copy(),
+    }))
+    :list(count, item) => :list(count, item.new_copy())
+  }
+}
+
 // The size of the shape's result when every link is set and every list is full.
 pub spec fn worst_size(shape: Shape) -> Int {
   claim result >= 1
@@ -67,4 +81,10 @@ pub fn Query.of(root: Id, take shape: Shape) -> Query? {
 
   size = try size_within_limit(shape)
   Query { root, shape, size }
+}
+
+pub fn Query.new_copy(self) -> Query {
+  claim result == self
+
+  Query { root: Frozen.of(@root.value), shape: @shape.new_copy(), size: @size }
 }

@@ -21,7 +21,7 @@ pub const max_total_size = 20_000
 // For a path as deep as a shape can nest.
 const worst_bytes_per_change = 400
 
-type Subscription { view: ViewId, query: Frozen<Query>, shown: Revision }
+type Subscription { view: ViewId, shown: Revision }
 
 fn Subscription.is_behind(self, catalog: Catalog) -> Bool {
   catalog.view(@view).revision.number != @shown.number
@@ -30,13 +30,13 @@ fn Subscription.is_behind(self, catalog: Catalog) -> Bool {
 // The client watches this view, and what it was last sent is one of the view's revisions.
 spec fn Subscription.is_served_by(self, broker: Broker, client: ClientId) -> Bool {
   broker.watches(client, @view)
-    and broker.catalog.query_of(@view) == @query
+    and broker.catalog.query_of(@view) == @shown.query
     and broker.catalog.has_had(@view, @shown)
 }
 
 // What the client was last sent is what evaluating its shape afresh would give.
 spec fn Subscription.is_fresh(self, broker: Broker) -> Bool {
-  @shown.tree.value == meaning(broker.catalog.records, :link(@query.root), @query.shape)
+  @shown.tree.value == meaning(broker.catalog.records, :link(@shown.query.root), @shown.query.shape)
 }
 
 // Other connections run between this one's calls. The broker's claims say that each of their
@@ -96,8 +96,8 @@ pub fn Subscriptions.add(edit self, name: Name, query: Query) -> Message {
   claim if succeeds {
     @by_name.get(name) is some(added)
       and @member is some(member)
-      and added.query.value == query
-      and result == :snapshot(name, added.query, added.shown.tree)
+      and added.shown.query.value == query
+      and result == :snapshot(name, added.shown.query, added.shown.tree)
       and any Broker.watch(broker) returned _ {
         added.is_served_by(broker, member.client) and added.is_fresh(broker)
       }
@@ -111,12 +111,11 @@ pub fn Subscriptions.add(edit self, name: Name, query: Query) -> Message {
   client = @join()
   added = shared_state.change(Shared, (broker, _) => {
     id = broker.watch(client, query)
-    view = broker.catalog.view(id)
-    Subscription { view: id, query: view.query, shown: view.revision }
+    Subscription { view: id, shown: broker.catalog.view(id).revision }
   })
 
   @by_name[name] = added
-  :snapshot(name, added.query, added.shown.tree)
+  :snapshot(name, added.shown.query, added.shown.tree)
 }
 
 pub fn Subscriptions.check_name(self, name: Name) {
@@ -132,7 +131,7 @@ fn Subscriptions.check_quotas(self, query: Query) {
     fail refusal.full("a connection can have at most {max_count} subscriptions")
   }
 
-  if @by_name.map((_, each) => each.query.size).sum() + query.size > max_total_size {
+  if @by_name.map((_, each) => each.shown.query.size).sum() + query.size > max_total_size {
     fail refusal.full("a connection's shapes can have at most {max_total_size} values in all")
   }
 }
@@ -203,7 +202,7 @@ pub fn Subscriptions.memory_to_catch_up(self) -> Int {
     broker => @by_name
       .map((_, each) => {
         has_missed = broker.catalog.view(each.view).revision.number > each.shown.number + 1
-        if has_missed { each.query.size * worst_bytes_per_change } else { 0 }
+        if has_missed { each.shown.query.size * worst_bytes_per_change } else { 0 }
       })
       .sum(),
   )
@@ -231,7 +230,7 @@ fn Subscriptions.due(self, broker: Broker) -> Map<Name, Revision> {
       latest.follows(each.shown)
         and broker.catalog.has_had(each.view, latest)
         and latest.tree.value
-          == meaning(broker.catalog.records, :link(each.query.root), each.query.shape)
+          == meaning(broker.catalog.records, :link(each.shown.query.root), each.shown.query.shape)
     }
   }
 
@@ -259,7 +258,6 @@ fn Subscriptions.advance(edit self, due: Map<Name, Revision>) -> List<Message> {
   claim every name, was in old @by_name {
     @by_name.get(name) is some(now)
       and now.view == was.view
-      and now.query == was.query
       and identical(now.shown, due.get(name) else was.shown)
   }
 
@@ -275,7 +273,6 @@ fn Subscriptions.advance(edit self, due: Map<Name, Revision>) -> List<Message> {
     invariant every each, was in before {
       @by_name.get(each) is some(now)
         and now.view == was.view
-        and now.query == was.query
         and identical(
           now.shown,
           if names[..at].has(each) { due.get(each) else was.shown } else { was.shown },
@@ -298,7 +295,7 @@ fn Subscriptions.advance(edit self, due: Map<Name, Revision>) -> List<Message> {
     latest = due[name]
     changes = latest.changes_since(subscription.shown)
     subscription.shown = latest
-    if not changes.is_empty() { updates.push(:update(name, subscription.query, changes)) }
+    if not changes.is_empty() { updates.push(:update(name, latest.query, changes)) }
   }
 
   proof filter_twice(
@@ -330,6 +327,6 @@ pub spec fn Subscriptions.are_updated_by(self, updates: [Message], before: Subsc
 spec fn Subscription.is_updated_by(self, update: Message, name: Name, latest: Revision) -> Bool {
   update is :update(named, query, changes)
     and named == name
-    and query == @query
+    and query == @shown.query
     and are_between(changes.value, @shown.tree.value, latest.tree.value)
 }

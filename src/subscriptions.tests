@@ -1,6 +1,7 @@
 // Runs random newsrooms through the broker, and compares each page with the plain reference.
 import json
 import random { Rng }
+import ./gaps { Sizes }
 import ./newsroom { Wanted, names, one_of }
 import ./reference { Page, Pick, Published, parse_json }
 import ./requests
@@ -43,6 +44,21 @@ fn publish_at_random(edit rng: Rng, edit published: Published) {
   expect reply == expected
 }
 
+// As tidying does, though it may stop anywhere.
+fn copy_at_random(edit rng: Rng) {
+  sizes = if rng.below(2) == 0 { Sizes.small } else { Sizes.medium }
+  ids = shared_state.read(Shared, broker => broker.catalog.records.ids_with(:small, 0, 1))
+  fields_done = rng.below(3)
+  bytes = rng.below(1_000)
+  _ = shared_state.change(
+    Shared,
+    (broker, _) => broker.copy_records(sizes, ids, fields_done, bytes),
+  )
+  if rng.below(2) == 0 {
+    shared_state.change(Shared, (broker, tx) => broker.copy_views(edit tx))
+  }
+}
+
 fn carry_out(request: Str) -> Text {
   match requests.parse(request) {
     :publish(id, edits) =>
@@ -68,6 +84,7 @@ test "applying the updates always gives the result of evaluating afresh" (seed: 
       0 => client = Client {}  // It disconnects, and another takes its place.
       1..=5 => client.toggle(one_of(edit rng, names), shapes[rng.below(shapes.size)])
       6..=11 => client.catch_up(published)
+      12 => copy_at_random(edit rng)
       else => publish_at_random(edit rng, edit published)
     }
 

@@ -10,7 +10,7 @@ import ./broker { Broker, Shared }
 import ./crowding { Sending }
 import ./evaluation
 import ./messages { Message }
-import ./records
+import ./records { Edits }
 import ./refusal { Refusal }
 import ./requests { Request }
 import ./subscriptions { Subscriptions }
@@ -43,13 +43,11 @@ pub fn handle_connection(edit connection: listener.Connection, tokens: config.To
       session.read_line_or_news(edit connection, requests.max_line_size)
     }
 
-    session.wait_for_memory()
-
     // Updates go first, so no reply overtakes a publish that was acknowledged before its request.
-    for update in session.subscriptions.take_updates() { send(edit connection, update) }
+    session.send_updates(edit connection)
 
     line = arrived else continue
-    reply = session.run(requests.parse(line), connection.socket, tokens) catch e {
+    reply = session.answer(edit connection, requests.parse(line), tokens) catch Refusal(e) {
       // The lines after it won't be run, so the reply mustn't be held back for them.
       if e.ends_connection() { connection.skip(connection.buffered_size()) }
       send(edit connection, :error(e))
@@ -71,6 +69,11 @@ fn Session.read_line_or_news(
   connection.read_line_or(max_size, news, () => @subscriptions.are_behind())
 }
 
+fn Session.send_updates(edit self, edit connection: listener.Connection) {
+  @wait_for_memory()
+  for update in @subscriptions.take_updates() { send(edit connection, update) }
+}
+
 // An editor's request may be a removal, so only its updates wait.
 fn Session.wait_for_memory(self) {
   if @is_editor and not @subscriptions.are_behind() { return }
@@ -90,15 +93,43 @@ fn send(edit connection: listener.Connection, message: Message) {
   connection.mark_idle()
 }
 
+// Sends the replies that were held back, before a wait.
+fn flush(edit connection: listener.Connection) {
+  _sending = Sending(connection.socket)
+  connection.flush()
+}
+
 // TCP keepalive drops such a client if it has died.
 fn Session.may_stay_silent(self) -> Bool { @is_editor or @subscriptions.news() is not none }
 
+// There's no memory now for what a request would add. It has changed nothing.
+type Shortage {}
+
+// Runs the request, and runs it again for as long as room is being made for it.
+fn Session.answer(
+  edit self,
+  edit connection: listener.Connection,
+  request: Request,
+  tokens: config.Tokens,
+) -> Message {
+  loop {
+    invariant @is_editor == old @is_editor
+
+    return @run(request, connection.socket, tokens) catch Shortage(_) {
+      flush(edit connection)
+      if not crowding.wait_for_room() { fail short_of_memory() }
+      @send_updates(edit connection)
+      continue
+    }
+  }
+}
+
 fn Session.run(edit self, request: Request, socket: net.Conn, tokens: config.Tokens) -> Message
-    fails Refusal {
+    fails Refusal | Shortage {
   // Nothing is added unless there's memory for it, and an editor's removal is never refused.
-  claim before Subscriptions.add(_, _, _) { config.has_memory_for_growth returned true }
+  claim before Subscriptions.add(_, _, _) { crowding.admit_growth returned true }
   claim before Broker.publish(_, _, _, edits) {
-    records.only_removes(edits) or config.has_memory_for_growth returned true
+    records.only_removes(edits) or crowding.admit_growth returned true
   }
 
   claim if old @is_editor and only_removes(request) { succeeds }
@@ -119,10 +150,9 @@ fn Session.run(edit self, request: Request, socket: net.Conn, tokens: config.Tok
       @is_editor = true
     }
     :publish(id, edits) => {
-      adds = edits.any((_, change) => not change.is_removal())
-      @change_records(adds, (broker, tx) => broker.publish(edit tx, id, edits))
+      @change_records(edits, (broker, tx) => broker.publish(edit tx, id, edits))
     }
-    :delete(id) => @change_records(adds: false, (broker, tx) => broker.delete(edit tx, id))
+    :delete(id) => @change_records(Map(), (broker, tx) => broker.delete(edit tx, id))
     :get(query) => {
       if crowding.is_crowded() { fail short_of_memory() }
       tree =
@@ -131,7 +161,7 @@ fn Session.run(edit self, request: Request, socket: net.Conn, tokens: config.Tok
     }
     :subscribe(name, query) => {
       @subscriptions.check_name(name)  // Waiting for memory wouldn't mend that.
-      check_memory(query.size)
+      check_memory(query.size, _ => false)
       return @subscriptions.add(name, query)
     }
     :unsubscribe(name) => @subscriptions.remove(name)
@@ -154,22 +184,24 @@ fn check_token(socket: net.Conn, token: Str, tokens: config.Tokens) {
   }
 }
 
-fn check_memory(new_shape_size: Size = 0) {
+fn check_memory(new_shape_size: Size, fills_gaps: pure fn(Broker) -> Bool) {
   reserved = shared_state.read(Shared, broker => broker.memory_to_reserve(new_shape_size))
-  if not crowding.admit_growth(reserved) { fail short_of_memory() }
+  if not crowding.admit_growth(reserved, () => shared_state.read(Shared, fills_gaps)) {
+    fail Shortage {}
+  }
 }
 
 fn short_of_memory() -> Refusal { refusal.full("the broker is short of memory") }
 
-// Every change to a record goes through here.
-fn Session.change_records(self, adds: Bool, change: pure fn(edit Broker, edit Tx) fails Refusal)
-    fails Refusal {
+// Every change to a record goes through here. A delete has no `edits`.
+fn Session.change_records(self, edits: Edits, change: pure fn(edit Broker, edit Tx) fails Refusal)
+    fails Refusal | Shortage {
   if not @is_editor {
     fail Refusal { code: :not_an_editor, detail: "send `editor TOKEN` first" }
   }
 
-  if adds {
-    check_memory()
+  if edits.any((_, each) => not each.is_removal()) {
+    check_memory(0, broker => broker.catalog.records.gaps.can_hold(edits))
     shared_state.change(Shared, change)
   } else if not try_change(change) and not crowding.retry_removal(() => try_change(change)) {
     panic("memory is kept for a removal")

@@ -7,6 +7,7 @@ import ./trees { Tree }
 
 // One of a view's results, which are numbered from 0. A copy shares all of its memory.
 pub type Revision {
+  pub readonly query: Frozen<Query>,
   pub readonly number: Size,
   pub readonly tree: Frozen<Tree>,
   latest_changes: Frozen<List<Change>>,
@@ -19,7 +20,7 @@ pub type Revision {
 
 // Whether the same view had `other` at some time, up to and including this revision.
 pub spec fn Revision.follows(self, other: Revision) -> Bool {
-  (@earlier_trees + [@tree.value]).get(other.number) == other.tree.value
+  @query == other.query and (@earlier_trees + [@tree.value]).get(other.number) == other.tree.value
 }
 
 // Subscribers who have kept up share one list of changes. One who has missed revisions goes
@@ -32,38 +33,53 @@ pub fn Revision.changes_since(self, shown: Revision) -> Frozen<List<Change>> {
   Frozen.of(changes.between(shown.tree.value, @tree.value))
 }
 
-pub type View {
-  pub readonly query: Frozen<Query>,
-  pub readonly revision: Revision,
-  pub readonly reached: Frozen<Set<Address>>,
+fn Revision.next(
+  self,
+  take query: Frozen<Query>,
+  take tree: Tree,
+  take changes: List<Change>,
+) -> Revision {
+  proved require are_between(changes, @tree.value, tree)
+
+  Revision {
+    query,
+    number: @number + 1,
+    tree: Frozen.of(tree),
+    latest_changes: Frozen.of(changes),
+    earlier_trees: proof_only(@earlier_trees + [@tree.value]),
+  }
 }
+
+pub type View { pub readonly revision: Revision, pub readonly reached: Frozen<Set<Address>> }
 
 // Whether the view has the result, and the interests, that evaluating its shape afresh would give.
 pub spec fn View.is_fresh(self, records: Records) -> Bool {
-  @revision.tree.value == meaning(records, :link(@query.root), @query.shape)
+  query = @revision.query
+  @revision.tree.value == meaning(records, :link(query.root), query.shape)
     and every address: Address {
-      @reached.has(address) == reaches(records, :link(@query.root), @query.shape, address)
+      @reached.has(address) == reaches(records, :link(query.root), query.shape, address)
     }
 }
 
 pub fn View.new(records: Records, query: Frozen<Query>) -> View {
-  claim result.is_fresh(records) and result.query == query
+  claim result.is_fresh(records) and result.revision.query == query
 
   found = evaluate(records, query.value)
   revision = Revision {
+    query,
     number: 0,
     tree: Frozen.of(found.tree),
     latest_changes: Frozen.of([]),
     earlier_trees: proof_only([]),
   }
 
-  View { query, revision, reached: Frozen.of(found.reached) }
+  View { revision, reached: Frozen.of(found.reached) }
 }
 
 // Evaluates the shape again. A link can move without changing the result, and then only `reached`
 // changes.
 pub fn View.refresh(edit self, records: Records) {
-  claim @is_fresh(records) and @query == old @query
+  claim @is_fresh(records) and @revision.query == old @revision.query
 
   // There's a new revision exactly when the result changed, and it follows all the earlier ones.
   claim (@revision.number == old @revision.number) == (@revision.tree == old @revision.tree)
@@ -72,17 +88,28 @@ pub fn View.refresh(edit self, records: Records) {
     if (old @revision).follows(shown) { @revision.follows(shown) }
   }
 
-  found = evaluate(records, @query.value)
+  found = evaluate(records, @revision.query.value)
   latest = changes.between(@revision.tree.value, found.tree)
   @reached = Frozen.of(found.reached)
-  if latest.is_empty() { return }
-
-  @revision = Revision {
-    number: @revision.number + 1,
-    tree: Frozen.of(found.tree),
-    latest_changes: Frozen.of(latest),
-    earlier_trees: proof_only(@revision.earlier_trees + [@revision.tree.value]),
+  if not latest.is_empty() {
+    @revision = @revision.next(@revision.query, found.tree, latest)
   }
+}
+
+// Makes the view again from the records' present copies of its values. It has a new revision with
+// no changes, so that its subscribers let go of the old one too.
+pub fn View.rebuild(edit self, records: Records) {
+  proved require @is_fresh(records)
+  claim @is_fresh(records) and @revision.query == old @revision.query
+  claim @revision.tree == old @revision.tree
+  claim every shown: Revision {
+    if (old @revision).follows(shown) { @revision.follows(shown) }
+  }
+
+  query = Frozen.of(@revision.query.new_copy())
+  found = evaluate(records, query.value)
+  @reached = Frozen.of(found.reached)
+  @revision = @revision.next(query, found.tree, [])
 }
 
 // A view needs no refresh after a publish that left alone each field in its `reached`.
@@ -92,5 +119,6 @@ pub proof fn unreached_edits_leave_it_fresh(view: View, before: Records, after: 
 
   claim view.is_fresh(after)
 
-  evaluation.only_reached_fields_matter(before, after, :link(view.query.root), view.query.shape)
+  query = view.revision.query
+  evaluation.only_reached_fields_matter(before, after, :link(query.root), query.shape)
 }

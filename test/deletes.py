@@ -4,7 +4,7 @@ import itertools
 import json
 import random
 
-from harness import Client, broker, do_all, headline, run, send_until_full
+from harness import Client, broker, do_all, headline, run, send_until_full, side_by_side
 
 LONG_STORY = json.dumps({"body": "x" * 15_000})
 
@@ -50,9 +50,22 @@ def headlines_make_way_for_long_stories_on_a_broker_that_never_filled():
         assert fitted >= 1000
 
 
-def draw_story(rng, most_letters):
+def a_few_deletes_make_room_for_more_of_their_kind():
+    """Even when there are too few for tidying to help, and long stories have taken what they can."""
+    for step in [100, 12]:
+        with broker("64M") as editor:
+            count = send_until_full(editor, headlines_from(0, 0))
+            deletes = [f"delete s{number}" for number in range(0, count, step)]
+            do_all(editor, deletes)
+            long_stories = long_stories_that_fit(editor)
+            again = send_until_full(editor, headlines_from(count, 0))
+            print(f"  {len(deletes)} made way for {long_stories} long stories and {again} more")
+            assert long_stories * 16_384 + again * 400 >= len(deletes) * 400 * 0.75
+
+
+def draw_story(rng, lengths):
     related = [f"s{rng.randrange(1000)}" for _ in range(rng.choice([0, 0, 5]))]
-    return {"title": "t" * rng.randrange(1, most_letters), "related": {"links": related}}
+    return {"title": "t" * rng.randrange(1, rng.choice(lengths)), "related": {"links": related}}
 
 
 def publishes(stories):
@@ -73,49 +86,55 @@ def room_left(editor, page, stories):
     return room
 
 
-def whichever_records_go_their_room_comes_back():
+def compare_with_a_broker_that_only_had_the_rest(seed, lengths):
     """A broker with a drawn past has about the room of one that only ever had what's left. Pages
     subscribed as it filled, and corrections have moved the stories about in memory."""
-    for seed, most_letters in enumerate([30, 30, 300, 300, 2000, 6000, 12_000]):
-        rng = random.Random(seed)
-        count = 22_000_000 // (600 + most_letters // 2)
-        stories = {f"s{i}": draw_story(rng, most_letters) for i in range(count)}
-        names = list(stories)
-        shown = rng.sample(names, rng.choice([0, 200]))
-        gone = list(set(rng.sample(names, int(count * rng.choice([0.3, 0.6, 0.95])))) - set(shown))
-        gone.sort()
-        rng.shuffle(gone)
+    rng = random.Random(seed)
+    count = 22_000_000 // (600 + sum(lengths) // len(lengths) // 2)
+    stories = {f"s{i}": draw_story(rng, lengths) for i in range(count)}
+    names = list(stories)
+    shown = rng.sample(names, rng.choice([0, 200]))
+    gone = list(set(rng.sample(names, int(count * rng.choice([0.3, 0.6, 0.95])))) - set(shown))
+    gone.sort()
+    rng.shuffle(gone)
 
-        with broker("64M") as editor:
-            page = Client()
-            for at in range(0, count, 100):
-                batch = names[at : at + 100]
-                do_all(editor, publishes((name, stories[name]) for name in batch))
-                for name in sorted(set(batch).intersection(shown)):
-                    follow(page, name)
-            corrected = rng.sample(names, rng.choice([0, count]))
-            stories.update((name, draw_story(rng, most_letters)) for name in corrected)
-            do_all(editor, publishes((name, stories[name]) for name in corrected))
-            do_all(editor, [f"delete {name}" for name in gone])
-            for name in gone:
-                del stories[name]
-            page.do("sync")
-            room = room_left(editor, page, stories)
-
-        with broker("64M") as editor:
-            page = Client()
-            do_all(editor, publishes(stories.items()))
-            for name in shown:
+    with broker("64M") as editor:
+        page = Client()
+        for at in range(0, count, 100):
+            batch = names[at : at + 100]
+            do_all(editor, publishes((name, stories[name]) for name in batch))
+            for name in sorted(set(batch).intersection(shown)):
                 follow(page, name)
-            best = room_left(editor, page, stories)
+        corrected = rng.sample(names, rng.choice([0, count]))
+        stories.update((name, draw_story(rng, lengths)) for name in corrected)
+        do_all(editor, publishes((name, stories[name]) for name in corrected))
+        do_all(editor, [f"delete {name}" for name in gone])
+        for name in gone:
+            del stories[name]
+        page.do("sync")
+        room = room_left(editor, page, stories)
 
-        print(f"  {len(gone)} of {count} went, which left room for {room}, against {best}")
-        assert (best - room) * 16_384 <= 120 * len(gone) + 0.05 * (64 << 20), seed
+    with broker("64M") as editor:
+        page = Client()
+        do_all(editor, publishes(stories.items()))
+        for name in shown:
+            follow(page, name)
+        best = room_left(editor, page, stories)
+
+    print(f"  {len(gone)} of {count} went, which left room for {room}, against {best}")
+    assert (best - room) * 16_384 <= 50 * len(gone) + 0.08 * (64 << 20), seed
+
+
+def whichever_records_go_their_room_comes_back():
+    mixed = [30] * 30 + [16_000]
+    lengths = [[30], [30], [300], [300], [2000], [6000], [12_000], mixed, mixed]
+    side_by_side(compare_with_a_broker_that_only_had_the_rest, enumerate(lengths))
 
 
 run(
     nine_headlines_in_ten_are_deleted,
     every_other_longer_story_is_deleted,
     headlines_make_way_for_long_stories_on_a_broker_that_never_filled,
+    a_few_deletes_make_room_for_more_of_their_kind,
     whichever_records_go_their_room_comes_back,
 )

@@ -3,16 +3,18 @@ that isn't the broker's."""
 import contextlib
 import itertools
 import json
+import multiprocessing
 import os
 import socket
 import subprocess
 import time
 
-PORT = int(os.environ["PORT"])
 TOKEN = os.urandom(16).hex()
 MAX_TEXT = 16 * 1024 - 2  # The quotes count too.
 SHORT_OF_MEMORY = "error full the broker is short of memory"
 FRONT_BODIES = "front { latest[400] { body } }"
+
+port = None  # Where the latest broker is listening.
 
 
 def connect(receive_buffer=None):
@@ -20,7 +22,7 @@ def connect(receive_buffer=None):
     if receive_buffer:
         connection.setsockopt(socket.SOL_SOCKET, socket.SO_RCVBUF, receive_buffer)
     connection.settimeout(60)
-    connection.connect(("127.0.0.1", PORT))
+    connection.connect(("127.0.0.1", port))
     return connection
 
 
@@ -126,13 +128,14 @@ def locate(place, pointer):
 @contextlib.contextmanager
 def broker(memory):
     """Starts a broker, and yields a client who has signed in as an editor."""
+    global port
     server = subprocess.Popen(
-        [os.environ["PROGRAM"], "--listen", f"127.0.0.1:{PORT}"],
+        [os.environ["PROGRAM"], "--listen", "127.0.0.1:0"],
         env={**os.environ, "EDITOR_TOKENS": f"desk:{TOKEN}", "STET_MEMORY": memory},
         stdout=subprocess.PIPE,
     )
     try:
-        assert server.stdout.readline().startswith(b"listening")
+        port = int(server.stdout.readline().removeprefix(b"listening on 127.0.0.1:"))
         yield new_editor()
         server.terminate()
         assert server.wait(10) == 0
@@ -240,6 +243,13 @@ def wait_for_shapes(client, count):
         assert time.monotonic() < deadline, stats
         time.sleep(0.02)
     return stats
+
+
+def side_by_side(check, cases):
+    """Calls the check with each case's arguments, in a process each, since they mostly wait."""
+    cases = list(cases)
+    with multiprocessing.get_context("fork").Pool(len(cases)) as pool:
+        pool.starmap(check, cases, chunksize=1)
 
 
 def run(*checks):
