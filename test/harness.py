@@ -8,6 +8,7 @@ import os
 import socket
 import subprocess
 import time
+import zlib
 
 TOKEN = os.urandom(16).hex()
 MAX_TEXT = 16 * 1024 - 2  # The quotes count too.
@@ -97,6 +98,52 @@ class Crowd(contextlib.AbstractContextManager):
 
     def __exit__(self, *_):
         self.each(socket.socket.close)
+
+
+class Reader:
+    """Reads a number of lines at a steady pace, 16 KB to a call, from their first byte on."""
+
+    def __init__(self, client, kib_per_second, lines=1):
+        self.socket, self.pace, self.lines_left = client.socket, kib_per_second * 1024, lines
+        self.socket.setblocking(False)
+        self.began, self.size, self.checksum, self.was_cut_off = None, 0, 0, False
+
+    def is_reading(self):
+        return self.lines_left > 0 and not self.was_cut_off
+
+    def read_what_is_due(self):
+        while self.is_reading() and self.size <= self.due():
+            try:
+                piece = self.socket.recv(16_384)
+            except BlockingIOError:
+                return
+            except ConnectionError:
+                piece = b""
+            self.began = self.began or time.monotonic()
+            self.was_cut_off = not piece
+            self.size += len(piece)
+            self.lines_left -= piece.count(b"\n")
+            self.checksum = zlib.crc32(piece, self.checksum)
+
+    def due(self):
+        return (time.monotonic() - self.began) * self.pace if self.began else 0
+
+    def got(self, text):
+        return (self.size, self.checksum) == (len(text), zlib.crc32(text))
+
+
+def read_steadily(readers, is_over=lambda: False):
+    deadline = time.monotonic() + 200
+    while (readers := [each for each in readers if each.is_reading()]) and not is_over():
+        assert time.monotonic() < deadline
+        for reader in readers:
+            reader.read_what_is_due()
+        time.sleep(0.03)
+
+
+def update_line(name, path, value):
+    patch = json.dumps([{"op": "replace", "path": path, "value": value}], separators=(",", ":"))
+    return f"update {name} {patch}\n".encode()
 
 
 def apply_operation(result, operation):
@@ -202,6 +249,12 @@ def fill_memory(editor):
     stories = publish_until_full(editor, "r", {"body": "x" * MAX_TEXT, "title": "Rain"})
     publish_until_full(editor, "small", {"next": {"link": "r0"}})
     return stories
+
+
+def nearly_fill(editor):
+    fill_memory(editor)
+    for i in range(60):
+        editor.do(f"delete r{i}")
 
 
 def publish_until_full(editor, prefix, fields):
