@@ -3,10 +3,8 @@ import random
 // Each client reads at its own pace, in bytes for each tenth of a second.
 fn Backlog.pass(edit self, tenths: Int, paces: [(K, Size)]) {
   for _ in 0..tenths {
-    for (client, bytes) in paces {
-      @note_wait(client, 100ms)
-      @note_sent(client, bytes)
-    }
+    @note_time(100ms)
+    for (client, bytes) in paces { @note_sent(client, bytes) }
   }
 }
 
@@ -29,12 +27,54 @@ test "the slowest go first, and a client that keeps up never does" {
   expect backlog.clients() == ["quick"]
 }
 
-test "a client that has read quickly has no more than a second to stall" {
+// How long a client that stalls now has until it falls behind, to a tenth of a second.
+fn Backlog.time_to_fall_behind(edit self) -> Duration {
+  var time = 0s
+  while @take_slowest() is none {
+    @note_time(100ms)
+    time += 100ms
+  }
+
+  time
+}
+
+test "a client has a second to stall, and time to read what its system took, up to a limit" {
+  var backlog = Backlog<Int>()
+  (sent, unacked, is_snapshot, allowed) = each(
+    (0, 0, false, 1_100ms),
+    (256 << 10, 256 << 10, false, 1_100ms),
+    (1 << 20, 0, false, 5_100ms),
+    (16 << 20, 0, false, 33_100ms),
+    (16 << 20, 0, true, 7_100ms),
+  )
+
+  backlog.start(1)
+  backlog.note_sent(1, sent)
+  backlog.finish(1)
+  if is_snapshot { backlog.note_snapshot(1) }
+  backlog.start(1)
+  backlog.note_unacked(1, unacked)
+  expect backlog.time_to_fall_behind() == allowed
+}
+
+test "a slow client falls behind though each of its messages takes under a second" {
+  var backlog = Backlog<Int>()
+  for _ in 0..30 {
+    backlog.finish(1)
+    backlog.start(1)
+    backlog.pass(1, [(1, 15_000)])
+  }
+
+  expect backlog.take_slowest() == 1
+}
+
+test "a client is forgotten once it has had time to read all that it was sent" {
   var backlog = Backlog<Int>()
   backlog.start(1)
   backlog.note_sent(1, 16 << 20)
-  backlog.pass(11, [(1, 0)])
-  expect backlog.take_slowest() == 1
+  backlog.finish(1)
+  backlog.pass(321, [])
+  expect backlog == Backlog<Int>()
 }
 
 // The broker only sees what the client's system takes. That fills a buffer, and then takes no more
@@ -61,7 +101,7 @@ test "a client that keeps up never falls behind, whatever its buffer and its mes
         unsent -= taken
         unread += taken
         reopens_at = if unread == buffer { rng.below(buffer) } else { buffer }
-        if unsent == 0 { backlog.remove(1) }
+        if unsent == 0 { backlog.finish(1) }
       } else {
         read_now = min(to_read, unread - reopens_at)
         unread -= read_now
@@ -69,7 +109,7 @@ test "a client that keeps up never falls behind, whatever its buffer and its mes
       }
     }
 
-    backlog.note_wait(1, 100ms)
+    backlog.note_time(100ms)
     expect backlog.take_slowest() is none
   }
 }

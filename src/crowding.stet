@@ -32,14 +32,16 @@ pub shared port Senders = Backlog<net.ConnId> {
   is_empty,
   clients,
   start,
-  remove,
+  finish,
   note_sent,
-  note_wait,
+  note_snapshot,
+  note_unacked,
+  note_time,
   take_slowest,
 }
 
 // While a connection has one of these, it can be cut off for falling behind.
-pub unique type Sending { socket: net.ConnId } cleanup Senders.remove(socket)
+pub unique type Sending { socket: net.ConnId } cleanup Senders.finish(socket)
 
 pub fn Sending.new(socket: net.ConnId) -> Sending {
   Senders.start(socket)
@@ -129,15 +131,11 @@ pub fn cut_off_slow_readers() {
     last is_crowded returned true and last Senders.take_slowest returned some(socket)
   }
 
-  // A busy broker isn't its clients' fault. So a tick counts the same however late it comes, and
-  // not at all for a client that has taken all that it was sent.
+  // A busy broker isn't its clients' fault. So a tick counts the same however late it comes.
   while tasks.sleep(tick) is :woke {
+    Senders.note_time(tick)
     for socket in Senders.clients() {
-      if Net.unacked_bytes(socket) > 0 {
-        Senders.note_wait(socket, tick)
-      } else {
-        Senders.start(socket)
-      }
+      Senders.note_unacked(socket, Size(Net.unacked_bytes(socket)))
     }
 
     while is_crowded() and Senders.take_slowest() is some(socket) {

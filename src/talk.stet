@@ -7,7 +7,7 @@ import server/auth_throttle
 import server/config
 import server/listener
 import ./broker { Broker, Shared }
-import ./crowding { Sending }
+import ./crowding { Senders, Sending }
 import ./evaluation
 import ./messages { Message }
 import ./records { Edits }
@@ -56,6 +56,7 @@ pub fn handle_connection(edit connection: listener.Connection, tokens: config.To
     }
 
     send(edit connection, reply)
+    if reply is :snapshot(_, _, _) { Senders.note_snapshot(connection.socket) }
   }
 }
 
