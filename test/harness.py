@@ -1,6 +1,7 @@
 """What the scripts here share: a way to start the built broker, and a client with a JSON parser
 that isn't the broker's."""
 import contextlib
+import functools
 import itertools
 import json
 import multiprocessing
@@ -129,7 +130,10 @@ class Reader:
         return (time.monotonic() - self.began) * self.pace if self.began else 0
 
     def got(self, text):
-        return (self.size, self.checksum) == (len(text), zlib.crc32(text))
+        return (self.size, self.checksum) == (len(text), checksum_of(text))
+
+
+checksum_of = functools.cache(zlib.crc32)
 
 
 def read_steadily(readers, is_over=lambda: False):
