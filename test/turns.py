@@ -1,6 +1,7 @@
 #!/usr/bin/env python3
 """Hundreds of pages all keep up with more than there's memory to send at once."""
 import contextlib
+import random
 import time
 from concurrent.futures import ThreadPoolExecutor
 
@@ -8,6 +9,7 @@ from harness import (
     Client,
     Reader,
     broker,
+    long_names,
     nearly_fill,
     new_editor,
     read_steadily,
@@ -80,6 +82,62 @@ def an_editor_who_subscribes_removes_a_field():
                 time.sleep(0.5)
 
 
+def draw_large_updates(rng):
+    """Returns a page's subscriptions, and its updates for 1.5 MB of stories in `list`."""
+    depth, count = rng.choice([0, 30]), rng.choice([1, 4])
+    shape = f"list {{ {'self { ' * depth}all[{100 // count}] {{ body }} {'} ' * depth}}}"
+    path, items = "/self" * depth + "/all", [{"body": BODY}] * (100 // count)
+    names = [f"s{i}" for i in range(count)]
+    return dict.fromkeys(names, shape), b"".join(update_line(name, path, items) for name in names)
+
+
+def hear_small_updates_in_a_crowd(seed):
+    """A small update may be a whole story, or be for a wide shape, or follow one that was missed.
+    An editor's own update needn't even be small."""
+    rng = random.Random(seed)
+    with ThreadPoolExecutor(1) as pool, broker("64M") as editor:
+        editor.publish("story", {"body": BODY})
+        editor.publish("list", {"self": {"link": "list"}})
+        editor.publish("front", {"all": {"links": ["story"] * 40}})
+        editor.publish("marks", {f"m{i}": 1 for i in range(40)})
+        marks = " ".join(f"m{i}" for i in range(40))
+        listeners = [Client(), Client(), new_editor()]
+        for listener in listeners:
+            listener.subscribe("marks", f"marks {{ {marks} {long_names(rng.choice([0, 300]))} }}")
+            listener.subscribe("lead", "front { all[1] { @id body } }")
+
+        shapes, updates = draw_large_updates(rng)
+        pages = [Client(rng.choice([None, 65_536])) for _ in range(500)]
+        for page in pages:
+            for name, shape in shapes.items():
+                page.subscribe(name, shape)
+        listeners[-1].subscribe("large", shapes["s0"])
+        editor.publish("front", {"all": {"links": [f"gone{i}" for i in range(20)] + ["story"]}})
+        for i in range(20):
+            editor.publish(f"gone{i}", {"body": BODY})
+        nearly_fill(editor)
+        editor.publish("list", {"all": {"links": ["story"] * 100}})
+
+        readers = [Reader(page, rng.choice([270, 350, 1000]), len(shapes)) for page in pages]
+        reading = pool.submit(read_steadily, readers)
+        for i in range(20):
+            with within_a_second():
+                removals = [f'publish marks {{"m{mark}":null}}' for mark in [2 * i, 2 * i + 1]]
+                removals.append(f'publish front {{"all":{{"remove":"gone{i}"}}}}')
+                assert rng.choice([editor, listeners[-1]]).ask_all(removals) == ["ok"] * 3
+                for listener in listeners:
+                    listener.do("sync")
+                    assert listener.results["marks"][f"m{2 * i + 1}"] is None
+                    assert listener.results["lead"]["all"][0]["@id"] != f"gone{i}"
+            time.sleep(0.2)
+        reading.result()
+        assert all(reader.got(updates) for reader in readers), seed
+
+
+def whatever_the_crowd_reads_small_updates_go_first():
+    side_by_side(hear_small_updates_in_a_crowd, [[seed] for seed in range(3)])
+
+
 def call(check):
     check()
 
@@ -89,4 +147,4 @@ def nobody_is_reset_and_nothing_small_waits():
     side_by_side(call, [[check] for check in checks])
 
 
-run(nobody_is_reset_and_nothing_small_waits)
+run(nobody_is_reset_and_nothing_small_waits, whatever_the_crowd_reads_small_updates_go_first)
