@@ -8,7 +8,7 @@
 5. Components that ask for the same shape share one evaluation, and none is disturbed when another leaves or stalls.
 6. Only an editor changes a record, and a publish happens whole or not at all.
 7. However many clients stall, a signed-in editor's removal gets `ok` the first time, even if it brings another story into view.
-8. If I read my updates as they come, I'm never cut off because others stall, and I'm told of that removal.
+8. If I keep up, I'm never cut off, whether others stall or keep up too, and I'm told of that removal. A small update doesn't wait behind other pages' large ones.
 9. In a list with `@id`, a story that stays in view is never sent again. I'm sent only its moves, and what changed in it.
 10. However editors race, an insert or a remove never reorders the other links, or loses any but those that `keep` drops. Sending it twice in a row is the same as once.
 11. When both stories are in the list after my insert, mine is right beside the one that I named, on the side that I asked for, whatever other editors did since I last looked.
@@ -34,7 +34,7 @@
 - Updates that are due together go out in the order of subscribing, and show the records at one moment.
 - A full broker still accepts a subscription to a shape that's already open. When it's short of memory it refuses all new subscriptions, and publishes that set a value, but not removals. A request that's malformed, reuses a name or needs an editor still gets that error, and not `full`. One that's only wrong for what the record holds, such as an insert into a string, gets `full`.
 - Memory counts as short when the records, shapes and connections together take 70% of the limit, less 2,500 bytes for each value that the open shapes could hold. That's kept free for a publish that changes all of them, and is at most about a quarter of the limit. So with as many shapes as it can hold, a broker under 2 GB has room for about 40% fewer records.
-- The broker is crowded when all memory in use takes 75% of the limit, less 1,250 bytes for each of those values. That only counts while some output is waiting, or the connections hold 1% of the limit more than they did when something was last added. Updates and requests wait from 80%, until 5 seconds after any output last waited.
+- The broker is crowded when all memory in use takes 75% of the limit, less 1,250 bytes for each of those values. That only counts while some output is waiting, or the connections hold 1% of the limit more than they did when something was last added. Large updates wait their turn from 77%, though about 1% of the limit is always given to sending them. Small updates and requests wait from 80%, except an editor's. Neither waits past 5 seconds after any output last waited.
 - A removal that runs out of memory is tried again twice a second, and the broker is crowded until it's done. If it still fails 5 seconds after any output last waited, its connection is reset.
 - Clients that have fallen behind are found by what the system says they haven't acknowledged. Where it doesn't say, as gVisor may not, none is cut off early.
 - On a small broker that's short of memory, a request with tens of thousands of fields or links may end in a reset instead of a refusal. It changes nothing.

@@ -16,13 +16,19 @@ const max_lead_after_snapshot = 6 * min_pace
 
 // `lead` is the bytes that it was sent, less what it has had time to read. Of those, its system has
 // yet to take `unacked`.
-data Account { lead: Int, unacked: Size = 0 }
+data Account {
+  lead: Int,
+  unacked: Size = 0,
+  memory: Size,         // About how much the broker takes to send to it.
+  is_new: Bool = true,  // It began after the last call of `note_time`.
+}
 
 fn Account.arrears(self) -> Int { @unacked - @lead }
 
 pub type Backlog<K: Key + Copy> {
   sending: Map<K, Account> = Map(),  // The clients that are partway through a message.
   leads: Map<K, Int> = Map(),        // What the others carry over to their next.
+  new_memory: Int = 0,               // The memory of the accounts that are new.
 }
 
 pub fn Backlog.new<K: Key + Copy>() -> Backlog<K> { Backlog {} }
@@ -31,13 +37,21 @@ pub fn Backlog.is_empty(self) -> Bool { @sending.is_empty() }
 
 pub fn Backlog.clients(self) -> List<K> { @sending.keys() }
 
-pub fn Backlog.start(edit self, take client: K) {
+pub fn Backlog.memory(self) -> Int { @sending.map((_, account) => account.memory).sum() }
+
+// A sample of the memory in use may not have this yet.
+pub fn Backlog.newly_taken_memory(self) -> Int { @new_memory }
+
+pub fn Backlog.start(edit self, take client: K, memory: Size) {
   lead = @leads.swap_remove(client) else 0
-  @sending[client] = Account { lead }
+  @sending[client] = Account { lead, memory }
+  @new_memory += memory
 }
 
 pub fn Backlog.finish(edit self, take client: K) {
-  if @sending.swap_remove(client) is some(account) { @leads[client] = account.lead }
+  account = @sending.swap_remove(client) else return
+  if account.is_new { @new_memory -= account.memory }
+  @leads[client] = account.lead
 }
 
 pub fn Backlog.note_sent(edit self, client: K, bytes: Size) {
@@ -53,16 +67,19 @@ pub fn Backlog.note_snapshot(edit self, client: K) {
 // A client that has taken all that it was sent owes nothing, however long the broker took.
 pub fn Backlog.note_unacked(edit self, client: K, bytes: Size) {
   edit account = @sending.get(client) else return
-  account = Account {
-    lead: if bytes == 0 { max(0, account.lead) } else { account.lead },
-    unacked: bytes,
-  }
+  account.unacked = bytes
+  if bytes == 0 { account.lead = max(0, account.lead) }
 }
 
 // Nor does one that nothing is waiting for.
 pub fn Backlog.note_time(edit self, time: Duration) {
   bytes = min_pace * time.ms() / 1000
-  for _, edit account in @sending { account.lead -= bytes }
+  for _, edit account in @sending {
+    account.lead -= bytes
+    account.is_new = false
+  }
+
+  @new_memory = 0
   for _, edit lead in @leads { lead -= bytes }
   @leads.retain((_, lead) => lead > 0)
 }
@@ -82,6 +99,6 @@ pub fn Backlog.take_slowest(edit self) -> K? {
   entries = @sending.entry_list()
   slowest = try entries.max_by(entry => entry.value.arrears())
   if slowest.value.arrears() <= max_arrears { return none }
-  @sending.swap_remove(slowest.key)
+  @finish(slowest.key)
   slowest.key
 }

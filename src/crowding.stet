@@ -8,6 +8,7 @@ import tasks
 import ./backlog { Backlog }
 import ./broker { Shared }
 import ./tidying
+import ./turns { Turns }
 
 // Nothing is added once this much of the limit is in use.
 const full_percent = 70
@@ -15,12 +16,18 @@ const full_percent = 70
 // Once this much is, the runtime stops any task that needs much more.
 const crowded_percent = 75
 
-// What can't be refused goes on until this much is, and then waits. Well beyond it, the runtime
-// stops even small tasks.
+// Large updates wait their turn from here, so that they leave room for small ones.
+const queuing_percent = 77
+
+// What else can't be refused goes on until this much is, and then waits. Well beyond it, the
+// runtime stops even small tasks.
 const waiting_percent = 80
 
 // Growth may go this far past `full_percent`, on the strength of the gaps among the records.
 const slack_percent = 1
+
+// For a piece of a message, and the calls that are writing it.
+const bytes_to_send = 32 << 10
 
 const page_size = 4096
 const tick = 100ms
@@ -31,6 +38,8 @@ const time_to_settle = 5s
 pub shared port Senders = Backlog<net.ConnId> {
   is_empty,
   clients,
+  memory,
+  newly_taken_memory,
   start,
   finish,
   note_sent,
@@ -43,8 +52,9 @@ pub shared port Senders = Backlog<net.ConnId> {
 // While a connection has one of these, it can be cut off for falling behind.
 pub unique type Sending { socket: net.ConnId } cleanup Senders.finish(socket)
 
-pub fn Sending.new(socket: net.ConnId) -> Sending {
-  Senders.start(socket)
+// `bytes` is what its messages take that no other connection shares.
+pub fn Sending.new(socket: net.ConnId, bytes: Size) -> Sending {
+  Senders.start(socket, bytes_to_send + bytes)
   Sending { socket }
 }
 
@@ -152,6 +162,26 @@ pub fn wait_for_memory(bytes: fn() -> Int) {
 }
 
 fn must_wait(bytes: fn() -> Int) -> Bool { is_crowded() and would_pass(waiting_percent, bytes()) }
+
+// Whether updates of any length may be sent now, if working them out takes `bytes`.
+pub fn has_room_to_send(bytes: Int) -> Bool { Turns.is_empty() and fits_in_turn(bytes) }
+
+// Nobody waits on a broker that isn't about to be crowded, since nobody would be cut off for them.
+fn fits_in_turn(bytes: Int) -> Bool {
+  taken = Senders.newly_taken_memory() + bytes_to_send
+  not would_pass(crowded_percent, taken) or not would_pass(queuing_percent, taken + bytes)
+}
+
+// A few always go ahead, or updates would stop for good on a broker with many idle connections.
+pub fn wait_for_turn(bytes: fn() -> Int) {
+  turns.take_turn(() => {
+    if not may_take_turn(bytes) { _ = keep_trying(tick, () => may_take_turn(bytes)) }
+  })
+}
+
+fn may_take_turn(bytes: fn() -> Int) -> Bool {
+  fits_in_turn(bytes()) or (Senders.memory() <= slack() and not must_wait(bytes))
+}
 
 // Repeats a removal until it succeeds, and has it be the next to get what memory comes free.
 // Returns false if that's no use.

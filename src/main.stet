@@ -14,6 +14,7 @@ import ./crowding { Demand, Senders }
 import ./records
 import ./talk
 import ./tidying { Passes }
+import ./turns { Turns }
 
 // No record changes, except for a connection that has itself given an editor's token.
 claim before records.Records.publish(_, _, _) inside talk.handle_connection {
@@ -31,6 +32,7 @@ fn main() {
   with Shared = broker.new_shared(broker.room_for(runtime.read(:memory_limit))),
       Senders = Backlog<net.ConnId>(),
       Demand = crowding.Ledger(),
+      Turns = turns.Line(),
       Passes = tidying.Plan() {
     has_listened = listener.serve(
       address.host,

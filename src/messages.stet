@@ -44,6 +44,21 @@ pub fn Message.write<E>(self, send: fn(Str) fails E) fails E {
   send(out)
 }
 
+type TooLong {}
+
+// The length of its line, or none if that's over `max_size`. It stops writing soon after that.
+pub fn Message.size_within(self, max_size: Int) -> Size? {
+  var size = 0
+  @write(piece => {
+    size += piece.size
+    if size > max_size { fail TooLong {} }
+  }) catch TooLong(_) {
+    return none
+  }
+
+  size
+}
+
 fn send_if_full<E>(edit out: Text, send: fn(Str) fails E) fails E {
   if out.size >= piece_size {
     send(out)

@@ -196,7 +196,7 @@ fn Subscriptions.are_behind_in(self, broker: Broker) -> Bool {
 
 // About how many bytes `take_updates` would need. Those who have missed no revision share their
 // changes, but each of the others has to work out its own.
-pub fn Subscriptions.memory_to_catch_up(self) -> Int {
+pub fn Subscriptions.memory_to_catch_up(self) -> Size {
   shared_state.read(
     Shared,
     broker => @by_name
@@ -206,6 +206,22 @@ pub fn Subscriptions.memory_to_catch_up(self) -> Int {
       })
       .sum(),
   )
+}
+
+// Whether the updates that are due are longer than this in all. If there's no memory to find out,
+// they count as long.
+pub fn Subscriptions.have_updates_over(self, max_size: Size) -> Bool {
+  tasks.isolated(() => {
+    var left = max_size
+    for name, latest in shared_state.read(Shared, broker => @due(broker)) {
+      update = Message.update(name, latest.query, latest.changes_since(@by_name[name].shown))
+      left -= update.size_within(left) else return true
+    }
+
+    false
+  }) catch tasks.StopReport(_) {
+    true
+  }
 }
 
 // Returns the updates that bring all of the subscriptions to the present moment. The caller has to

@@ -167,3 +167,19 @@ test "catching up only takes memory for the shapes whose revisions were missed"
     expect subscriptions.memory_to_catch_up() == values * worst_bytes_per_change
   }
 }
+
+test "updates are measured as they'd be sent, all together, however many edits were missed"
+    with Shared = broker.new_shared() {
+  var subscriptions = Subscriptions()
+  for name in ["a", "b"] { _ = subscriptions.add(name, selection.parse(`r { x }`)) }
+  expect not subscriptions.have_updates_over(0)
+
+  for letters in [16_000, 10].first_items(each(1, 2)) {
+    _ = carry_out("publish r \{\"x\":\"{"x".repeat(letters)}\"}")
+  }
+
+  var twin = Subscriptions { by_name: subscriptions.by_name }
+  size = twin.take_updates().sum(update => line_of(update).size)
+  expect subscriptions.have_updates_over(size - 1)
+  expect not subscriptions.have_updates_over(size)
+}

@@ -25,6 +25,9 @@ pub const options: listener.Options = listener.Options {
 // A longer line is left with the system until there's memory to read it.
 const short_line_size = 1 << 10
 
+// Updates that add up to no more than this never wait behind larger ones.
+const small_updates_size = 64 << 10
+
 // What the server remembers about one connection.
 type Session { is_editor: Bool = false, subscriptions: Subscriptions = Subscriptions() }
 
@@ -72,18 +75,33 @@ fn Session.read_line_or_news(
 
 fn Session.send_updates(edit self, edit connection: listener.Connection) {
   @wait_for_memory()
-  for update in @subscriptions.take_updates() { send(edit connection, update) }
+  if not @subscriptions.are_behind() { return }
+
+  if not crowding.has_room_to_send(@subscriptions.memory_to_catch_up())
+      and @subscriptions.have_updates_over(small_updates_size) {
+    flush(edit connection)
+
+    // An editor's next request may be a removal, so it doesn't wait behind the pages.
+    if @is_editor {
+      crowding.wait_for_memory(() => @subscriptions.memory_to_catch_up())
+    } else {
+      crowding.wait_for_turn(() => @subscriptions.memory_to_catch_up())
+    }
+  }
+
+  bytes = @subscriptions.memory_to_catch_up()
+  for update in @subscriptions.take_updates() { send(edit connection, update, bytes) }
 }
 
-// An editor's request may be a removal, so only its updates wait.
+// An editor's request may be a removal, so it doesn't wait.
 fn Session.wait_for_memory(self) {
-  if @is_editor and not @subscriptions.are_behind() { return }
-  crowding.wait_for_memory(() => @subscriptions.memory_to_catch_up())
+  if not @is_editor { crowding.wait_for_memory(() => 0) }
 }
 
-// Every wait for a client to read is in here, so that one who stalls can be cut off.
-fn send(edit connection: listener.Connection, message: Message) {
-  sending = Sending(connection.socket)
+// Every wait for a client to read is in here or in `flush`, so that one who stalls can be cut off.
+// The connection holds `bytes` for as long as this takes.
+fn send(edit connection: listener.Connection, message: Message, bytes: Size = 0) {
+  sending = Sending(connection.socket, bytes)
   message.write(piece => {
     connection.send(piece)
     sending.note_sent(piece.size)
@@ -96,7 +114,7 @@ fn send(edit connection: listener.Connection, message: Message) {
 
 // Sends the replies that were held back, before a wait.
 fn flush(edit connection: listener.Connection) {
-  _sending = Sending(connection.socket)
+  _sending = Sending(connection.socket, 0)
   connection.flush()
 }
 
