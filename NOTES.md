@@ -1,5 +1,8 @@
 # Notes
 
+## Open questions
+- **Should a crowd's connections count against publishing?** Each takes about 14 KB, whether it's stalled, refused or idle, and the runtime keeps about half of that for good. So 500 new connections can leave a broker that had 1 MB to spare saying `full`, until about 3 MB of records are deleted. That's counted as clients taking the memory, and not as falling behind (rule 13). Letting publishes through anyway would use the memory that rule 7 needs. Setting it aside from the start would cost about a tenth of the room for records.
+
 ## Rules that must always hold
 1. If I apply my updates in order, I have what evaluating my shape afresh would give, and no list passes its count even partway through a patch.
 2. Once a link has moved, edits to its old target don't reach me through it, and edits to its new target do.
@@ -13,6 +16,7 @@
 10. However editors race, an insert or a remove never reorders the other links, or loses any but those that `keep` drops. Sending it twice in a row is the same as once.
 11. When both stories are in the list after my insert, mine is right beside the one that I named, on the side that I asked for, whatever other editors did since I last looked.
 12. Deleting records gives me their room back, whichever ones I delete.
+13. My publish is never refused because some client has fallen behind.
 
 ## Other rules
 - Records are only in memory. The newsroom's own system keeps the stories, and publishes them again after a restart.
@@ -34,12 +38,13 @@
 - Updates that are due together go out in the order of subscribing, and show the records at one moment.
 - A full broker still accepts a subscription to a shape that's already open. When it's short of memory it refuses all new subscriptions, and publishes that set a value, but not removals. A request that's malformed, reuses a name or needs an editor still gets that error, and not `full`. One that's only wrong for what the record holds, such as an insert into a string, gets `full`.
 - Memory counts as short when the records, shapes and connections together take 70% of the limit, less 2,500 bytes for each value that the open shapes could hold. That's kept free for a publish that changes all of them, and is at most about a quarter of the limit. So with as many shapes as it can hold, a broker under 2 GB has room for about 40% fewer records.
-- The broker is crowded when all memory in use takes 75% of the limit, less 1,250 bytes for each of those values. That only counts while some output is waiting, or the connections hold 1% of the limit more than they did when something was last added. Large updates wait their turn from 77%, though about 1% of the limit is always given to sending them. Small updates and requests wait from 80%, except an editor's. Neither waits past 5 seconds after any output last waited.
+- The broker is crowded when all memory in use takes 75% of the limit, less 1,250 bytes for each of those values. That only counts while some output is waiting, or the connections hold 1% of the limit more than they did when something was last added. It's also crowded while a publish waits for room and the output that's waiting takes over 1% of the limit. Large updates wait their turn from 77%, though about 1% of the limit is always given to sending them. Small updates and requests wait from 80%, except an editor's. Neither waits past 5 seconds after any output last waited.
+- While a request waits for room, its connection is still sent updates, but its later requests wait too. A subscription stops waiting, and gets `full`, if the broker is crowded.
 - A removal that runs out of memory is tried again twice a second, and the broker is crowded until it's done. If it still fails 5 seconds after any output last waited, its connection is reset.
 - Clients that have fallen behind are found by what the system says they haven't acknowledged. Where it doesn't say, as gVisor may not, none is cut off early.
 - On a small broker that's short of memory, a request with tens of thousands of fields or links may end in a reset instead of a refusal. It changes nothing.
-- While deleted records have left gaps, anything may go 1% of the limit past that 70%, and a publish whose values fit the gaps 2%. Tidying begins when a request is refused even so, and the gaps have grown by 1% of the limit since it last began. It isn't counted in `evaluations`.
+- On the strength of deleted records' gaps, or of what slow clients hold, anything may go 1% of the limit past that 70%, and a publish whose values fit the gaps 2%. Tidying begins when a request is refused even so, and the gaps have grown by 1% of the limit since it last began. It isn't counted in `evaluations`.
 - When a connection ends, its shapes close one at a time. If there's no memory even for that, they keep their room until there is.
-- An editor or a subscriber may be silent indefinitely, and anyone else for a minute. A request has 30 seconds to arrive, and a client that reads nothing for a minute while output waits is dropped, or sooner if the broker is crowded.
+- An editor or a subscriber may be silent indefinitely, and anyone else for a minute. A request has 30 seconds to arrive, and a client that reads nothing for a minute while output waits is dropped, or sooner if its memory is needed.
 - Closing the sending side of a connection ends its subscriptions. A blank line isn't a command, so it closes the connection.
 - A publish that gets no reply may or may not have happened, though never in part. Sending it again is the same as sending it once, if no other publish came between.

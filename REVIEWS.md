@@ -1,4 +1,5 @@
 # Reviews
+Bugs 1 to 5 have since been fixed, under the ticket "Five faults when memory is short".
 
 ## 2027-01-09, at fb03150
 Three bugs, all on a broker that's short of memory. No result or patch was ever wrong. Everything was run against the built program, on Linux over loopback. `Client`, `Crowd` and `fill_memory` are those of test/harness.py.

@@ -14,12 +14,16 @@ const max_lead = 8 << 20
 // A page that stalls as soon as it has its snapshots shouldn't keep others waiting for all of that.
 const max_lead_after_snapshot = 6 * min_pace
 
+// What a connection holds while it sends: about `bytes` of its own, and perhaps whatever the broker
+// has discarded since its count of that was `discarded`.
+pub data Holding { bytes: Size, discarded: Int }
+
 // `lead` is the bytes that it was sent, less what it has had time to read. Of those, its system has
 // yet to take `unacked`.
 data Account {
   lead: Int,
   unacked: Size = 0,
-  memory: Size,         // About how much the broker takes to send to it.
+  holding: Holding,
   is_new: Bool = true,  // It began after the last call of `note_time`.
 }
 
@@ -28,7 +32,8 @@ fn Account.arrears(self) -> Int { @unacked - @lead }
 pub type Backlog<K: Key + Copy> {
   sending: Map<K, Account> = Map(),  // The clients that are partway through a message.
   leads: Map<K, Int> = Map(),        // What the others carry over to their next.
-  new_memory: Int = 0,               // The memory of the accounts that are new.
+  own_bytes: Int = 0,                // What the accounts' holdings add up to.
+  new_bytes: Int = 0,                // The same for those that are new.
 }
 
 pub fn Backlog.new<K: Key + Copy>() -> Backlog<K> { Backlog {} }
@@ -37,20 +42,33 @@ pub fn Backlog.is_empty(self) -> Bool { @sending.is_empty() }
 
 pub fn Backlog.clients(self) -> List<K> { @sending.keys() }
 
-pub fn Backlog.memory(self) -> Int { @sending.map((_, account) => account.memory).sum() }
+pub fn Backlog.memory(self) -> Int { @own_bytes }
 
 // A sample of the memory in use may not have this yet.
-pub fn Backlog.newly_taken_memory(self) -> Int { @new_memory }
+pub fn Backlog.newly_taken_memory(self) -> Int { @new_bytes }
 
-pub fn Backlog.start(edit self, take client: K, memory: Size) {
+// The most that they could be keeping of what the broker has discarded, now that it's this much.
+pub fn Backlog.old_memory(self, discarded: Int) -> Int {
+  @sending.map((_, account) => discarded - account.holding.discarded).max() else 0
+}
+
+// The same for just those that have fallen behind.
+pub fn Backlog.old_memory_of_laggards(self, discarded: Int) -> Int {
+  laggards = @sending.values().filter(account => account.arrears() > max_arrears)
+  laggards.map(account => discarded - account.holding.discarded).max() else 0
+}
+
+pub fn Backlog.start(edit self, take client: K, holding: Holding) {
   lead = @leads.swap_remove(client) else 0
-  @sending[client] = Account { lead, memory }
-  @new_memory += memory
+  @sending[client] = Account { lead, holding }
+  @own_bytes += holding.bytes
+  @new_bytes += holding.bytes
 }
 
 pub fn Backlog.finish(edit self, take client: K) {
   account = @sending.swap_remove(client) else return
-  if account.is_new { @new_memory -= account.memory }
+  @own_bytes -= account.holding.bytes
+  if account.is_new { @new_bytes -= account.holding.bytes }
   @leads[client] = account.lead
 }
 
@@ -79,7 +97,7 @@ pub fn Backlog.note_time(edit self, time: Duration) {
     account.is_new = false
   }
 
-  @new_memory = 0
+  @new_bytes = 0
   for _, edit lead in @leads { lead -= bytes }
   @leads.retain((_, lead) => lead > 0)
 }

@@ -1,5 +1,7 @@
 import random
 
+const nothing = Holding { bytes: 0, discarded: 0 }
+
 // Each client reads at its own pace, in bytes for each tenth of a second.
 fn Backlog.pass(edit self, tenths: Int, paces: [(K, Size)]) {
   for _ in 0..tenths {
@@ -16,7 +18,7 @@ test "the slowest go first, and a client that keeps up never does" {
     ("trickles", 800),
   ]
   var backlog = Backlog<Text>()
-  for (client, _) in paces { backlog.start(client, 0) }
+  for (client, _) in paces { backlog.start(client, nothing) }
 
   backlog.pass(10, paces)
   expect backlog.take_slowest() is none
@@ -48,11 +50,11 @@ test "a client has a second to stall, and time to read what its system took, up 
     (16 << 20, 0, true, 7_100ms),
   )
 
-  backlog.start(1, 0)
+  backlog.start(1, nothing)
   backlog.note_sent(1, sent)
   backlog.finish(1)
   if is_snapshot { backlog.note_snapshot(1) }
-  backlog.start(1, 0)
+  backlog.start(1, nothing)
   backlog.note_unacked(1, unacked)
   expect backlog.time_to_fall_behind() == allowed
 }
@@ -61,7 +63,7 @@ test "a slow client falls behind though each of its messages takes under a secon
   var backlog = Backlog<Int>()
   for _ in 0..30 {
     backlog.finish(1)
-    backlog.start(1, 0)
+    backlog.start(1, nothing)
     backlog.pass(1, [(1, 15_000)])
   }
 
@@ -70,7 +72,7 @@ test "a slow client falls behind though each of its messages takes under a secon
 
 test "a client is forgotten once it has had time to read all that it was sent" {
   var backlog = Backlog<Int>()
-  backlog.start(1, 0)
+  backlog.start(1, nothing)
   backlog.note_sent(1, 16 << 20)
   backlog.finish(1)
   backlog.pass(321, [])
@@ -79,14 +81,24 @@ test "a client is forgotten once it has had time to read all that it was sent" {
 
 test "a client's memory is new until time has passed or it has finished" {
   var backlog = Backlog<Int>()
-  backlog.start(1, 100)
+  backlog.start(1, Holding { bytes: 100, discarded: 0 })
   backlog.note_time(100ms)
-  backlog.start(2, 20)
-  backlog.start(3, 3)
+  backlog.start(2, Holding { bytes: 20, discarded: 0 })
+  backlog.start(3, Holding { bytes: 3, discarded: 0 })
   expect (backlog.memory(), backlog.newly_taken_memory()) == (123, 23)
 
   for client in [1, 2] { backlog.finish(client) }
   expect (backlog.memory(), backlog.newly_taken_memory()) == (3, 3)
+}
+
+test "clients may hold all that was discarded since the first of them began" {
+  var backlog = Backlog<Int>()
+  expect backlog.old_memory(1_000) == 0
+
+  backlog.start(1, Holding { bytes: 0, discarded: 100 })
+  backlog.start(2, Holding { bytes: 0, discarded: 700 })
+  backlog.pass(20, [(1, 30_000)])
+  expect (backlog.old_memory(1_000), backlog.old_memory_of_laggards(1_000)) == (900, 300)
 }
 
 // The broker only sees what the client's system takes. That fills a buffer, and then takes no more
@@ -103,7 +115,7 @@ test "a client that keeps up never falls behind, whatever its buffer and its mes
     var to_read = pace.ceil_div(10)
     while to_read > 0 {
       if unsent == 0 {
-        backlog.start(1, 0)
+        backlog.start(1, nothing)
         unsent = 1 + rng.below(largest_message)
       }
 

@@ -149,6 +149,10 @@ pub fn bytes_in_gaps() -> Int {
   shared_state.read(Shared, broker => broker.catalog.records.gaps.total())
 }
 
+pub fn discarded() -> Int {
+  shared_state.read(Shared, broker => broker.catalog.discarded())
+}
+
 pub fn Broker.forget_gaps(edit self) { @catalog.forget_gaps() }
 
 pub fn Broker.copy_records(

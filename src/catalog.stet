@@ -2,6 +2,7 @@
 // which it changed, and their interests then follow the links as they are now.
 import json { Json }
 import shared_state { Table, Visitor }
+import ./changes
 import ./gaps { Sizes }
 import ./records { Address, Batch, Edits, Id, Records }
 import ./relations { Relation }
@@ -13,7 +14,8 @@ pub type ViewId = Int
 
 pub type Catalog {
   pub readonly records: Records = Records(),
-  evaluations: Int = 0,  // How often a view has been evaluated.
+  evaluations: Int = 0,   // How often a view has been evaluated.
+  revised_size: Int = 0,  // The sizes of all the results that have ever been replaced.
   views: Table<ViewId, View> = Table(),
   interests: Relation<Address> = Relation(),  // The views that reached each field.
   next_id: ViewId = 0,
@@ -91,6 +93,12 @@ pub fn Catalog.visit_tables(edit self, edit visitor: Visitor) {
 }
 
 pub fn Catalog.view(self, id: ViewId) -> read View { @views.at(id) }
+
+// A count that goes up by about the bytes of whatever the catalog lets go of. A connection that
+// isn't up to date may still be holding those.
+pub fn Catalog.discarded(self) -> Int {
+  @records.discarded + @revised_size * changes.worst_bytes_each
+}
 
 pub data Stats is Json { records: Size, shapes: Size, watched_fields: Size, evaluations: Int }
 
@@ -198,6 +206,7 @@ fn Catalog.refresh(edit self, id: ViewId) -> Bool {
   @evaluations += 1
   shift(edit @interests, id, before.reached.value, after.reached.value)
   is_revised = after.revision.number != before.revision.number
+  if is_revised { @revised_size += after.revision.query.size }
   @views.put(id, after)
   is_revised
 }
@@ -246,6 +255,7 @@ pub fn Catalog.copy_views(edit self) -> List<ViewId> {
 
     var view = copy @view(id)
     view.rebuild(@records)
+    @revised_size += view.revision.query.size
     shift(edit @interests, id, Set(), view.reached.value)
     @views.put(id, view)
   }

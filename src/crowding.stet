@@ -5,9 +5,9 @@ import runtime
 import serving
 import shared_state
 import tasks
-import ./backlog { Backlog }
+import ./backlog { Backlog, Holding }
 import ./broker { Shared }
-import ./tidying
+import ./tidying { Passes }
 import ./turns { Turns }
 
 // Nothing is added once this much of the limit is in use.
@@ -23,7 +23,7 @@ const queuing_percent = 77
 // runtime stops even small tasks.
 const waiting_percent = 80
 
-// Growth may go this far past `full_percent`, on the strength of the gaps among the records.
+// Growth may go this far past `full_percent`, on the strength of memory that will come back.
 const slack_percent = 1
 
 // For a piece of a message, and the calls that are writing it.
@@ -31,6 +31,12 @@ const bytes_to_send = 32 << 10
 
 const page_size = 4096
 const tick = 100ms
+
+// A request waits two minutes at most for readers that seem to keep up.
+const max_tries = 1_200
+
+// The runtime returns what was freed to its blocks once a second.
+const ticks_to_reclaim = 15
 
 // Longer than the runtime takes to reclaim what a finished or closed connection was using.
 const time_to_settle = 5s
@@ -40,6 +46,8 @@ pub shared port Senders = Backlog<net.ConnId> {
   clients,
   memory,
   newly_taken_memory,
+  old_memory,
+  old_memory_of_laggards,
   start,
   finish,
   note_sent,
@@ -52,19 +60,31 @@ pub shared port Senders = Backlog<net.ConnId> {
 // While a connection has one of these, it can be cut off for falling behind.
 pub unique type Sending { socket: net.ConnId } cleanup Senders.finish(socket)
 
-// `bytes` is what its messages take that no other connection shares.
-pub fn Sending.new(socket: net.ConnId, bytes: Size) -> Sending {
-  Senders.start(socket, bytes_to_send + bytes)
+pub fn Sending.new(socket: net.ConnId, holding: Holding) -> Sending {
+  Senders.start(socket, Holding { ..holding, bytes: holding.bytes + bytes_to_send })
   Sending { socket }
 }
 
 pub fn Sending.note_sent(self, bytes: Size) { Senders.note_sent(@socket, bytes) }
 
-pub shared port Demand = Ledger { add_removals, has_removals, set_counted, counted }
+pub shared port Demand = Ledger {
+  add_removals,
+  has_removals,
+  add_waiting,
+  has_requests,
+  has_publishes,
+  set_counted,
+  counted,
+  note_held,
+  most_held_lately,
+}
 
 pub type Ledger {
-  removals: Int = 0,       // Those that ran out of memory, and are waiting to be tried again.
-  counted_bytes: Int = 0,  // What the connections held when something was last added.
+  removals: Int = 0,           // Those that ran out of memory, and are waiting to be tried again.
+  requests: Int = 0,           // Those that are waiting for room which readers may hold.
+  publishes: Int = 0,          // How many of them are publishes.
+  counted_bytes: Int = 0,      // What the connections held when something was last added.
+  held: Deque<Int> = Deque(),  // What was held for readers at each of the latest ticks.
 }
 
 pub fn Ledger.new() -> Ledger { Ledger {} }
@@ -73,9 +93,33 @@ fn Ledger.add_removals(edit self, count: Int) { @removals += count }
 
 fn Ledger.has_removals(self) -> Bool { @removals > 0 }
 
+fn Ledger.add_waiting(edit self, count: Int, is_publish: Bool) {
+  @requests += count
+  if is_publish { @publishes += count }
+}
+
+fn Ledger.has_requests(self) -> Bool { @requests > 0 }
+
+fn Ledger.has_publishes(self) -> Bool { @publishes > 0 }
+
 fn Ledger.set_counted(edit self, bytes: Int) { @counted_bytes = bytes }
 
 fn Ledger.counted(self) -> Int { @counted_bytes }
+
+fn Ledger.note_held(edit self, bytes: Int) {
+  @held.push_back(bytes)
+  if @held.size > ticks_to_reclaim { _ = @held.pop_front() }
+}
+
+fn Ledger.most_held_lately(self) -> Int { @held.map(bytes => bytes).max() else 0 }
+
+// While there's one of these, clients that have fallen behind are cut off.
+unique type Waiting { is_publish: Bool } cleanup Demand.add_waiting(-1, is_publish)
+
+fn Waiting.new(is_publish: Bool) -> Waiting {
+  Demand.add_waiting(1, is_publish)
+  Waiting { is_publish }
+}
 
 // While there's one of these, the broker counts as crowded, and all other work waits for memory.
 unique type Priority {} cleanup Demand.add_removals(-1)
@@ -96,15 +140,22 @@ fn memory_of_connections() -> Int { memory_in_use() - (runtime.read(:memory_long
 pub fn admit_growth(reserved: Int, fills_gaps: fn() -> Bool) -> Bool {
   claim if result { serving.lasts_past(full_percent, _) returned false }
 
-  // What fills gaps takes no more memory, so it goes ahead when the rest has used up its slack. A
-  // little of anything else does too, so that a correction needn't wait for tidying.
-  is_admitted = has_room(reserved)
-    or has_room(
-      reserved - if fills_gaps() { 2 * slack() } else { min(broker.bytes_in_gaps(), slack()) }
-    )
+  is_admitted = has_room(reserved) or has_room(reserved - allowance(fills_gaps()))
   if is_admitted { Demand.set_counted(memory_of_connections()) }
   is_admitted
 }
+
+// A little growth goes ahead on the strength of the gaps and of what slow clients will give back,
+// so that nobody waits or is cut off for a trifle. What fills gaps takes no more memory, so it goes
+// on when the rest has used that up.
+fn allowance(fills_gaps: Bool) -> Int {
+  if fills_gaps { 2 * slack() } else { min(broker.bytes_in_gaps() + held_lately(), slack()) }
+}
+
+// The most that the connections could be holding because their clients have yet to read.
+fn held_for_readers() -> Int { Senders.memory() + Senders.old_memory(broker.discarded()) }
+
+fn held_lately() -> Int { max(held_for_readers(), Demand.most_held_lately()) }
 
 // lasts_past only counts what would outlast the connections. But a subscriber may stay for good,
 // and a publish can't use the memory that it holds.
@@ -114,12 +165,43 @@ fn has_room(bytes: Int) -> Bool {
 
 fn slack() -> Int { (runtime.read(:memory_limit) else 0) / 100 * slack_percent }
 
-// Call this when `admit_growth` has refused. It waits a little for room to be made, or returns
-// false if the broker is really full.
-pub fn wait_for_room() -> Bool { tidying.ask_for_pass() and tasks.sleep(tick) is :woke }
+// Call this each time `admit_growth` refuses a request. It waits a little for room to be made, or
+// returns false if the broker is really full.
+pub fn wait_for_room(reserved: Int, is_publish: Bool, tries: Size) -> Bool {
+  // Room is never given up on while it could be readers that hold it, until the time is up.
+  claim if not result and is_publish and tries < max_tries {
+    last readers_may_hold_room returned false or sleep_a_tick returned false
+  }
 
-// Whether the connections have taken memory that a removal may need.
-pub fn is_crowded() -> Bool { would_pass(crowded_percent, 0) }
+  // A crowd of subscriptions would take the room that's being made for others.
+  if not is_publish and is_crowded() { return false }
+
+  is_tidying = tidying.ask_for_pass()
+  if tries < max_tries and readers_may_hold_room(reserved) {
+    _waiting = Waiting(is_publish)
+    return sleep_a_tick()
+  }
+
+  is_tidying and sleep_a_tick()
+}
+
+// Returns false if the connection is being ended.
+fn sleep_a_tick() -> Bool { tasks.sleep(tick) is :woke }
+
+// A page that's waiting its turn may hold anything that it was ever sent.
+fn readers_may_hold_room(reserved: Int) -> Bool {
+  held = held_lately()
+  not Turns.is_empty()
+    or (held > 0 and has_room(reserved - held - min(broker.bytes_in_gaps(), 2 * slack())))
+}
+
+// Whether the connections have taken memory that a removal may need, or so many are sending that a
+// publish would never get its room if more could join them.
+pub fn is_crowded() -> Bool {
+  would_pass(crowded_percent, 0) or (Demand.has_publishes() and Senders.memory() > slack())
+}
+
+fn is_memory_needed() -> Bool { Demand.has_requests() or is_crowded() }
 
 fn would_pass(percent: Int, bytes: Int) -> Bool {
   if Demand.has_removals() { return true }
@@ -138,7 +220,7 @@ fn has_crowd(limit: Int) -> Bool {
 pub fn cut_off_slow_readers() {
   // Only a client that has fallen behind is cut off, and only while its memory is needed.
   claim before Net.cancel_holder(socket) {
-    last is_crowded returned true and last Senders.take_slowest returned some(socket)
+    last is_memory_needed returned true and last Senders.take_slowest returned some(socket)
   }
 
   // A busy broker isn't its clients' fault. So a tick counts the same however late it comes.
@@ -148,7 +230,9 @@ pub fn cut_off_slow_readers() {
       Senders.note_unacked(socket, Size(Net.unacked_bytes(socket)))
     }
 
-    while is_crowded() and Senders.take_slowest() is some(socket) {
+    Demand.note_held(held_for_readers())
+    Passes.note_held(Senders.old_memory_of_laggards(broker.discarded()))
+    while is_memory_needed() and Senders.take_slowest() is some(socket) {
       Net.cancel_holder(socket)
       if tasks.sleep(0s) is not :woke { return }  // Its memory may be enough to spare the others.
     }

@@ -55,6 +55,7 @@ pub type Row { fields: Map<Name, Value> }
 pub type Records {
   rows: Table<Id, Frozen<Row>> = Table(),
   // What publishes have left since `forget_gaps`.
+  pub readonly discarded: Int = 0,  // About how many bytes of values have ever been replaced.
   pub readonly gaps: Frozen<Gaps> = Frozen.of(Gaps()),
 
   // A Table keeps a row's old key unless it's gone for a whole change. So a row that has just been
@@ -140,7 +141,7 @@ pub fn Records.publish(edit self, id: Id, edits: Edits) -> List<Address> {
   }
 
   var fields = @row(id)?.fields else Map<Name, Value>()
-  var changed = List<Address>(), gaps_left = @gaps.value
+  var changed = List<Address>(), gaps_left = @gaps.value, discarded = 0
   for name, change in edits {
     invariant every each: Name {
       now = fields.get(each) else :null
@@ -161,6 +162,7 @@ pub fn Records.publish(edit self, id: Id, edits: Edits) -> List<Address> {
     if value is :null { fields.swap_remove(name) } else { fields[name] = value }
     changed.push(Address { id, name: Frozen.of(name) })
     gaps_left.replace(before, value)
+    discarded += gaps.footprint(before)
   }
 
   if fields.size > max_fields {
@@ -171,6 +173,7 @@ pub fn Records.publish(edit self, id: Id, edits: Edits) -> List<Address> {
   if @moved.has(id) { @moved.remove(id) }
   if fields.is_empty() { @rows.remove(id) } else { @rows.put(id, Frozen.of(Row { fields })) }
   if gaps_left != @gaps.value { @gaps = Frozen.of(gaps_left) }
+  @discarded += discarded
   changed
 }
 
@@ -235,6 +238,7 @@ pub fn Records.copy_some(
     done = 0
   }
 
+  @discarded += bytes - budget
   Batch { originals: Frozen.of(originals), records_left: left, fields_done: done }
 }
 

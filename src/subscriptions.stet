@@ -18,9 +18,6 @@ import ./views { Revision }
 pub const max_count = 256
 pub const max_total_size = 20_000
 
-// For a path as deep as a shape can nest.
-const worst_bytes_per_change = 400
-
 type Subscription { view: ViewId, shown: Revision }
 
 fn Subscription.is_behind(self, catalog: Catalog) -> Bool {
@@ -202,7 +199,7 @@ pub fn Subscriptions.memory_to_catch_up(self) -> Size {
     broker => @by_name
       .map((_, each) => {
         has_missed = broker.catalog.view(each.view).revision.number > each.shown.number + 1
-        if has_missed { each.shown.query.size * worst_bytes_per_change } else { 0 }
+        if has_missed { each.shown.query.size * changes.worst_bytes_each } else { 0 }
       })
       .sum(),
   )

@@ -164,7 +164,7 @@ test "catching up only takes memory for the shapes whose revisions were missed"
   for (fields, values) in [(`{"x":1,"y":1}`, 0), (`{"x":2}`, 23), (`{"y":2}`, 25)] {
     :publish(id, edits) = requests.parse("publish r {fields}") else panic("it's a publish")
     shared_state.change(Shared, (broker, tx) => broker.publish(edit tx, id, edits))
-    expect subscriptions.memory_to_catch_up() == values * worst_bytes_per_change
+    expect subscriptions.memory_to_catch_up() == values * 400
   }
 }
 

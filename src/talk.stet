@@ -6,6 +6,7 @@ import tasks
 import server/auth_throttle
 import server/config
 import server/listener
+import ./backlog { Holding }
 import ./broker { Broker, Shared }
 import ./crowding { Senders, Sending }
 import ./evaluation
@@ -29,7 +30,11 @@ const short_line_size = 1 << 10
 const small_updates_size = 64 << 10
 
 // What the server remembers about one connection.
-type Session { is_editor: Bool = false, subscriptions: Subscriptions = Subscriptions() }
+type Session {
+  is_editor: Bool = false,
+  subscriptions: Subscriptions = Subscriptions(),
+  discarded: Int = 0,  // The broker's count of that, when the subscriptions were last up to date.
+}
 
 pub fn handle_connection(edit connection: listener.Connection, tokens: config.Tokens) {
   if crowding.is_crowded() { fail listener.EndReason.full }
@@ -53,12 +58,12 @@ pub fn handle_connection(edit connection: listener.Connection, tokens: config.To
     reply = session.answer(edit connection, requests.parse(line), tokens) catch Refusal(e) {
       // The lines after it won't be run, so the reply mustn't be held back for them.
       if e.ends_connection() { connection.skip(connection.buffered_size()) }
-      send(edit connection, :error(e))
+      session.send(edit connection, :error(e))
       if e.ends_connection() { return }
       continue
     }
 
-    send(edit connection, reply)
+    session.send(edit connection, reply, reply.own_memory())
     if reply is :snapshot(_, _, _) { Senders.note_snapshot(connection.socket) }
   }
 }
@@ -75,11 +80,14 @@ fn Session.read_line_or_news(
 
 fn Session.send_updates(edit self, edit connection: listener.Connection) {
   @wait_for_memory()
-  if not @subscriptions.are_behind() { return }
+  if not @subscriptions.are_behind() {
+    @discarded = broker.discarded()
+    return
+  }
 
   if not crowding.has_room_to_send(@subscriptions.memory_to_catch_up())
       and @subscriptions.have_updates_over(small_updates_size) {
-    flush(edit connection)
+    @flush(edit connection)
 
     // An editor's next request may be a removal, so it doesn't wait behind the pages.
     if @is_editor {
@@ -90,7 +98,8 @@ fn Session.send_updates(edit self, edit connection: listener.Connection) {
   }
 
   bytes = @subscriptions.memory_to_catch_up()
-  for update in @subscriptions.take_updates() { send(edit connection, update, bytes) }
+  @discarded = broker.discarded()
+  for update in @subscriptions.take_updates() { @send(edit connection, update, bytes) }
 }
 
 // An editor's request may be a removal, so it doesn't wait.
@@ -100,8 +109,8 @@ fn Session.wait_for_memory(self) {
 
 // Every wait for a client to read is in here or in `flush`, so that one who stalls can be cut off.
 // The connection holds `bytes` for as long as this takes.
-fn send(edit connection: listener.Connection, message: Message, bytes: Size = 0) {
-  sending = Sending(connection.socket, bytes)
+fn Session.send(self, edit connection: listener.Connection, message: Message, bytes: Size = 0) {
+  sending = Sending(connection.socket, Holding { bytes, discarded: @discarded })
   message.write(piece => {
     connection.send(piece)
     sending.note_sent(piece.size)
@@ -113,8 +122,8 @@ fn send(edit connection: listener.Connection, message: Message, bytes: Size = 0)
 }
 
 // Sends the replies that were held back, before a wait.
-fn flush(edit connection: listener.Connection) {
-  _sending = Sending(connection.socket, 0)
+fn Session.flush(self, edit connection: listener.Connection) {
+  _sending = Sending(connection.socket, Holding { bytes: 0, discarded: @discarded })
   connection.flush()
 }
 
@@ -122,7 +131,7 @@ fn flush(edit connection: listener.Connection) {
 fn Session.may_stay_silent(self) -> Bool { @is_editor or @subscriptions.news() is not none }
 
 // There's no memory now for what a request would add. It has changed nothing.
-type Shortage {}
+type Shortage { reserved: Int }
 
 // Runs the request, and runs it again for as long as room is being made for it.
 fn Session.answer(
@@ -131,12 +140,17 @@ fn Session.answer(
   request: Request,
   tokens: config.Tokens,
 ) -> Message {
+  var tries = 0
   loop {
     invariant @is_editor == old @is_editor
 
-    return @run(request, connection.socket, tokens) catch Shortage(_) {
-      flush(edit connection)
-      if not crowding.wait_for_room() { fail short_of_memory() }
+    return @run(request, connection.socket, tokens) catch Shortage(shortage) {
+      @flush(edit connection)
+      if not crowding.wait_for_room(shortage.reserved, request is :publish(_, _), tries) {
+        fail short_of_memory()
+      }
+
+      tries += 1
       @send_updates(edit connection)
       continue
     }
@@ -206,7 +220,7 @@ fn check_token(socket: net.Conn, token: Str, tokens: config.Tokens) {
 fn check_memory(new_shape_size: Size, fills_gaps: pure fn(Broker) -> Bool) {
   reserved = shared_state.read(Shared, broker => broker.memory_to_reserve(new_shape_size))
   if not crowding.admit_growth(reserved, () => shared_state.read(Shared, fills_gaps)) {
-    fail Shortage {}
+    fail Shortage { reserved }
   }
 }
 
