@@ -47,7 +47,8 @@ def subscribe_all(crowd, shapes):
     for connection in crowd.sockets:
         connection.sendall(requests.encode())
         with connection.makefile("rb") as lines:
-            assert all(lines.readline().startswith(b"snapshot") for _ in shapes)
+            for _ in shapes:
+                assert (line := lines.readline()).startswith(b"snapshot"), line
 
 
 def publish_large_updates(editor):
@@ -82,16 +83,18 @@ def a_removal_goes_through(stall, rng):
         editor.publish("story", {"body": BODY})
         editor.publish("list", {"label": "Latest"})
         pages = [Client() for _ in range(10 + wide_shapes)]
-        for i, page in enumerate(pages):
-            fields = long_names(997, i) if i < wide_shapes else ""
-            page.subscribe("box", f"front {{ lead {{ title {fields} }} }}")
+        for page in pages[wide_shapes:]:
+            page.subscribe("box", "front { lead { title } }")
         pages[-1].subscribe("large", LONG_LIST)
-        told = [pool.submit(follow_until_told, page) for page in pages]
 
         slots = 512 - 1 - len(pages)
         if comes_early:
             crowd = stack.enter_context(Crowd(slots))
             subscribe_all(crowd, shapes)
+        for i, page in enumerate(pages[:wide_shapes]):
+            page.subscribe("box", f"front {{ lead {{ title {long_names(997, i)} }} }}")
+        told = [pool.submit(follow_until_told, page) for page in pages]
+
         for i in range(int(fill_memory(editor) * rng.choice([0, 0, 0.5]))):
             editor.do(f"delete r{i}")
         publish_large_updates(editor)
