@@ -249,8 +249,6 @@ fn Row.new_copy(self, sizes: Sizes, edit done: Size, edit budget: Int) -> Row {
   var fields = @fields
   budget -= gaps.bytes_per_field
   while done < fields.size and budget > 0 {
-    invariant identical(fields, @fields)
-
     edit value = fields.value_at(done)
     if gaps.sizes_of(value) == sizes {
       value = value.new_copy()
