@@ -31,6 +31,7 @@
 
 ### Connections
 - An editor or a subscriber may be silent indefinitely, and anyone else for a minute. A request has 30 seconds to arrive.
+- A very slow reader counts as reading nothing: at 2 KiB a second it can be reset after a minute, even with memory to spare.
 - Closing the sending side of a connection ends its subscriptions. A blank line isn't a command, so it closes the connection.
 - When a connection ends, its shapes close one at a time. If there's no memory even for that, they keep their room until there is.
 - A broker that has as many shapes as it can hold still accepts a subscription to one that's already open.
