@@ -30,6 +30,7 @@
 - A publish that gets no reply may or may not have happened. By rule 10 it's safe to send again, if no other publish came between.
 
 ### Connections
+- A request may end in a carriage return and a line feed. The broker's lines end in a line feed alone.
 - An editor or a subscriber may be silent indefinitely, and anyone else for a minute. A request has 30 seconds to arrive.
 - A very slow reader counts as reading nothing: at 2 KiB a second it can be reset after a minute, even with memory to spare.
 - Closing the sending side of a connection ends its subscriptions. A blank line isn't a command, so it closes the connection.

@@ -3,7 +3,7 @@ import json
 import random
 import runtime
 import tasks
-import server/scenarios { checkpoint, close, send_sigterm, wait, write_bytes }
+import server/scenarios { checkpoint, close, run_command, send_sigterm, wait, write_bytes }
 import ./catalog { Stats }
 import ./newsroom { Wanted }
 import ./reference { Page, Pick, Published, parse_json }
@@ -228,9 +228,43 @@ test "a list with ids is replaced when it appears or goes, but not when it's emp
   })
 }
 
+test "a list with ids follows its stories inside one without, until that's replaced whole" {
+  with_server(() => {
+    publish([`d1 {"top":{"links":["a","b"]}}`, `home {"desks":{"links":["d1"]}}`])
+    expect send("editor", `subscribe n home { desks[2] { top[2] { @id } } }`)
+      == `snapshot n {"desks":[{"top":[{"@id":"a"},{"@id":"b"}]}]}`
+    expect_updates(`d1 {"top":{"remove":"a"}}`, [
+      `update n [{"op":"remove","path":"/desks/0/top/0"}]`,
+    ])
+    expect_updates(`home {"desks":{"insert":"d2","after":"d1"}}`, [
+      update("n", "/desks", `[{"top":[{"@id":"b"}]},{"top":null}]`),
+    ])
+  })
+}
+
+// The record's list `all` has as many links as it can, from w0 to w999.
+fn publish_longest_list(record: Str) {
+  links = json.encode(List.filled_by(1_000, i => "w{i}"))
+  publish(["{record} \{\"all\":\{\"links\":{links}}}"])
+}
+
+test "the first field that's refused gives the error" {
+  with_server(() => {
+    publish([`r {"t":"Rain"}`])
+    publish_longest_list("r")
+    insert = `{"insert":"x","at":0}`
+    expect send("editor", "publish r \{\"n\":1,\"t\":{insert},\"all\":{insert}}")
+      == "error not_a_list t: a link can only be inserted into a list"
+    expect send("editor", "publish r \{\"n\":1,\"all\":{insert},\"t\":{insert}}")
+      == "error too_large all: a list can have at most 1000 links"
+    expect send("editor", `get r { n t all[1] { @id } }`)
+      == `result {"all":[{"@id":"w0"}],"n":null,"t":"Rain"}`
+  })
+}
+
 test "an insert is held to the limit on links, unless it keeps fewer" {
   with_server(() => {
-    publish(["wire \{\"all\":\{\"links\":{json.encode(List.filled_by(1_000, i => "w{i}"))}}}"])
+    publish_longest_list("wire")
     expect send("editor", `publish wire {"all":{"insert":"new","at":0}}`)
       == "error too_large all: a list can have at most 1000 links"
 
@@ -318,7 +352,7 @@ test "an insert beside a neighbor changes nothing if it's refused" {
 
 test "the longest list takes no new story beside a neighbor, but one of its own can move" {
   with_server(() => {
-    publish(["archive \{\"all\":\{\"links\":{json.encode(List.filled_by(1_000, i => "w{i}"))}}}"])
+    publish_longest_list("archive")
     expect send("editor", `publish archive {"all":{"insert":"new","after":"w5"}}`)
       .starts_with("error too_large")
 
@@ -676,6 +710,26 @@ test "a request that's wrong in itself is told so, even when memory is short" {
   })
 }
 
+test "each token signs an editor in" {
+  other = "fedcba9876543210fedcba9876543210"
+  tokens = "EDITOR_TOKENS=desk:{token},wire:{other}"
+  scenarios.run(main, settings: ["--listen", "127.0.0.1:8090", tokens], () => {
+    expect send("first", "editor {token}") == "ok"
+    expect send("second", "editor {other}") == "ok"
+    expect send("first", `publish r {"x":1}`) == "ok"
+    expect send("second", `publish r {"y":2}`) == "ok"
+    expect send("first", `get r { x y }`) == `result {"x":1,"y":2}`
+  })
+}
+
+test "the broker doesn't start without tokens, and names the setting" {
+  scenarios.run(main, autostart: false, () => {
+    ended = run_command("--listen 127.0.0.1:8090")
+    expect ended.exit_code == 2 and ended.stdout == ""
+    expect ended.stderr.contains("EDITOR_TOKENS")
+  })
+}
+
 test "a wrong token closes the connection" {
   with_server(() => {
     reply = write_bytes("guesser", "editor {each("", "desk", token[1..])}\ndelete s\n", 1s)
@@ -765,6 +819,14 @@ test "a token is in no reply and no log, even if its line has a slip" {
     line = each("editor {token}", "editor {token} x", "editor desk:{token}", "editr {token}")
     expect not send("client", line).contains(token)
     expect since.places_reached(token) == []
+  })
+}
+
+test "a request may end in a carriage return and a line feed, and its reply doesn't" {
+  with_server(() => {
+    lines: List<Text> = ["editor {token}", `publish r {"x":1}`, `get r { x }`, "sync"]
+    replies = write_bytes("client", lines.map(line => "{line}\r\n").join(""), 1s)
+    expect replies.bytes() == "ok\nok\nresult \{\"x\":1}\nok\n"
   })
 }
 

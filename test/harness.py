@@ -276,6 +276,10 @@ def headline(number, letters=0):
     return f"publish s{number} {json.dumps(fields)}"
 
 
+def headlines_from(first, letters=0):
+    return (headline(number, letters) for number in itertools.count(first))
+
+
 def send_until_full(editor, requests):
     """Returns how many went through before the first was refused, if any was."""
     count, requests = 0, iter(requests)
@@ -300,6 +304,13 @@ def wait_for_shapes(client, count):
         assert time.monotonic() < deadline, stats
         time.sleep(0.02)
     return stats
+
+
+@contextlib.contextmanager
+def within_a_second():
+    started = time.monotonic()
+    yield
+    assert time.monotonic() - started < 1, time.monotonic() - started
 
 
 def side_by_side(check, cases):

@@ -10,10 +10,13 @@ from harness import (
     Client,
     broker,
     busy_pages,
+    do_all,
     fill_memory,
+    headlines_from,
     pages_with_largest_shapes,
     publish_long_list,
     run,
+    send_until_full,
     stalled_clients,
 )
 
@@ -57,6 +60,16 @@ def a_tool_that_forgot_to_sign_in_is_not_told_to_wait():
         tool.do(f"editor {TOKEN}")
         assert tool.ask('publish s1 {"title":"x"}') == SHORT_OF_MEMORY
         assert tool.query("get s1 { title }") == {"title": "Rain"}
+
+
+def an_insert_into_a_string_gets_full_until_there_is_room():
+    insert = 'publish s0 {"title":{"insert":"x","at":0}}'
+    with broker("64M") as editor:
+        send_until_full(editor, headlines_from(0))
+        assert editor.ask(insert) == SHORT_OF_MEMORY
+        do_all(editor, [f"delete s{number}" for number in range(1, 20_001)])
+        reply = editor.ask(insert)
+        assert reply == "error not_a_list title: a link can only be inserted into a list", reply
 
 
 def a_link_in_every_shape_is_removed_when_memory_is_short():
@@ -152,6 +165,7 @@ def whatever_filled_the_broker_a_removal_goes_through():
 run(
     memory_runs_short,
     a_tool_that_forgot_to_sign_in_is_not_told_to_wait,
+    an_insert_into_a_string_gets_full_until_there_is_room,
     a_link_in_every_shape_is_removed_when_memory_is_short,
     a_link_is_taken_out_of_the_largest_record,
     a_link_moves_beside_the_last_in_every_list_of_the_largest_record,

@@ -16,16 +16,10 @@ from harness import (
     run,
     side_by_side,
     update_line,
+    within_a_second,
 )
 
 BODY = "x" * 15_000
-
-
-@contextlib.contextmanager
-def within_a_second():
-    started = time.monotonic()
-    yield
-    assert time.monotonic() - started < 1, time.monotonic() - started
 
 
 @contextlib.contextmanager
