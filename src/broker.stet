@@ -3,6 +3,7 @@
 // connections carry on.
 import shared_state { SharedState, Table, Tx, Visitor }
 import tasks
+import ./budget
 import ./catalog { Catalog, ViewId }
 import ./gaps { Sizes }
 import ./records { Batch, Edits, Id }
@@ -11,23 +12,6 @@ import ./relations { Relation }
 import ./shapes { Query }
 
 pub shared port Shared = SharedState<Broker>
-
-// The most that all open shapes' sizes may add up to, which bounds the work of one publish.
-const max_room = 200_000
-
-// Kept free for a publish that moves every interest. It's generous, since that takes about 1,000.
-const worst_bytes_per_value = 2_500
-
-// Clients are kept from this much of it. Removing links can fill every view and then move all of
-// its interests, with no check for memory in between, and that took at most 1,050.
-const removal_bytes_per_value = 1_250
-
-// A publish can fill in the links of every view at once. So the views get only as much room as fits
-// in a quarter of memory when they're full, or subscribers could make an editor's publish fail.
-pub fn room_for(memory_limit: Int?) -> Size {
-  limit = memory_limit else return max_room
-  min(max_room, Size(limit) / 4 / worst_bytes_per_value)
-}
 
 pub type ClientId = Int
 
@@ -42,8 +26,8 @@ pub type Broker {
   watchers: Relation<ViewId> = Relation(),   // The clients that watch each view.
   watched: Relation<ClientId> = Relation(),  // The views that each client watches.
   next_client: ClientId = 0,
-  room: Size,           // The most that the open shapes' sizes may add up to.
-  open_size: Size = 0,  // What they add up to now.
+  open_values: Size = 0,  // What the open shapes' sizes add up to.
+  max_open_values: Size,
 }
   claim @catalog.is_up_to_date()
   // Each open view is found by its shape, so no two have the same one.
@@ -59,7 +43,7 @@ pub type Broker {
         and (not @watchers.has(view, client) or @catalog.query_of(view) is not none)
     }
   }
-  claim @open_size <= @room
+  claim @open_values <= @max_open_values
   // Only a client itself can end its watch. These two claim that for all the others.
   claim every method except [unwatch, unwatch_any] {
     every client: ClientId {
@@ -91,17 +75,15 @@ fn Broker.visit_tables(edit self, edit visitor: Visitor) {
   @watched.visit_tables(edit visitor)
 }
 
-pub fn new_shared(room: Size = max_room) -> SharedState<Broker> {
-  shared_state.new(Broker { room }, Broker.visit_tables)
+pub fn new_shared(max_open_values: Size = budget.max_open_values) -> SharedState<Broker> {
+  shared_state.new(Broker { max_open_values }, Broker.visit_tables)
 }
 
 // The bytes to keep free for a publish that changes every open shape, and one more of `new_size`.
 // Even a removal needs them, since it's made on a draft.
 pub fn Broker.memory_to_reserve(self, new_size: Size) -> Int {
-  (@open_size + new_size) * worst_bytes_per_value
+  (@open_values + new_size) * budget.publish_bytes_per_value
 }
-
-pub fn Broker.memory_for_removal(self) -> Int { @open_size * removal_bytes_per_value }
 
 pub fn Broker.publish(edit self, edit tx: Tx, id: Id, edits: Edits) {
   claim if succeeds {
@@ -143,6 +125,10 @@ pub fn Broker.delete(edit self, edit tx: Tx, id: Id) {
   claim if succeeds { @has_woken_watchers(old self) }
 
   @publish(edit tx, id, @catalog.records.edits_to_delete(id))
+}
+
+pub fn bytes_for_removal() -> Int {
+  shared_state.read(Shared, broker => broker.open_values * budget.removal_bytes_per_value)
 }
 
 pub fn bytes_in_gaps() -> Int {
@@ -196,8 +182,8 @@ pub fn Broker.watch(edit self, client: ClientId, query: Query) -> ViewId {
     @watches(client, result) and @catalog.query_of(result)?.value == query
   }
 
-  // A shape that's open is shared, with no new evaluation. Another is refused only for want of
-  // room.
+  // A shape that's open is shared, with no new evaluation. Another is refused only if it would
+  // take the open shapes past their limit.
   claim every open: ViewId {
     if (old @catalog).query_of(open)?.value == query {
       succeeds and result == open and identical(@catalog, old @catalog)
@@ -205,7 +191,7 @@ pub fn Broker.watch(edit self, client: ClientId, query: Query) -> ViewId {
   }
 
   claim if fails {
-    identical(self, old self) and @open_size + query.size > @room
+    identical(self, old self) and @open_values + query.size > @max_open_values
   }
 
   view = @view_ids.get(query) else @open_view(query)
@@ -217,8 +203,11 @@ pub fn Broker.watch(edit self, client: ClientId, query: Query) -> ViewId {
 fn Broker.open_view(edit self, query: Query) -> ViewId {
   proved require not @view_ids.has(query)
 
-  if @open_size + query.size > @room { fail refusal.full("the broker has no room for a new shape") }
-  @open_size += query.size
+  if @open_values + query.size > @max_open_values {
+    fail refusal.full("the broker has no room for a new shape")
+  }
+
+  @open_values += query.size
   view = @catalog.open(Frozen.of(query))
   @view_ids.put(query, view)
   view
@@ -241,7 +230,7 @@ pub fn Broker.unwatch(edit self, client: ClientId, view: ViewId) {
   @watchers.remove(view, client)
   if @watchers.has_key(view) { return }
   query = copy @catalog.view(view).revision.query
-  @open_size -= query.size
+  @open_values -= query.size
   @view_ids.remove(query.value)
   @catalog.close(view)
 }

@@ -2,7 +2,7 @@
 // which it changed, and their interests then follow the links as they are now.
 import json { Json }
 import shared_state { Table, Visitor }
-import ./changes
+import ./budget
 import ./gaps { Sizes }
 import ./records { Address, Batch, Edits, Id, Records }
 import ./relations { Relation }
@@ -97,7 +97,7 @@ pub fn Catalog.view(self, id: ViewId) -> read View { @views.at(id) }
 // A count that goes up by about the bytes of whatever the catalog lets go of. A connection that
 // isn't up to date may still be holding those.
 pub fn Catalog.discarded(self) -> Int {
-  @records.discarded + @revised_size * changes.worst_bytes_each
+  @records.discarded + @revised_size * budget.change_bytes_per_value
 }
 
 pub data Stats is Json { records: Size, shapes: Size, watched_fields: Size, evaluations: Int }

@@ -10,9 +10,6 @@ pub type Index = u16
 
 pub data Change { path: List<Index>, action: Action }
 
-// The memory that a change takes, with a path as deep as a shape can nest.
-pub const worst_bytes_each = 400
-
 // `replace` is of the value at the path. The others are of an item in the keyed list that's there.
 pub type Action =
   | replace(Tree)

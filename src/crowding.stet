@@ -1,35 +1,17 @@
 // A connection holds memory for as long as its client takes to read. When that crowds out what a
 // removal needs, removals and the pages that keep up come first.
 import net
-import runtime
 import serving
-import shared_state
 import tasks
 import ./backlog { Backlog, Holding }
-import ./broker { Shared }
+import ./broker
+import ./budget { crowded_percent, overcrowded_percent, queuing_percent, slack, would_be_full }
 import ./tidying { Passes }
 import ./turns { Turns }
-
-// Nothing is added once this much of the limit is in use.
-const full_percent = 70
-
-// Once this much is, the runtime stops any task that needs much more.
-const crowded_percent = 75
-
-// Large updates wait their turn from here, so that they leave room for small ones.
-const queuing_percent = 77
-
-// What else can't be refused goes on until this much is, and then waits. Well beyond it, the
-// runtime stops even small tasks.
-const waiting_percent = 80
-
-// Growth may go this far past `full_percent`, on the strength of memory that will come back.
-const slack_percent = 1
 
 // For a piece of a message, and the calls that are writing it.
 const bytes_to_send = 32 << 10
 
-const page_size = 4096
 const tick = 100ms
 
 // A request waits two minutes at most for readers that seem to keep up.
@@ -129,19 +111,12 @@ fn Priority.new() -> Priority {
   Priority {}
 }
 
-// A simulation only knows about long-lived memory.
-fn memory_in_use() -> Int {
-  runtime.read(:memory) else runtime.read(:memory_long_lived) else 0
-}
-
-fn memory_of_connections() -> Int { memory_in_use() - (runtime.read(:memory_long_lived) else 0) }
-
 // Whether something may be added, if `reserved` bytes are to stay free.
 pub fn admit_growth(reserved: Int, fills_gaps: fn() -> Bool) -> Bool {
-  claim if result { serving.lasts_past(full_percent, _) returned false }
+  claim if result { serving.lasts_past(budget.full_percent, _) returned false }
 
-  is_admitted = has_room(reserved) or has_room(reserved - allowance(fills_gaps()))
-  if is_admitted { Demand.set_counted(memory_of_connections()) }
+  is_admitted = not would_be_full(reserved) or not would_be_full(reserved - allowance(fills_gaps()))
+  if is_admitted { Demand.set_counted(budget.memory_of_connections()) }
   is_admitted
 }
 
@@ -156,14 +131,6 @@ fn allowance(fills_gaps: Bool) -> Int {
 fn held_for_readers() -> Int { Senders.memory() + Senders.old_memory(broker.discarded()) }
 
 fn held_lately() -> Int { max(held_for_readers(), Demand.most_held_lately()) }
-
-// lasts_past only counts what would outlast the connections. But a subscriber may stay for good,
-// and a publish can't use the memory that it holds.
-fn has_room(bytes: Int) -> Bool {
-  not serving.lasts_past(full_percent, (bytes + memory_of_connections()).ceil_div(page_size))
-}
-
-fn slack() -> Int { (runtime.read(:memory_limit) else 0) / 100 * slack_percent }
 
 // Call this each time `admit_growth` refuses a request. It waits a little for room to be made, or
 // returns false if the broker is really full.
@@ -192,7 +159,7 @@ fn sleep_a_tick() -> Bool { tasks.sleep(tick) is :woke }
 fn readers_may_hold_room(reserved: Int) -> Bool {
   held = held_lately()
   not Turns.is_empty()
-    or (held > 0 and has_room(reserved - held - min(broker.bytes_in_gaps(), 2 * slack())))
+    or (held > 0 and not would_be_full(reserved - held - min(broker.bytes_in_gaps(), 2 * slack())))
 }
 
 // Whether the connections have taken memory that a removal may need, or so many are sending that a
@@ -205,15 +172,14 @@ fn is_memory_needed() -> Bool { Demand.has_requests() or is_crowded() }
 
 fn would_pass(percent: Int, bytes: Int) -> Bool {
   if Demand.has_removals() { return true }
-  limit = runtime.read(:memory_limit) else return false
-  needed = shared_state.read(Shared, broker => broker.memory_for_removal())
-  memory_in_use() + needed + bytes > limit / 100 * percent and has_crowd(limit)
+  needed = broker.bytes_for_removal()
+  budget.memory_in_use() + needed + bytes > budget.share(percent) and has_crowd()
 }
 
 // A large publish can fill memory too, and so can what the runtime keeps after a flood. With no
 // crowd, turning clients away would free none of that, and would shut out editors for good.
-fn has_crowd(limit: Int) -> Bool {
-  not Senders.is_empty() or memory_of_connections() > Demand.counted() + limit / 100
+fn has_crowd() -> Bool {
+  not Senders.is_empty() or budget.memory_of_connections() > Demand.counted() + budget.least_crowd()
 }
 
 // This runs for as long as the broker does.
@@ -245,7 +211,9 @@ pub fn wait_for_memory(bytes: fn() -> Int) {
   if must_wait(bytes) { _ = keep_trying(tick, () => not must_wait(bytes)) }
 }
 
-fn must_wait(bytes: fn() -> Int) -> Bool { is_crowded() and would_pass(waiting_percent, bytes()) }
+fn must_wait(bytes: fn() -> Int) -> Bool {
+  is_crowded() and would_pass(overcrowded_percent, bytes())
+}
 
 // Whether updates of any length may be sent now, if working them out takes `bytes`.
 pub fn has_room_to_send(bytes: Int) -> Bool { Turns.is_empty() and fits_in_turn(bytes) }

@@ -3,13 +3,13 @@
 // A broker for subscriptions to nested shapes of linked records. README.md has its protocol.
 import cli
 import net
-import runtime
 import tasks
 import server/auth_throttle
 import server/config
 import server/listener
 import ./backlog { Backlog }
 import ./broker { Shared }
+import ./budget
 import ./crowding { Demand, Senders }
 import ./records
 import ./talk
@@ -29,7 +29,7 @@ data Options is cli.Cli {
 fn main() {
   Options { listen: address } = cli.read<Options>("broker")
   tokens = config.tokens_from_env("EDITOR_TOKENS")
-  with Shared = broker.new_shared(broker.room_for(runtime.read(:memory_limit))),
+  with Shared = broker.new_shared(budget.open_values_within(budget.limit())),
       Senders = Backlog<net.ConnId>(),
       Demand = crowding.Ledger(),
       Turns = turns.Line(),

@@ -1,5 +1,6 @@
 // The lines that the server sends.
 import json
+import ./budget
 import ./catalog { Stats }
 import ./changes { Change, Index }
 import ./records { Name }
@@ -15,12 +16,9 @@ pub type Message =
   | snapshot(Name, Frozen<Query>, Frozen<Tree>)
   | update(Name, Frozen<Query>, Frozen<List<Change>>)
 
-// For a value of a result, and its part of the shape, with the longest name.
-const worst_bytes_per_value = 250
-
 // The memory of a reply that the broker doesn't have too.
 pub fn Message.own_memory(self) -> Size {
-  if self is :result(query, _) { query.size * worst_bytes_per_value } else { 0 }
+  if self is :result(query, _) { query.size * budget.result_bytes_per_value } else { 0 }
 }
 
 // A line can be megabytes long, and its client may stop reading at any point. So it's never held

@@ -5,6 +5,7 @@ import shared_state
 import tasks
 import server/listener
 import ./broker { Broker, ClientId, Shared }
+import ./budget
 import ./catalog { Catalog, ViewId }
 import ./changes { are_between }
 import ./evaluation { meaning }
@@ -14,7 +15,8 @@ import ./refusal { Refusal }
 import ./shapes { Query }
 import ./views { Revision }
 
-// One connection's quotas. With a memory limit under 200 MB, they allow all of the broker's room.
+// One connection's quotas. With a memory limit under 200 MB, they allow as many values as the
+// whole broker may have open.
 pub const max_count = 256
 pub const max_total_size = 20_000
 
@@ -199,7 +201,7 @@ pub fn Subscriptions.memory_to_catch_up(self) -> Size {
     broker => @by_name
       .map((_, each) => {
         has_missed = broker.catalog.view(each.view).revision.number > each.shown.number + 1
-        if has_missed { each.shown.query.size * changes.worst_bytes_each } else { 0 }
+        if has_missed { each.shown.query.size * budget.change_bytes_per_value } else { 0 }
       })
       .sum(),
   )

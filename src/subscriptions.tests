@@ -144,7 +144,7 @@ test "a connection has a quota of size, which leaves room for others"
 }
 
 test "a full broker refuses a new shape until one closes, but still shares an open one"
-    with Shared = broker.new_shared(room: 2_000) {
+    with Shared = broker.new_shared(max_open_values: 2_000) {
   var mine = Subscriptions(), theirs = Subscriptions()
   for i in 0..2 { _ = mine.add("s{i}", largest(i)) }
   expect theirs.add("new", largest(2)) fails Refusal { code: :full, .. }

@@ -1,15 +1,12 @@
 // Gives back the room of the gaps that removals leave. The runtime never moves a value, so a pass
 // replaces the records and the views with new copies. Those fill some blocks, and the rest come
 // free. The numbers here come from measuring the runtime, and test/deletes.py checks them.
-import runtime
 import shared_state
 import tasks
 import ./broker { Shared }
+import ./budget { lasting_memory }
 import ./gaps { Sizes }
 import ./records { Originals }
-
-// Less of the limit than this isn't worth a pass.
-const worthwhile_percent = 1
 
 // A copy may land among values that have yet to move, so one pass doesn't gather them all. Small
 // and medium values take turns, since copying the one kind would cut short the other's rounds.
@@ -21,9 +18,6 @@ const time_to_return = 1100ms
 
 // Each round waits for that, up to this many in a pass. With more, there are few gaps to close.
 const max_pauses = 6
-
-// shared_state refuses to add rows from 75%, and a removal may have to.
-const max_lasting_percent = 74
 
 // Near the limit, a task may only hold about 200 KB. So it lists one part of the records at a time,
 // and copies about this many bytes in each change.
@@ -88,7 +82,9 @@ fn Plan.finish(edit self) {
 }
 
 // Has a pass begin, unless one is under way. Returns false if tidying has done all that it can.
-pub fn ask_for_pass() -> Bool { Passes.request(broker.bytes_in_gaps(), worthwhile()) }
+pub fn ask_for_pass() -> Bool {
+  Passes.request(broker.bytes_in_gaps(), budget.worth_tidying())
+}
 
 // This runs for as long as the broker does.
 pub fn make_passes() {
@@ -137,21 +133,20 @@ fn make_pass(sizes: Sizes) {
   finish_round(time_to_return)
 
   // There's no telling which of the gaps have gone.
-  if lasting_memory() <= at_start - worthwhile() {
+  if lasting_memory() <= at_start - budget.worth_tidying() {
     shared_state.change(Shared, (broker, _) => broker.forget_gaps())
   }
 }
 
 fn has_room_to_copy() -> Bool {
-  needed = shared_state.read(Shared, broker => broker.memory_for_removal())
-  lasting_memory() + needed < limit() / 100 * max_lasting_percent
+  lasting_memory() + broker.bytes_for_removal() < budget.share(budget.copying_percent)
 }
 
 // A round ends once its copies have outgrown the gaps. It also ends well before they could fill the
 // gaps of a broker that's half empty, since that would leave some in every block.
 fn is_round_over(lasting_before: Int) -> Bool {
-  lasting_memory() >= lasting_before + limit() / 64
-    or Passes.batches_kept() * batch_size >= limit() / 16
+  lasting_memory() >= lasting_before + budget.growth_per_round()
+    or Passes.batches_kept() * batch_size >= budget.copies_per_round()
 }
 
 // The views share the originals, so they're copied too.
@@ -163,9 +158,3 @@ fn finish_round(pause: Duration) {
   Passes.drop_originals()
   _ = tasks.sleep(pause)  // Subscribers take up the new views.
 }
-
-fn limit() -> Int { runtime.read(:memory_limit) else Int.max_value() }
-
-fn worthwhile() -> Int { limit() / 100 * worthwhile_percent }
-
-fn lasting_memory() -> Int { runtime.read(:memory_long_lived) else 0 }
