@@ -10,11 +10,14 @@ import server/listener
 import ./backlog { Backlog }
 import ./broker { Shared }
 import ./budget
-import ./crowding { Demand, Senders }
+import ./crowding { Counted }
+import ./cutoffs
 import ./records
+import ./senders { HeldLately, Senders }
 import ./talk
 import ./tidying { Passes }
 import ./turns { Turns }
+import ./waiting { Waiters }
 
 // No record changes, except for a connection that has itself given an editor's token.
 claim before records.Records.publish(_, _, _) inside talk.handle_connection {
@@ -31,7 +34,9 @@ fn main() {
   tokens = config.tokens_from_env("EDITOR_TOKENS")
   with Shared = broker.new_shared(budget.open_values_within(budget.limit())),
       Senders = Backlog<net.ConnId>(),
-      Demand = crowding.Ledger(),
+      HeldLately = senders.Samples(),
+      Waiters = waiting.Counts(),
+      Counted = crowding.Baseline(),
       Turns = turns.Line(),
       Passes = tidying.Plan() {
     has_listened = listener.serve(
@@ -41,8 +46,18 @@ fn main() {
       port => Console.line("listening on {address.line_with_port(port)}"),
       connection => talk.handle_connection(edit connection, tokens),
       talk.send_goodbye,
-      background: () => _ = tasks.all(crowding.cut_off_slow_readers, tidying.make_passes),
+      background: () => _ = tasks.all(keep_time, tidying.make_passes),
     )
     if not has_listened { tasks.quit(1) }
+  }
+}
+
+// The broker's clock. A busy broker isn't its clients' fault, so a tick counts the same however
+// late it comes.
+fn keep_time() {
+  while waiting.sleep_a_tick() {
+    senders.note_tick(waiting.tick)
+    Passes.note_laggards_gaps(senders.held_by_laggards())
+    cutoffs.cut_off_laggards()
   }
 }

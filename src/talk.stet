@@ -8,12 +8,13 @@ import server/config
 import server/listener
 import ./backlog { Holding }
 import ./broker { Broker, Shared }
-import ./crowding { Senders, Sending }
+import ./crowding
 import ./evaluation
 import ./messages { Message }
 import ./records { Edits }
 import ./refusal { Refusal }
 import ./requests { Request }
+import ./senders { Senders, Sending }
 import ./subscriptions { Subscriptions }
 
 pub const options: listener.Options = listener.Options {

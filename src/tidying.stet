@@ -28,7 +28,7 @@ const pass_wanted = tasks.Notify.new()
 
 pub shared port Passes = Plan {
   request,
-  note_held,
+  note_laggards_gaps,
   under_way,
   keep,
   batches_kept,
@@ -39,8 +39,8 @@ pub shared port Passes = Plan {
 pub type Plan {
   next: Size = passes.size,
   is_under_way: Bool = false,
-  other_gaps: Int = 0,  // How many bytes of gaps slow clients may have caused since they began.
-  gaps_tried: Int = 0,  // The bytes in gaps that the passes so far were for.
+  laggards_gaps: Int = 0,  // How many bytes of gaps slow clients may have caused since they began.
+  gaps_tried: Int = 0,     // The bytes in gaps that the passes so far were for.
 
   // What a round of batches has replaced. If that were freed sooner, each batch's copies would just
   // take the places of the one before.
@@ -52,8 +52,8 @@ pub fn Plan.new() -> Plan { Plan {} }
 fn Plan.request(edit self, gaps: Int, worthwhile: Int) -> Bool {
   if @is_under_way { return true }
   @gaps_tried = min(@gaps_tried, gaps)
-  if gaps + @other_gaps >= @gaps_tried + worthwhile {
-    @other_gaps = 0
+  if gaps + @laggards_gaps >= @gaps_tried + worthwhile {
+    @laggards_gaps = 0
     @gaps_tried = gaps
     @next = 0
   }
@@ -64,7 +64,7 @@ fn Plan.request(edit self, gaps: Int, worthwhile: Int) -> Bool {
 }
 
 // While a client holds on to old values, their replacements can't take their places.
-fn Plan.note_held(edit self, bytes: Int) { @other_gaps = max(@other_gaps, bytes) }
+fn Plan.note_laggards_gaps(edit self, bytes: Int) { @laggards_gaps = max(@laggards_gaps, bytes) }
 
 fn Plan.under_way(self) -> Sizes? {
   if @is_under_way { passes.get(@next) } else { none }
