@@ -1,15 +1,10 @@
 // A connection holds memory for as long as its client takes to read. When that crowds out what a
 // removal needs, removals and the pages that keep up come first.
-import serving
 import ./broker
-import ./budget { crowded_percent, overcrowded_percent, queuing_percent, slack, would_be_full }
+import ./budget { crowded_percent, overcrowded_percent, queuing_percent, slack }
 import ./senders { Senders }
-import ./tidying
 import ./turns { Turns }
-import ./waiting { Waiter, Waiters, keep_trying, sleep_a_tick, tick }
-
-// A request waits two minutes at most for readers that seem to keep up.
-const max_tries = 1_200
+import ./waiting { Waiter, Waiters, keep_trying, tick }
 
 // What the connections held when something was last added. The check for room counted that much, so
 // only what they take beyond it can crowd the broker.
@@ -23,52 +18,8 @@ fn Baseline.get(self) -> Int { @bytes }
 
 fn Baseline.set(edit self, bytes: Int) { @bytes = bytes }
 
-// Whether something may be added, if `reserved` bytes are to stay free.
-pub fn admit_growth(reserved: Int, fills_gaps: fn() -> Bool) -> Bool {
-  claim if result { serving.lasts_past(budget.full_percent, _) returned false }
-
-  is_admitted = not would_be_full(reserved) or not would_be_full(reserved - allowance(fills_gaps()))
-  if is_admitted { Counted.set(budget.memory_of_connections()) }
-  is_admitted
-}
-
-// A little growth goes ahead on the strength of the gaps and of what slow clients will give back,
-// so that nobody waits or is cut off for a trifle. What fills gaps takes no more memory, so it goes
-// on when the rest has used that up.
-fn allowance(fills_gaps: Bool) -> Int {
-  if fills_gaps {
-    2 * slack()
-  } else {
-    min(broker.bytes_in_gaps() + senders.held_lately(), slack())
-  }
-}
-
-// Call this each time `admit_growth` refuses a request. It waits a little for room to be made, or
-// returns false if the broker is really full.
-pub fn wait_for_room(reserved: Int, is_publish: Bool, tries: Size) -> Bool {
-  // Room is never given up on while it could be readers that hold it, until the time is up.
-  claim if not result and is_publish and tries < max_tries {
-    last readers_may_hold_room returned false or sleep_a_tick returned false
-  }
-
-  // A crowd of subscriptions would take the room that's being made for others.
-  if not is_publish and is_crowded() { return false }
-
-  is_tidying = tidying.ask_for_pass()
-  if tries < max_tries and readers_may_hold_room(reserved) {
-    _waiting = Waiter(if is_publish { :publish } else { :subscription })
-    return sleep_a_tick()
-  }
-
-  is_tidying and sleep_a_tick()
-}
-
-// A page that's waiting its turn may hold anything that it was ever sent.
-fn readers_may_hold_room(reserved: Int) -> Bool {
-  held = senders.held_lately()
-  not Turns.is_empty()
-    or (held > 0 and not would_be_full(reserved - held - min(broker.bytes_in_gaps(), 2 * slack())))
-}
+// Call this when the check for room has let something be added.
+pub fn reset_baseline() { Counted.set(budget.memory_of_connections()) }
 
 // Whether the connections have taken memory that a removal may need, or so many are sending that a
 // publish would never get its room if more could join them.

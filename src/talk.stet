@@ -6,6 +6,7 @@ import tasks
 import server/auth_throttle
 import server/config
 import server/listener
+import ./admission { Shortage }
 import ./backlog { Holding }
 import ./broker { Broker, Shared }
 import ./crowding
@@ -131,9 +132,6 @@ fn Session.flush(self, edit connection: listener.Connection) {
 // TCP keepalive drops such a client if it has died.
 fn Session.may_stay_silent(self) -> Bool { @is_editor or @subscriptions.news() is not none }
 
-// There's no memory now for what a request would add. It has changed nothing.
-type Shortage { reserved: Int }
-
 // Runs the request, and runs it again for as long as room is being made for it.
 fn Session.answer(
   edit self,
@@ -147,9 +145,7 @@ fn Session.answer(
 
     return @run(request, connection.socket, tokens) catch Shortage(shortage) {
       @flush(edit connection)
-      if not crowding.wait_for_room(shortage.reserved, request is :publish(_, _), tries) {
-        fail short_of_memory()
-      }
+      if not admission.wait_for_room(shortage, tries) { fail short_of_memory() }
 
       tries += 1
       @send_updates(edit connection)
@@ -161,9 +157,9 @@ fn Session.answer(
 fn Session.run(edit self, request: Request, socket: net.Conn, tokens: config.Tokens) -> Message
     fails Refusal | Shortage {
   // Nothing is added unless there's memory for it, and an editor's removal is never refused.
-  claim before Subscriptions.add(_, _, _) { crowding.admit_growth returned true }
+  claim before Subscriptions.add(_, _, _) { admission.has_room_to_grow returned true }
   claim before Broker.publish(_, _, _, edits) {
-    records.only_removes(edits) or crowding.admit_growth returned true
+    records.only_removes(edits) or admission.has_room_to_grow returned true
   }
 
   claim if old @is_editor and only_removes(request) { succeeds }
@@ -195,7 +191,7 @@ fn Session.run(edit self, request: Request, socket: net.Conn, tokens: config.Tok
     }
     :subscribe(name, query) => {
       @subscriptions.check_name(name)  // Waiting for memory wouldn't mend that.
-      check_memory(query.size, _ => false)
+      admission.admit_subscription(query)
       return @subscriptions.add(name, query)
     }
     :unsubscribe(name) => @subscriptions.remove(name)
@@ -218,13 +214,6 @@ fn check_token(socket: net.Conn, token: Str, tokens: config.Tokens) {
   }
 }
 
-fn check_memory(new_shape_size: Size, fills_gaps: pure fn(Broker) -> Bool) {
-  reserved = shared_state.read(Shared, broker => broker.memory_to_reserve(new_shape_size))
-  if not crowding.admit_growth(reserved, () => shared_state.read(Shared, fills_gaps)) {
-    fail Shortage { reserved }
-  }
-}
-
 fn short_of_memory() -> Refusal { refusal.full("the broker is short of memory") }
 
 // Every change to a record goes through here. A delete has no `edits`.
@@ -235,7 +224,7 @@ fn Session.change_records(self, edits: Edits, change: pure fn(edit Broker, edit 
   }
 
   if edits.any((_, each) => not each.is_removal()) {
-    check_memory(0, broker => broker.catalog.records.gaps.can_hold(edits))
+    admission.admit_publish(edits)
     shared_state.change(Shared, change)
   } else if not try_change(change) and not crowding.retry_removal(() => try_change(change)) {
     panic("memory is kept for a removal")
