@@ -1,9 +1,8 @@
-// A connection holds memory for as long as its client takes to read. When that crowds out what a
-// removal needs, removals and the pages that keep up come first.
+// Whether the connections have taken memory that a removal may need. While they have, the broker is
+// crowded, and removals and the pages that keep up come first.
 import ./broker
-import ./budget { crowded_percent, overcrowded_percent, queuing_percent, slack }
+import ./budget { crowded_percent, overcrowded_percent, slack }
 import ./senders { Senders }
-import ./turns { Turns }
 import ./waiting { Waiter, Waiters, keep_trying, tick }
 
 // What the connections held when something was last added. The check for room counted that much, so
@@ -21,13 +20,21 @@ fn Baseline.set(edit self, bytes: Int) { @bytes = bytes }
 // Call this when the check for room has let something be added.
 pub fn reset_baseline() { Counted.set(budget.memory_of_connections()) }
 
-// Whether the connections have taken memory that a removal may need, or so many are sending that a
-// publish would never get its room if more could join them.
+// A broker is also crowded if so many are sending that a waiting publish would never get its room
+// while more could join them.
 pub fn is_crowded() -> Bool {
   would_pass(crowded_percent, 0) or (Waiters.has(:publish) and Senders.memory() > slack())
 }
 
-fn would_pass(percent: Int, bytes: Int) -> Bool {
+// Whether the broker would be so crowded, if it took `bytes` more, that even small work has to
+// wait.
+pub fn would_be_overcrowded(bytes: fn() -> Int) -> Bool {
+  is_crowded() and would_pass(overcrowded_percent, bytes())
+}
+
+// Whether a crowd, with `bytes` more and what's kept for a removal, would take the broker past that
+// threshold. Every threshold counts as passed while a removal waits, so that it's served first.
+pub fn would_pass(percent: Int, bytes: Int) -> Bool {
   if Waiters.has(:removal) { return true }
   needed = broker.bytes_for_removal()
   budget.memory_in_use() + needed + bytes > budget.share(percent) and has_crowd()
@@ -41,32 +48,8 @@ fn has_crowd() -> Bool {
 
 // Call this before a connection takes memory for work that can't be refused. Hundreds may be about
 // to, and nobody knows yet which of them will stall.
-pub fn wait_for_memory(bytes: fn() -> Int) {
-  if must_wait(bytes) { _ = keep_trying(tick, () => not must_wait(bytes)) }
-}
-
-fn must_wait(bytes: fn() -> Int) -> Bool {
-  is_crowded() and would_pass(overcrowded_percent, bytes())
-}
-
-// Whether updates of any length may be sent now, if working them out takes `bytes`.
-pub fn has_room_to_send(bytes: Int) -> Bool { Turns.is_empty() and fits_in_turn(bytes) }
-
-// Nobody waits on a broker that isn't about to be crowded, since nobody would be cut off for them.
-fn fits_in_turn(bytes: Int) -> Bool {
-  taken = Senders.newly_taken_memory() + senders.bytes_to_send
-  not would_pass(crowded_percent, taken) or not would_pass(queuing_percent, taken + bytes)
-}
-
-// A few always go ahead, or updates would stop for good on a broker with many idle connections.
-pub fn wait_for_turn(bytes: fn() -> Int) {
-  turns.take_turn(() => {
-    if not may_take_turn(bytes) { _ = keep_trying(tick, () => may_take_turn(bytes)) }
-  })
-}
-
-fn may_take_turn(bytes: fn() -> Int) -> Bool {
-  fits_in_turn(bytes()) or (Senders.memory() <= slack() and not must_wait(bytes))
+pub fn wait_while_overcrowded(bytes: fn() -> Int) {
+  if would_be_overcrowded(bytes) { _ = keep_trying(tick, () => not would_be_overcrowded(bytes)) }
 }
 
 // Repeats a removal until it succeeds, and has it be the next to get what memory comes free.

@@ -17,6 +17,7 @@ import ./refusal { Refusal }
 import ./requests { Request }
 import ./senders { Senders, Sending }
 import ./subscriptions { Subscriptions }
+import ./turns
 
 pub const options: listener.Options = listener.Options {
   request_read_timeout: 30s,
@@ -87,15 +88,15 @@ fn Session.send_updates(edit self, edit connection: listener.Connection) {
     return
   }
 
-  if not crowding.has_room_to_send(@subscriptions.memory_to_catch_up())
+  if not turns.may_skip_line(@subscriptions.memory_to_catch_up())
       and @subscriptions.have_updates_over(small_updates_size) {
     @flush(edit connection)
 
     // An editor's next request may be a removal, so it doesn't wait behind the pages.
     if @is_editor {
-      crowding.wait_for_memory(() => @subscriptions.memory_to_catch_up())
+      crowding.wait_while_overcrowded(() => @subscriptions.memory_to_catch_up())
     } else {
-      crowding.wait_for_turn(() => @subscriptions.memory_to_catch_up())
+      turns.wait_in_line(() => @subscriptions.memory_to_catch_up())
     }
   }
 
@@ -106,7 +107,7 @@ fn Session.send_updates(edit self, edit connection: listener.Connection) {
 
 // An editor's request may be a removal, so it doesn't wait.
 fn Session.wait_for_memory(self) {
-  if not @is_editor { crowding.wait_for_memory(() => 0) }
+  if not @is_editor { crowding.wait_while_overcrowded(() => 0) }
 }
 
 // Every wait for a client to read is in here or in `flush`, so that one who stalls can be cut off.

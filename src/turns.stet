@@ -1,5 +1,9 @@
 // The line that large updates wait in while there's no room to send them all at once.
 import tasks
+import ./budget { crowded_percent, queuing_percent, slack }
+import ./crowding { would_be_overcrowded, would_pass }
+import ./senders { Senders }
+import ./waiting { keep_trying, tick }
 
 const line_moved = tasks.Notify.new()
 
@@ -26,10 +30,30 @@ fn Line.leave(edit self, ticket: Int) {
 
 unique type Place { ticket: Int } cleanup Turns.leave(ticket)
 
-// Calls `wait_for_room` once all who came before have had theirs. The next comes when it returns.
-pub fn take_turn(wait_for_room: fn()) {
+// Calls `at_front` once all who came before have had their turns. The next comes when it returns.
+fn take_turn(at_front: fn()) {
   place = Place { ticket: Turns.join() }
-  if line_moved.derive(place.ticket).wait_until(() => Turns.is_first(place.ticket)) {
-    wait_for_room()
-  }
+  if line_moved.derive(place.ticket).wait_until(() => Turns.is_first(place.ticket)) { at_front() }
+}
+
+// Whether updates of any length may be sent at once, if working them out takes `bytes`.
+pub fn may_skip_line(bytes: Int) -> Bool { Turns.is_empty() and leaves_room_for_small_ones(bytes) }
+
+// Returns when it's time to send large updates, which take `bytes` to work out.
+pub fn wait_in_line(bytes: fn() -> Int) {
+  take_turn(() => {
+    if not may_leave_line(bytes) { _ = keep_trying(tick, () => may_leave_line(bytes)) }
+  })
+}
+
+// A few always go ahead, or updates would stop for good on a broker with many idle connections.
+fn may_leave_line(bytes: fn() -> Int) -> Bool {
+  leaves_room_for_small_ones(bytes())
+    or (Senders.memory() <= slack() and not would_be_overcrowded(bytes))
+}
+
+// Nobody waits on a broker that isn't about to be crowded, since nobody would be cut off for them.
+fn leaves_room_for_small_ones(bytes: Int) -> Bool {
+  taken = Senders.newly_taken_memory() + senders.bytes_to_send
+  not would_pass(crowded_percent, taken) or not would_pass(queuing_percent, taken + bytes)
 }
