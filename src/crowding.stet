@@ -3,7 +3,7 @@
 import ./broker
 import ./budget { crowded_percent, overcrowded_percent, slack }
 import ./senders { Senders }
-import ./waiting { Waiter, Waiters, keep_trying, tick }
+import ./waiting { Waiters, keep_trying, tick }
 
 // What the connections held when something was last added. The check for room counted that much, so
 // only what they take beyond it can crowd the broker.
@@ -50,11 +50,4 @@ fn has_crowd() -> Bool {
 // to, and nobody knows yet which of them will stall.
 pub fn wait_while_overcrowded(bytes: fn() -> Int) {
   if would_be_overcrowded(bytes) { _ = keep_trying(tick, () => not would_be_overcrowded(bytes)) }
-}
-
-// Repeats a removal until it succeeds, and has it be the next to get what memory comes free.
-// Returns false if that's no use.
-pub fn retry_removal<E>(attempt: fn() -> Bool fails E) -> Bool fails E {
-  _waiter = Waiter(:removal)
-  keep_trying(500ms, attempt)
 }

@@ -1,8 +1,7 @@
 // Handles one connection: it reads each line, carries out its request, and sends the reply. Between
 // replies, it sends the updates that are due.
 import net
-import shared_state { Tx }
-import tasks
+import shared_state
 import server/auth_throttle
 import server/config
 import server/listener
@@ -12,8 +11,9 @@ import ./broker { Broker, Shared }
 import ./crowding
 import ./evaluation
 import ./messages { Message }
-import ./records { Edits }
+import ./records { Edits, Id }
 import ./refusal { Refusal }
+import ./removals
 import ./requests { Request }
 import ./senders { Senders, Sending }
 import ./subscriptions { Subscriptions }
@@ -181,9 +181,13 @@ fn Session.run(edit self, request: Request, socket: net.Conn, tokens: config.Tok
       @is_editor = true
     }
     :publish(id, edits) => {
-      @change_records(edits, (broker, tx) => broker.publish(edit tx, id, edits))
+      @check_editor()
+      publish(id, edits)
     }
-    :delete(id) => @change_records(Map(), (broker, tx) => broker.delete(edit tx, id))
+    :delete(id) => {
+      @check_editor()
+      removals.carry_out((broker, tx) => broker.delete(edit tx, id))
+    }
     :get(query) => {
       if crowding.is_crowded() { fail short_of_memory() }
       tree =
@@ -215,32 +219,22 @@ fn check_token(socket: net.Conn, token: Str, tokens: config.Tokens) {
   }
 }
 
-fn short_of_memory() -> Refusal { refusal.full("the broker is short of memory") }
-
-// Every change to a record goes through here. A delete has no `edits`.
-fn Session.change_records(self, edits: Edits, change: pure fn(edit Broker, edit Tx) fails Refusal)
-    fails Refusal | Shortage {
+fn Session.check_editor(self) {
   if not @is_editor {
     fail Refusal { code: :not_an_editor, detail: "send `editor TOKEN` first" }
   }
+}
 
-  if edits.any((_, each) => not each.is_removal()) {
+fn publish(id: Id, edits: Edits) {
+  if edits.all((_, each) => each.is_removal()) {
+    removals.carry_out((broker, tx) => broker.publish(edit tx, id, edits))
+  } else {
     admission.admit_publish(edits)
-    shared_state.change(Shared, change)
-  } else if not try_change(change) and not crowding.retry_removal(() => try_change(change)) {
-    panic("memory is kept for a removal")
+    shared_state.change(Shared, (broker, tx) => broker.publish(edit tx, id, edits))
   }
 }
 
-// Returns false if it ran out of memory. So does a panic, since shared_state reports some shortages
-// that way.
-fn try_change(change: pure fn(edit Broker, edit Tx) fails Refusal) -> Bool fails Refusal {
-  tasks.isolated(() => shared_state.change(Shared, change)) catch tasks.StopReport(_) {
-    return false
-  }
-
-  true
-}
+fn short_of_memory() -> Refusal { refusal.full("the broker is short of memory") }
 
 // The listener calls this whenever a connection ends, unless handle_connection returned normally.
 pub fn send_goodbye(socket: net.Conn, reason: listener.EndReason) {
