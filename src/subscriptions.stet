@@ -1,6 +1,7 @@
 // One connection's subscriptions. Each remembers the revision that its client was last sent, and an
-// update is what has changed since then. Nothing is queued, so a client that reads slowly holds up
-// nobody, and gets several edits in one update.
+// update is what has changed since then. Nothing is queued, so a client that reads slowly gets
+// several edits in one update. But its old revisions keep replaced values in memory, so when that's
+// short, others may wait until it has caught up or been cut off.
 import shared_state
 import tasks
 import server/listener

@@ -7,6 +7,7 @@ import server/config
 import server/listener
 import ./admission { Shortage }
 import ./backlog { Holding }
+import ./backpressure
 import ./broker { Broker, Shared }
 import ./crowding
 import ./evaluation
@@ -17,7 +18,6 @@ import ./removals
 import ./requests { Request }
 import ./senders { Senders, Sending }
 import ./subscriptions { Subscriptions }
-import ./turns
 
 pub const options: listener.Options = listener.Options {
   request_read_timeout: 30s,
@@ -29,14 +29,14 @@ pub const options: listener.Options = listener.Options {
 // A longer line is left with the system until there's memory to read it.
 const short_line_size = 1 << 10
 
-// Updates that add up to no more than this never wait behind larger ones.
-const small_updates_size = 64 << 10
-
 // What the server remembers about one connection.
 type Session {
   is_editor: Bool = false,
   subscriptions: Subscriptions = Subscriptions(),
-  discarded: Int = 0,  // The broker's count of that, when the subscriptions were last up to date.
+
+  // What `broker.discarded` returned when the subscriptions were last up to date. They may be
+  // keeping alive whatever it has counted since.
+  discarded_at_catch_up: Int = 0,
 }
 
 pub fn handle_connection(edit connection: listener.Connection, tokens: config.Tokens) {
@@ -50,7 +50,7 @@ pub fn handle_connection(edit connection: listener.Connection, tokens: config.To
     connection.idle_timeout = if session.may_stay_silent() { forever } else { options.idle_timeout }
     connection.mark_idle()
     arrived = session.read_line_or_news(edit connection, short_line_size) catch :too_long {
-      session.wait_for_memory()
+      backpressure.before_small_work(session.is_editor)
       session.read_line_or_news(edit connection, requests.max_line_size)
     }
 
@@ -82,38 +82,24 @@ fn Session.read_line_or_news(
 }
 
 fn Session.send_updates(edit self, edit connection: listener.Connection) {
-  @wait_for_memory()
-  if not @subscriptions.are_behind() {
-    @discarded = broker.discarded()
-    return
+  backpressure.before_small_work(@is_editor)
+  are_due = @subscriptions.are_behind()
+  if are_due {
+    backpressure.before_updates(@is_editor, @subscriptions, () => @flush(edit connection))
   }
 
-  if not turns.may_skip_line(@subscriptions.memory_to_catch_up())
-      and @subscriptions.have_updates_over(small_updates_size) {
-    @flush(edit connection)
-
-    // An editor's next request may be a removal, so it doesn't wait behind the pages.
-    if @is_editor {
-      crowding.wait_while_overcrowded(() => @subscriptions.memory_to_catch_up())
-    } else {
-      turns.wait_in_line(() => @subscriptions.memory_to_catch_up())
-    }
-  }
+  // Either they're up to date already, or they will be before anything else runs.
+  @discarded_at_catch_up = broker.discarded()
+  if not are_due { return }
 
   bytes = @subscriptions.memory_to_catch_up()
-  @discarded = broker.discarded()
   for update in @subscriptions.take_updates() { @send(edit connection, update, bytes) }
-}
-
-// An editor's request may be a removal, so it doesn't wait.
-fn Session.wait_for_memory(self) {
-  if not @is_editor { crowding.wait_while_overcrowded(() => 0) }
 }
 
 // Every wait for a client to read is in here or in `flush`, so that one who stalls can be cut off.
 // The connection holds `bytes` for as long as this takes.
 fn Session.send(self, edit connection: listener.Connection, message: Message, bytes: Size = 0) {
-  sending = Sending(connection.socket, Holding { bytes, discarded: @discarded })
+  sending = Sending(connection.socket, Holding { bytes, discarded: @discarded_at_catch_up })
   message.write(piece => {
     connection.send(piece)
     sending.note_sent(piece.size)
@@ -126,7 +112,7 @@ fn Session.send(self, edit connection: listener.Connection, message: Message, by
 
 // Sends the replies that were held back, before a wait.
 fn Session.flush(self, edit connection: listener.Connection) {
-  _sending = Sending(connection.socket, Holding { bytes: 0, discarded: @discarded })
+  _sending = Sending(connection.socket, Holding { bytes: 0, discarded: @discarded_at_catch_up })
   connection.flush()
 }
 
