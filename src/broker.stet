@@ -5,8 +5,7 @@ import shared_state { SharedState, Table, Tx, Visitor }
 import tasks
 import ./budget
 import ./catalog { Catalog, ViewId }
-import ./gaps { Sizes }
-import ./records { Batch, Edits, Id }
+import ./records { Batch, Edits, Id, Worklist }
 import ./refusal
 import ./relations { Relation }
 import ./shapes { Query }
@@ -141,15 +140,9 @@ pub fn discarded() -> Int {
 
 pub fn Broker.forget_gaps(edit self) { @catalog.forget_gaps() }
 
-pub fn Broker.copy_records(
-  edit self,
-  sizes: Sizes,
-  ids: [Id],
-  fields_done: Size,
-  bytes: Int,
-) -> Batch {
-  @catalog.copy_records(sizes, ids, fields_done, bytes)
-}
+pub fn Broker.copy_records(edit self, work: Worklist) -> Batch { @catalog.copy_records(work) }
+
+pub fn Broker.put_back_records(edit self) { @catalog.put_back_records() }
 
 // Those who watch the views are woken, to take up the new copies.
 pub fn Broker.copy_views(edit self, edit tx: Tx) {

@@ -3,8 +3,7 @@
 import json { Json }
 import shared_state { Table, Visitor }
 import ./budget
-import ./gaps { Sizes }
-import ./records { Address, Batch, Edits, Id, Records }
+import ./records { Address, Batch, Edits, Id, Records, Worklist }
 import ./relations { Relation }
 import ./shapes { Query }
 import ./trees { Tree }
@@ -14,11 +13,13 @@ pub type ViewId = Int
 
 pub type Catalog {
   pub readonly records: Records = Records(),
-  evaluations: Int = 0,   // How often a view has been evaluated.
-  revised_size: Int = 0,  // The sizes of all the results that have ever been replaced.
+  evaluations: Int = 0,  // How often a view has been evaluated, other than for tidying.
   views: Table<ViewId, View> = Table(),
   interests: Relation<Address> = Relation(),  // The views that reached each field.
   next_id: ViewId = 0,
+
+  // The sizes of all the results that have ever been replaced, by a publish or by tidying's copies.
+  revised_size: Int = 0,
 }
 
 // Every open view has what evaluating its shape afresh would give, and is listed under exactly the
@@ -94,8 +95,8 @@ pub fn Catalog.visit_tables(edit self, edit visitor: Visitor) {
 
 pub fn Catalog.view(self, id: ViewId) -> read View { @views.at(id) }
 
-// A count that goes up by about the bytes of whatever the catalog lets go of. A connection that
-// isn't up to date may still be holding those.
+// A count that goes up by about the bytes of whatever the catalog lets go of, which includes what
+// tidying has copied. A connection that isn't up to date may still be holding those.
 pub fn Catalog.discarded(self) -> Int {
   @records.discarded + @revised_size * budget.change_bytes_per_value
 }
@@ -218,18 +219,19 @@ pub fn Catalog.forget_gaps(edit self) {
   proof same_fields_leave_it_fresh(old self, self)
 }
 
-pub fn Catalog.copy_records(
-  edit self,
-  sizes: Sizes,
-  ids: [Id],
-  fields_done: Size,
-  bytes: Int,
-) -> Batch {
+pub fn Catalog.copy_records(edit self, work: Worklist) -> Batch {
   claim @shows_the_same(old self)
 
-  batch = @records.copy_some(sizes, ids, fields_done, bytes)
+  batch = @records.copy_batch(work)
   proof same_fields_leave_it_fresh(old self, self)
   batch
+}
+
+pub fn Catalog.put_back_records(edit self) {
+  claim @shows_the_same(old self)
+
+  @records.put_back()
+  proof same_fields_leave_it_fresh(old self, self)
 }
 
 // Replaces each view with a new copy, and returns their ids.

@@ -1,5 +1,7 @@
 // The records that editors publish. A record is just its fields, so one that was never published
 // reads the same as one whose fields are all null.
+part copying
+
 import shared_state { Table, Visitor }
 import ./editing { Edit }
 import ./gaps { Gaps, Sizes }
@@ -29,18 +31,6 @@ pub type Scalar = Frozen<Text>
 
 pub type Value = null | scalar(Scalar) | link(Id) | links(Frozen<List<Id>>)
 
-// A copy that shares no memory with the original.
-fn Value.new_copy(self) -> Value {
-  claim result == self
-
-  match self {
-    :null => :null
-    :scalar(text) => :scalar(Frozen.of(text.value))
-    :link(id) => :link(Frozen.of(id.value))
-    :links(ids) => :links(Frozen.of(ids.map(id => Frozen.of(id.value))))
-  }
-}
-
 // One field of one record. A view's addresses share their ids with the links and their names with
 // its shape, so that a removal which brings other fields into view needs little memory for them.
 pub data Address { id: Id, name: Frozen<Name> }
@@ -54,12 +44,15 @@ pub type Row { fields: Map<Name, Value> }
 
 pub type Records {
   rows: Table<Id, Frozen<Row>> = Table(),
-  // What publishes have left since `forget_gaps`.
-  pub readonly discarded: Int = 0,  // About how many bytes of values have ever been replaced.
+
+  // The gaps that publishes have left since `forget_gaps`.
   pub readonly gaps: Frozen<Gaps> = Frozen.of(Gaps()),
 
+  // About how many bytes of values have ever been replaced, by a publish or by tidying's copies.
+  pub readonly discarded: Int = 0,
+
   // A Table keeps a row's old key unless it's gone for a whole change. So a row that has just been
-  // copied waits here until the next batch.
+  // copied is set aside here until `put_back`.
   moved: Table<Id, Frozen<Row>> = Table(),
 }
   claim every id: Id { not (@rows.has(id) and @moved.has(id)) }
@@ -190,93 +183,4 @@ pub fn Records.forget_gaps(edit self) {
   claim @has_same_fields(old self)
 
   @gaps = Frozen.of(Gaps())
-}
-
-// The records in one of several parts that have something of these sizes. An id is always small.
-pub fn Records.ids_with(self, sizes: Sizes, part: Size, parts: Size) -> List<Id> {
-  @rows.keys_where((id, row) => {
-    hash_of(id) % parts == part
-      and (sizes is :small or row.fields.any((_, value) => gaps.sizes_of(value) == sizes))
-  })
-}
-
-fn hash_of(id: Id) -> Int {
-  var hash = u32(0)
-  for byte in id.bytes { hash = hash *% 31 +% u32(byte) }
-  hash
-}
-
-pub type Originals = Frozen<List<(Id, Frozen<Row>)>>
-
-// What was copied, and where to go on from. One record may be far larger than a batch.
-pub data Batch { originals: Originals, records_left: Size, fields_done: Size }
-
-// Replaces about `bytes` of these records' values with new copies, from the last record back. It
-// skips that record's first `fields_done` fields.
-pub fn Records.copy_some(
-  edit self,
-  sizes: Sizes,
-  ids: [Id],
-  fields_done: Size,
-  bytes: Int,
-) -> Batch {
-  claim @has_same_fields(old self)
-
-  @put_back()
-  var originals = List<(Id, Frozen<Row>)>(), budget = bytes, left = ids.size, done = fields_done
-  while left > 0 and budget > 0 {
-    invariant @has_same_fields(old self)
-
-    id = ids[left - 1]
-    if copy @rows.get(id) is some(row) {
-      originals.push((id, row))
-      @set_aside(id, row.new_copy(sizes, edit done, edit budget))
-      if done < row.fields.size { break }
-    }
-
-    left -= 1
-    done = 0
-  }
-
-  @discarded += bytes - budget
-  Batch { originals: Frozen.of(originals), records_left: left, fields_done: done }
-}
-
-// Copies the values of these sizes, from the field after `done`, until the budget runs out.
-fn Row.new_copy(self, sizes: Sizes, edit done: Size, edit budget: Int) -> Row {
-  claim identical(result, self)
-
-  var fields = @fields
-  budget -= gaps.bytes_per_field
-  while done < fields.size and budget > 0 {
-    edit value = fields.value_at(done)
-    if gaps.sizes_of(value) == sizes {
-      value = value.new_copy()
-      budget -= gaps.footprint(value)
-    }
-
-    done += 1
-  }
-
-  Row { fields }
-}
-
-fn Records.set_aside(edit self, id: Id, take row: Row) {
-  proved require @rows.get(id) is some(original) and identical(original.value, row)
-  claim @has_same_fields(old self)
-
-  @rows.remove(id)
-  @moved.put(Frozen.of(id.value), Frozen.of(row))
-}
-
-fn Records.put_back(edit self) {
-  claim @has_same_fields(old self)
-
-  for id in @moved.keys() {
-    invariant @has_same_fields(old self)
-
-    row = copy @moved.get(id) else continue
-    @moved.remove(id)
-    @rows.put(id, row)
-  }
 }

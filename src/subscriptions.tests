@@ -3,6 +3,7 @@ import json
 import random { Rng }
 import ./gaps { Sizes }
 import ./newsroom { Wanted, names, one_of }
+import ./records { Worklist }
 import ./reference { Page, Pick, Published, parse_json }
 import ./requests
 import ./samples { line_of }
@@ -48,12 +49,12 @@ fn publish_at_random(edit rng: Rng, edit published: Published) {
 fn copy_at_random(edit rng: Rng) {
   sizes = if rng.below(2) == 0 { Sizes.small } else { Sizes.medium }
   ids = shared_state.read(Shared, broker => broker.catalog.records.ids_with(:small, 0, 1))
-  fields_done = rng.below(3)
-  bytes = rng.below(1_000)
-  _ = shared_state.change(
-    Shared,
-    (broker, _) => broker.copy_records(sizes, ids, fields_done, bytes),
-  )
+  work = Worklist { sizes, ids, fields_done: rng.below(3), bytes_per_batch: rng.below(1_000) }
+  _ = shared_state.change(Shared, (broker, _) => broker.copy_records(work))
+  if rng.below(4) == 0 {
+    shared_state.change(Shared, (broker, _) => broker.put_back_records())
+  }
+
   if rng.below(2) == 0 {
     shared_state.change(Shared, (broker, tx) => broker.copy_views(edit tx))
   }

@@ -6,7 +6,7 @@ import tasks
 import ./broker { Shared }
 import ./budget { lasting_memory }
 import ./gaps { Sizes }
-import ./records { Originals }
+import ./records { Originals, Worklist }
 
 // A copy may land among values that have yet to move, so one pass doesn't gather them all. Small
 // and medium values take turns, since copying the one kind would cut short the other's rounds.
@@ -22,7 +22,7 @@ const max_pauses = 6
 // Near the limit, a task may only hold about 200 KB. So it lists one part of the records at a time,
 // and copies about this many bytes in each change.
 const parts = 64
-const batch_size = 64 << 10
+const bytes_per_batch = 64 << 10
 
 const pass_wanted = tasks.Notify.new()
 
@@ -105,16 +105,10 @@ fn make_pass(sizes: Sizes) {
   at_start = lasting_memory()
   var at_round_start = at_start, pauses = 0, has_copied = false
   for part in 0..parts {
-    var ids =
-      shared_state.read(Shared, broker => broker.catalog.records.ids_with(sizes, part, parts))
-    var fields_done = 0
-    while not ids.is_empty() and has_room_to_copy() {
-      batch = shared_state.change(
-        Shared,
-        (broker, _) => broker.copy_records(sizes, ids, fields_done, batch_size),
-      )
-      ids.truncate(batch.records_left)
-      fields_done = batch.fields_done
+    var work = worklist_for(sizes, part)
+    while not work.ids.is_empty() and has_room_to_copy() {
+      batch = shared_state.change(Shared, (broker, _) => broker.copy_records(work))
+      work.move_past(batch)
       Passes.keep(batch.originals)
       has_copied = true
       if is_round_over(at_round_start) {
@@ -138,6 +132,11 @@ fn make_pass(sizes: Sizes) {
   }
 }
 
+fn worklist_for(sizes: Sizes, part: Size) -> Worklist {
+  ids = shared_state.read(Shared, broker => broker.catalog.records.ids_with(sizes, part, parts))
+  Worklist { sizes, ids, bytes_per_batch }
+}
+
 fn has_room_to_copy() -> Bool {
   lasting_memory() + broker.bytes_for_removal() < budget.share(budget.copying_percent)
 }
@@ -146,13 +145,12 @@ fn has_room_to_copy() -> Bool {
 // gaps of a broker that's half empty, since that would leave some in every block.
 fn is_round_over(lasting_before: Int) -> Bool {
   lasting_memory() >= lasting_before + budget.growth_per_round()
-    or Passes.batches_kept() * batch_size >= budget.copies_per_round()
+    or Passes.batches_kept() * bytes_per_batch >= budget.copies_per_round()
 }
 
 // The views share the originals, so they're copied too.
 fn finish_round(pause: Duration) {
-  // An empty batch has the last one's rows put back.
-  _ = shared_state.change(Shared, (broker, _) => broker.copy_records(:small, [], 0, 0))
+  shared_state.change(Shared, (broker, _) => broker.put_back_records())
   shared_state.change(Shared, (broker, tx) => broker.copy_views(edit tx))
   shared_state.change(Shared, (_, _) => {})  // What a change replaces is freed by the next.
   Passes.drop_originals()
