@@ -31,7 +31,11 @@ pub fn footprint(value: Value) -> Size {
   }
 }
 
-pub type Gaps { bytes_by_class: [Int; 72] = [0; 72] }
+// `class_of` is below this for any footprint under 512 KiB. The largest, that of 1,000 links with
+// the longest ids, is 172 KiB and in class 65.
+const class_count = 72
+
+pub type Gaps { bytes_by_class: [Int; class_count] = [0; class_count] }
 
 pub fn Gaps.new() -> Gaps { Gaps {} }
 

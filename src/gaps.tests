@@ -3,6 +3,8 @@ import ./samples { id, parse_publish }
 // With its field, it takes this many bytes.
 fn text_of(bytes: Int) -> Value { :scalar(Frozen.of("1".repeat(bytes - bytes_per_field))) }
 
+fn longest_list() -> Value { :links(Frozen.of(List.filled(1_000, id("x".repeat(128))))) }
+
 test "a gap is only filled by a value of about its size" {
   var gaps = Gaps()
   for _ in 0..10 { gaps.replace(text_of(1_000), :null) }
@@ -15,10 +17,11 @@ test "a gap is only filled by a value of about its size" {
   expect gaps.total() == 0
 }
 
+test "the largest value has a class" { expect class_of(longest_list()) == 65 < class_count }
+
 test "a value that's rewritten at its length leaves no gap, and nor does a large one" {
   var gaps = Gaps()
-  longest_list = Value.links(Frozen.of(List.filled(1_000, id("x".repeat(128)))))
-  value = each(text_of(113), text_of(3_000), longest_list)
+  value = each(text_of(113), text_of(3_000), longest_list())
   gaps.replace(value, value)
   gaps.replace(text_of(16_000), :null)
   expect gaps.total() == 0

@@ -37,10 +37,10 @@ pub shared port Passes = Plan {
 }
 
 pub type Plan {
-  next: Size = passes.size,
+  next: Size = passes.size,  // Which of `passes` is under way or comes next. At first there's none.
   is_under_way: Bool = false,
-  laggards_gaps: Int = 0,  // How many bytes of gaps slow clients may have caused since they began.
-  gaps_tried: Int = 0,     // The bytes in gaps that the passes so far were for.
+  gaps_tried: Int = 0,     // The fewest bytes in gaps that it has seen since the passes started.
+  laggards_gaps: Int = 0,  // The bytes of gaps that slow clients may have caused since then.
 
   // What a round of batches has replaced. If that were freed sooner, each batch's copies would just
   // take the places of the one before.
@@ -49,6 +49,9 @@ pub type Plan {
 
 pub fn Plan.new() -> Plan { Plan {} }
 
+// Begins the next pass, unless one is under way, and returns false if there's none left. Going over
+// the same gaps again would gain nothing, so the passes only start again from the first once
+// `worthwhile` more bytes of them have appeared.
 fn Plan.request(edit self, gaps: Int, worthwhile: Int) -> Bool {
   if @is_under_way { return true }
   @gaps_tried = min(@gaps_tried, gaps)
