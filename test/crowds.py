@@ -16,6 +16,7 @@ from harness import (
     busy_pages,
     fill_memory,
     long_names,
+    nearly_fill,
     publish_front_page,
     run,
     wait_for_shapes,
@@ -53,8 +54,6 @@ def subscribe_all(crowd, shapes):
 
 def publish_large_updates(editor):
     """The second edit follows at once, so a subscriber to `label` has two to catch up on."""
-    for i in range(60):
-        editor.do(f"delete r{i}")
     links = json.dumps({"first": {"link": "story"}, "all": {"links": ["story"] * 400}})
     replies = editor.ask_all([f"publish list {links}", 'publish list {"label":null}'])
     assert replies == ["ok", "ok"], replies
@@ -95,8 +94,7 @@ def a_removal_goes_through(stall, rng):
             page.subscribe("box", f"front {{ lead {{ title {long_names(997, i)} }} }}")
         told = [pool.submit(follow_until_told, page) for page in pages]
 
-        for i in range(int(fill_memory(editor) * rng.choice([0, 0, 0.5]))):
-            editor.do(f"delete r{i}")
+        nearly_fill(editor, deleted_share=rng.choice([0, 0, 0.5]))
         publish_large_updates(editor)
         if not comes_early:
             crowd = stack.enter_context(Crowd(slots))
@@ -130,7 +128,7 @@ def no_more_are_cut_off_than_memory_calls_for():
             page.subscribe("large", LONG_LIST)
             page.subscribe("own", f"page{i} {{ title }}")
         time.sleep(2)  # The runtime reclaims what those requests took.
-        fill_memory(editor)
+        nearly_fill(editor)
         publish_large_updates(editor)
         time.sleep(4)
         left = editor.query("stats")["shapes"] - 1

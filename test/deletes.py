@@ -1,6 +1,5 @@
 #!/usr/bin/env python3
 """Deletes scattered records from the built broker, to see that their room comes back."""
-import itertools
 import json
 import random
 from concurrent.futures import ThreadPoolExecutor, wait
@@ -12,6 +11,7 @@ from harness import (
     headline,
     headlines_from,
     new_editor,
+    numbered_publishes,
     run,
     send_until_full,
     side_by_side,
@@ -19,11 +19,11 @@ from harness import (
     within_a_second,
 )
 
-LONG_STORY = json.dumps({"body": "x" * 15_000})
+LONG_STORY = {"body": "x" * 15_000}
 
 
 def long_stories_that_fit(editor):
-    return send_until_full(editor, (f"publish long{i} {LONG_STORY}" for i in itertools.count()))
+    return send_until_full(editor, numbered_publishes("long", LONG_STORY))
 
 
 def thin_out_a_full_broker(letters, kept_one_in):
@@ -87,7 +87,7 @@ def an_editor_who_waits_for_tidying_is_still_sent_updates():
 
         has_waited = False
         for i in range(1000):
-            waiter.send(f"publish long{i} {LONG_STORY}\nget long{i} {{ @id }}")
+            waiter.send(f"publish long{i} {json.dumps(LONG_STORY)}\nget long{i} {{ @id }}")
             line = pool.submit(waiter.lines.readline)
             if not has_waited and wait([line], timeout=0.5).not_done:
                 has_waited = True

@@ -247,26 +247,9 @@ def stalled_clients(count, request):
     return clients
 
 
-def fill_memory(editor):
-    """Returns how many stories fit, from r0 on. A large publish can be refused while there's still
-    room for a small one, so both are sent."""
-    stories = publish_until_full(editor, "r", {"body": "x" * MAX_TEXT, "title": "Rain"})
-    publish_until_full(editor, "small", {"next": {"link": "r0"}})
-    return stories
-
-
-def nearly_fill(editor):
-    fill_memory(editor)
-    for i in range(60):
-        editor.do(f"delete r{i}")
-
-
-def publish_until_full(editor, prefix, fields):
-    count, text = 0, json.dumps(fields)
-    while (reply := editor.ask(f"publish {prefix}{count} {text}")) == "ok":
-        count += 1
-    assert reply == SHORT_OF_MEMORY, reply
-    return count
+def numbered_publishes(prefix, fields):
+    text = json.dumps(fields)
+    return (f"publish {prefix}{number} {text}" for number in itertools.count())
 
 
 def headline(number, letters=0):
@@ -280,16 +263,33 @@ def headlines_from(first, letters=0):
     return (headline(number, letters) for number in itertools.count(first))
 
 
-def send_until_full(editor, requests):
-    """Returns how many went through before the first was refused, if any was."""
+def send_until_full(editor, requests, at_once=50):
+    """Returns how many went through before the first was refused, if any was. Those that were sent
+    along with that one may have gone through too."""
     count, requests = 0, iter(requests)
-    while batch := list(itertools.islice(requests, 50)):
+    while batch := list(itertools.islice(requests, at_once)):
         for reply in editor.ask_all(batch):
             if reply != "ok":
                 assert reply == SHORT_OF_MEMORY, reply
                 return count
             count += 1
     return count
+
+
+def fill_memory(editor):
+    """Returns how many stories fit, from r0 on. A large publish can be refused while there's still
+    room for a small one, so both are sent."""
+    stories = numbered_publishes("r", {"body": "x" * MAX_TEXT, "title": "Rain"})
+    count = send_until_full(editor, stories, at_once=1)
+    send_until_full(editor, numbered_publishes("small", {"next": {"link": "r0"}}), at_once=1)
+    return count
+
+
+def nearly_fill(editor, deleted=60, deleted_share=0):
+    """Fills memory, and then deletes that many of its stories, or that share if it's more."""
+    count = fill_memory(editor)
+    for i in range(max(deleted, int(count * deleted_share))):
+        editor.do(f"delete r{i}")
 
 
 def do_all(editor, requests):

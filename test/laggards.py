@@ -12,6 +12,7 @@ from harness import (
     Reader,
     broker,
     fill_memory,
+    nearly_fill,
     read_steadily,
     run,
     side_by_side,
@@ -77,9 +78,7 @@ def rewrite_among_laggards(seed, holds):
         stayer = subscriber(["s0 { title }"], None)
         opener = subscriber(shapes, 65_536)
         laggards = [subscriber(shapes * (holds == "updates"), 65_536) for _ in range(clients)]
-        fill_memory(editor)
-        for i in range(250):
-            editor.do(f"delete r{i}")
+        nearly_fill(editor, deleted=250)
 
         for i, laggard in enumerate(laggards):
             if holds != "updates":

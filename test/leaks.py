@@ -4,7 +4,16 @@ import itertools
 import json
 import random
 
-from harness import MAX_TEXT, Client, broker, busy_pages, run, wait_for_shapes
+from harness import (
+    MAX_TEXT,
+    Client,
+    broker,
+    busy_pages,
+    numbered_publishes,
+    run,
+    send_until_full,
+    wait_for_shapes,
+)
 
 
 def subscriptions_that_have_ended_leave_room_for_records():
@@ -67,8 +76,7 @@ def room_after_crowds(seed, crowded):
             swell_and_shrink(editor, kind, f"{crowded}{at}", fields)
             wait_for_shapes(editor, 5 * (at + 1))
 
-        body = json.dumps({"body": "x" * MAX_TEXT})
-        return next(i for i in itertools.count() if editor.ask(f"publish r{i} {body}") != "ok")
+        return send_until_full(editor, numbered_publishes("r", {"body": "x" * MAX_TEXT}), at_once=1)
 
 
 def what_stays_is_no_larger_for_having_been_crowded():

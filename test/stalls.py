@@ -12,6 +12,7 @@ from harness import (
     broker,
     fill_memory,
     long_names,
+    nearly_fill,
     new_editor,
     pages_with_largest_shapes,
     publish_long_list,
@@ -37,9 +38,7 @@ def a_large_update_arrives_when_memory_is_short():
         page = Client()
         page.subscribe("box", publish_long_list(editor))
         editor.publish("other", {"body": "y" * MAX_TEXT})
-        fill_memory(editor)
-        for i in range(20):
-            editor.do(f"delete r{i}")
+        nearly_fill(editor, deleted=20)
         editor.publish("list", {"all": {"links": ["other"] * 125}})
         page.do("sync")
         assert page.results["box"] == {"all": [{"body": "y" * MAX_TEXT}] * 125}
@@ -75,9 +74,7 @@ def no_message_is_too_large_to_wait_for_its_client():
             joiners = stalled_clients(4, f"subscribe box {shape}")
             for joiner in joiners:
                 joiner.socket.recv(1, socket.MSG_PEEK)  # It has subscribed while there's room.
-            fill_memory(editor)
-            for i in range(20):
-                editor.do(f"delete r{i}")
+            nearly_fill(editor, deleted=20)
             editor.publish("r", {"body": new})
             readers = stalled_clients(4, f"get {shape}")
 

@@ -12,6 +12,7 @@ from harness import (
     fill_memory,
     locate,
     long_names,
+    nearly_fill,
     publish_front_page,
     publish_long_list,
     run,
@@ -38,8 +39,7 @@ def take_down_the_lead(removal, deleted_share=0, trickles=False):
     with broker("64M") as editor:
         publish_front_page(editor)
         pages = pages_that_show_the_lead()
-        for i in range(int(fill_memory(editor) * deleted_share)):
-            editor.do(f"delete r{i}")
+        nearly_fill(editor, deleted=0, deleted_share=deleted_share)
         with Crowd(450) as crowd:
             crowd.send(f"get {FRONT_BODIES}")
             crowd.wait(4, trickles)
