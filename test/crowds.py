@@ -44,12 +44,10 @@ STALLS = {
 
 
 def subscribe_all(crowd, shapes):
-    requests = "".join(f"subscribe {i:064} {shape}\n" for i, shape in enumerate(shapes))
-    for connection in crowd.sockets:
-        connection.sendall(requests.encode())
-        with connection.makefile("rb") as lines:
-            for _ in shapes:
-                assert (line := lines.readline()).startswith(b"snapshot"), line
+    requests = [f"subscribe {i:064} {shape}" for i, shape in enumerate(shapes)]
+    for client in crowd:
+        for reply in client.ask_all(requests):
+            assert reply.startswith("snapshot"), reply
 
 
 def publish_large_updates(editor):
@@ -98,8 +96,7 @@ def a_removal_goes_through(stall, rng):
         publish_large_updates(editor)
         if not comes_early:
             crowd = stack.enter_context(Crowd(slots))
-        crowd.send(request)
-        crowd.wait(rng.choice([0, 0.5, 2]), trickles=rng.choice([False, True]))
+        crowd.stall_on(request, rng.choice([0, 0.5, 2]), trickles=rng.choice([False, True]))
 
         editor.do(rng.choice(["delete front", "delete s0", 'publish front {"lead":null}']))
         for page, reading in zip(pages, told):
@@ -123,7 +120,7 @@ def no_more_are_cut_off_than_memory_calls_for():
     """About a quarter of the crowd has to go. Each has a shape that ends with it."""
     with broker("64M") as editor:
         editor.publish("story", {"body": BODY})
-        pages = [Client(receive_buffer=4096) for _ in range(480)]
+        pages = Crowd(480)
         for i, page in enumerate(pages):
             page.subscribe("large", LONG_LIST)
             page.subscribe("own", f"page{i} {{ title }}")
@@ -133,8 +130,7 @@ def no_more_are_cut_off_than_memory_calls_for():
         time.sleep(4)
         left = editor.query("stats")["shapes"] - 1
         assert 200 < left < 480, left
-        for page in pages:
-            page.close()
+        pages.close()
 
 
 def nobody_is_shut_out_once_a_flood_has_gone():
@@ -146,8 +142,7 @@ def nobody_is_shut_out_once_a_flood_has_gone():
         pages = busy_pages(200, 1, lambda _: "subscribe box front { lead { title } }")
         fill_memory(editor)
         with Crowd(3000) as crowd:
-            crowd.send(f"get {FRONT_BODIES}")
-            crowd.wait(2)
+            crowd.stall_on(f"get {FRONT_BODIES}", 2)
         time.sleep(2)
         assert first_answer_to_a_newcomer("get s1 { title }") == 'result {"title":"Rain"}'
         for page in pages:

@@ -3,6 +3,7 @@
 import json
 import random
 from concurrent.futures import ThreadPoolExecutor, wait
+from functools import partial
 
 from harness import (
     Client,
@@ -169,7 +170,8 @@ def compare_with_a_broker_that_only_had_the_rest(seed, lengths):
 def whichever_records_go_their_room_comes_back():
     mixed = [30] * 30 + [16_000]
     lengths = [[30], [30], [300], [300], [2000], [6000], [12_000], mixed, mixed]
-    side_by_side(compare_with_a_broker_that_only_had_the_rest, enumerate(lengths))
+    check = compare_with_a_broker_that_only_had_the_rest
+    side_by_side(partial(check, seed, each) for seed, each in enumerate(lengths))
 
 
 run(

@@ -4,6 +4,7 @@ import contextlib
 import functools
 import itertools
 import json
+import math
 import multiprocessing
 import os
 import socket
@@ -12,6 +13,7 @@ import time
 import zlib
 
 TOKEN = os.urandom(16).hex()
+TIMEOUT = 60
 MAX_TEXT = 16 * 1024 - 2  # The quotes count too.
 SHORT_OF_MEMORY = "error full the broker is short of memory"
 FRONT_BODIES = "front { latest[400] { body } }"
@@ -19,18 +21,13 @@ FRONT_BODIES = "front { latest[400] { body } }"
 port = None  # Where the latest broker is listening.
 
 
-def connect(receive_buffer=None):
-    connection = socket.socket()
-    if receive_buffer:
-        connection.setsockopt(socket.SOL_SOCKET, socket.SO_RCVBUF, receive_buffer)
-    connection.settimeout(60)
-    connection.connect(("127.0.0.1", port))
-    return connection
-
-
 class Client:
     def __init__(self, receive_buffer=None):
-        self.socket = connect(receive_buffer)
+        self.socket = socket.socket()
+        if receive_buffer:
+            self.socket.setsockopt(socket.SOL_SOCKET, socket.SO_RCVBUF, receive_buffer)
+        self.socket.settimeout(TIMEOUT)
+        self.socket.connect(("127.0.0.1", port))
         self.lines = self.socket.makefile("r", encoding="utf-8")
         self.results = {}
 
@@ -57,7 +54,7 @@ class Client:
         self.socket.close()
 
     def ask_all(self, requests):
-        self.send("\n".join(requests))
+        self.socket.sendall("".join(f"{request}\n" for request in requests).encode())
         return [self.reply() for _ in requests]
 
     def do(self, request):
@@ -77,28 +74,39 @@ class Client:
 
 
 class Crowd(contextlib.AbstractContextManager):
-    """Clients with 4 KB receive buffers, which don't mind being refused or cut off."""
+    """Clients that don't read until a check has them do so, and don't mind being refused or cut
+    off meanwhile. With None for `receive_buffer`, the system chooses it."""
 
-    def __init__(self, count):
-        self.sockets = [connect(receive_buffer=4096) for _ in range(count)]
+    def __init__(self, count, receive_buffer=4096, connect=Client):
+        self.clients = [connect(receive_buffer) for _ in range(count)]
 
-    def each(self, action):
-        for connection in self.sockets:
-            connection.setblocking(False)
-            with contextlib.suppress(ConnectionError, BlockingIOError):
-                action(connection)
+    def __iter__(self):
+        return iter(self.clients)
 
-    def send(self, request):
-        self.each(lambda connection: connection.send(request.encode() + b"\n"))
-
-    def wait(self, seconds, trickles=False):
-        for _ in range(int(seconds * 2)):
-            time.sleep(0.5)
+    def stall_on(self, request, seconds=0.2, trickles=False):
+        """Each sends the request, and then that long passes. Those who trickle read 4 KB about
+        twice a second."""
+        self.try_each(lambda connection: connection.send(request.encode() + b"\n"))
+        steps = math.ceil(seconds * 2)
+        for _ in range(steps):
+            time.sleep(seconds / steps)
             if trickles:
-                self.each(lambda connection: connection.recv(4096))
+                self.try_each(lambda connection: connection.recv(4096))
+        return self
+
+    def try_each(self, action):
+        for client in self:
+            client.socket.setblocking(False)
+            with contextlib.suppress(ConnectionError, BlockingIOError):
+                action(client.socket)
+            client.socket.settimeout(TIMEOUT)
+
+    def close(self):
+        for client in self:
+            client.close()
 
     def __exit__(self, *_):
-        self.each(socket.socket.close)
+        self.close()
 
 
 class Reader:
@@ -195,8 +203,8 @@ def broker(memory):
         server.wait()
 
 
-def new_editor():
-    editor = Client()
+def new_editor(receive_buffer=None):
+    editor = Client(receive_buffer)
     editor.do(f"editor {TOKEN}")
     return editor
 
@@ -236,15 +244,6 @@ def publish_front_page(editor):
     for story in stories:
         editor.publish(story, {"title": "Rain", "body": "x" * 15_000})
     editor.publish("front", {"lead": {"link": "s0"}, "latest": {"links": stories}})
-
-
-def stalled_clients(count, request):
-    """Each has sent the request, and isn't reading the reply."""
-    clients = [Client() for _ in range(count)]
-    for client in clients:
-        client.send(request)
-    time.sleep(0.2)
-    return clients
 
 
 def numbered_publishes(prefix, fields):
@@ -313,11 +312,15 @@ def within_a_second():
     assert time.monotonic() - started < 1, time.monotonic() - started
 
 
-def side_by_side(check, cases):
-    """Calls the check with each case's arguments, in a process each, since they mostly wait."""
-    cases = list(cases)
-    with multiprocessing.get_context("fork").Pool(len(cases)) as pool:
-        pool.starmap(check, cases, chunksize=1)
+def side_by_side(checks):
+    """Calls each in a process of its own, since they mostly wait."""
+    checks = list(checks)
+    with multiprocessing.get_context("fork").Pool(len(checks)) as pool:
+        outcomes = [pool.apply_async(check) for check in checks]
+        for outcome in outcomes:
+            outcome.wait()  # Even if another has failed, so that each stops its broker.
+        for outcome in outcomes:
+            outcome.get()
 
 
 def run(*checks):

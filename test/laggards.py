@@ -4,11 +4,13 @@ import contextlib
 import random
 import time
 from concurrent.futures import ThreadPoolExecutor
+from functools import partial
 
 from harness import (
     MAX_TEXT,
     SHORT_OF_MEMORY,
     Client,
+    Crowd,
     Reader,
     broker,
     fill_memory,
@@ -42,17 +44,18 @@ def publish_stories_in_lists(editor, count, letters):
     return [f"f{k} {{ all[450] {{ body }} }}" for k in range(count // 450)]
 
 
-def subscriber(shapes, receive_buffer):
-    client = Client(receive_buffer)
-    for k, shape in enumerate(shapes):
-        client.subscribe(f"x{k}", shape)
-    return client
+def subscribe_each(crowd, shapes):
+    for client in crowd:
+        for k, shape in enumerate(shapes):
+            client.subscribe(f"x{k}", shape)
+    return crowd
 
 
 def rewrite_every_story(receive_buffer, kib_per_second):
     with broker("64M") as editor:
-        client = subscriber(publish_stories_in_lists(editor, 1800, 15_000), receive_buffer)
-        with reading_slowly([client], kib_per_second):
+        shapes = publish_stories_in_lists(editor, 1800, 15_000)
+        laggard = subscribe_each(Crowd(1, receive_buffer), shapes)
+        with reading_slowly(laggard, kib_per_second):
             started = time.monotonic()
             for i in range(1800):
                 editor.publish(f"s{i}", {"body": "y" * 15_000})
@@ -64,7 +67,11 @@ def rewrite_every_story(receive_buffer, kib_per_second):
 
 
 def one_subscriber_stalls_or_trickles():
-    side_by_side(rewrite_every_story, [(65_536, 0), (65_536, 16), (None, 0), (None, 16)])
+    side_by_side(
+        partial(rewrite_every_story, receive_buffer, kib_per_second)
+        for receive_buffer in [65_536, None]
+        for kib_per_second in [0, 16]
+    )
 
 
 def rewrite_among_laggards(seed, holds):
@@ -75,15 +82,16 @@ def rewrite_among_laggards(seed, holds):
     clients, kib_per_second = rng.choice([4, 20, 60]), rng.choice([0, 16, 100])
     with broker("64M") as editor:
         shapes = publish_stories_in_lists(editor, count, letters)
-        stayer = subscriber(["s0 { title }"], None)
-        opener = subscriber(shapes, 65_536)
-        laggards = [subscriber(shapes * (holds == "updates"), 65_536) for _ in range(clients)]
+        stayer = Client()
+        stayer.subscribe("x0", "s0 { title }")
+        opener = subscribe_each(Crowd(1, 65_536), shapes)
+        laggards = subscribe_each(Crowd(clients, 65_536), shapes * (holds == "updates"))
         nearly_fill(editor, deleted=250)
 
         for i, laggard in enumerate(laggards):
             if holds != "updates":
                 laggard.send(f"{holds} {shapes[i % len(shapes)]}")
-        with reading_slowly(laggards + [opener], kib_per_second):
+        with reading_slowly([*laggards, *opener], kib_per_second):
             time.sleep(0.2)
             for i in rng.sample(range(count), count):
                 editor.publish(f"s{i}", {"body": "y" * letters})
@@ -93,15 +101,14 @@ def rewrite_among_laggards(seed, holds):
 
 
 def whoever_has_fallen_behind_no_publish_is_refused():
-    side_by_side(rewrite_among_laggards, enumerate(["updates", "get", "subscribe x"] * 2))
+    cases = enumerate(["updates", "get", "subscribe x"] * 2)
+    side_by_side(partial(rewrite_among_laggards, seed, holds) for seed, holds in cases)
 
 
 def a_broker_full_of_records_says_so_at_once_and_cuts_nobody_off():
     with broker("64M") as editor:
         [shape] = publish_stories_in_lists(editor, 450, 15_000)
-        stalled = Client(65_536)
-        stalled.send(f"subscribe x {shape}")
-        time.sleep(2)
+        [stalled] = Crowd(1, 65_536).stall_on(f"subscribe x {shape}", 2)
         fill_memory(editor)
         started = time.monotonic()
         assert editor.ask(f'publish more {{"body":"{"x" * MAX_TEXT}"}}') == SHORT_OF_MEMORY

@@ -8,6 +8,7 @@ from harness import (
     SHORT_OF_MEMORY,
     TOKEN,
     Client,
+    Crowd,
     broker,
     busy_pages,
     do_all,
@@ -17,7 +18,6 @@ from harness import (
     publish_long_list,
     run,
     send_until_full,
-    stalled_clients,
 )
 
 
@@ -153,7 +153,7 @@ def whatever_filled_the_broker_a_removal_goes_through():
                 rng.choice([1, 100, 256]),
                 lambda i: f"subscribe {i:0{name_size}} story{i % distinct} {{ title }}",
             )
-            pages += stalled_clients(rng.choice([0, 100]), f"get {long_list}")
+            pages += Crowd(rng.choice([0, 100]), receive_buffer=None).stall_on(f"get {long_list}")
             fill_memory(editor)
             editor.do(rng.choice(["delete r", 'publish r {"lead":null}']))
             pages[0].do("sync")

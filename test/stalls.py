@@ -4,11 +4,11 @@ import contextlib
 import json
 import random
 import socket
-import time
 
 from harness import (
     MAX_TEXT,
     Client,
+    Crowd,
     broker,
     fill_memory,
     long_names,
@@ -17,7 +17,6 @@ from harness import (
     pages_with_largest_shapes,
     publish_long_list,
     run,
-    stalled_clients,
     wait_for_shapes,
 )
 
@@ -26,7 +25,8 @@ def a_link_in_every_shape_is_removed_while_strangers_stall():
     with broker("64M") as editor:
         pages = pages_with_largest_shapes(6)
         editor.publish("r", {"lead": {"link": "a" * 128}})
-        strangers = stalled_clients(50, f"get {publish_long_list(editor)}")
+        long_list = publish_long_list(editor)
+        strangers = Crowd(50, receive_buffer=None).stall_on(f"get {long_list}")
         editor.do("delete r")
         pages[0].do("sync")
         assert all(result == {"lead": None} for result in pages[0].results.values())
@@ -71,17 +71,17 @@ def no_message_is_too_large_to_wait_for_its_client():
             pages = [Client() for _ in range(5)]
             for page in pages:
                 page.subscribe("box", shape)
-            joiners = stalled_clients(4, f"subscribe box {shape}")
+            joiners = Crowd(4, receive_buffer=None).stall_on(f"subscribe box {shape}")
             for joiner in joiners:
                 joiner.socket.recv(1, socket.MSG_PEEK)  # It has subscribed while there's room.
             nearly_fill(editor, deleted=20)
             editor.publish("r", {"body": new})
-            readers = stalled_clients(4, f"get {shape}")
+            readers = Crowd(4, receive_buffer=None).stall_on(f"get {shape}")
 
             for joiner in joiners:
                 joiner.results["box"] = json.loads(joiner.reply().removeprefix("snapshot box "))
                 assert joiner.results["box"] == result(old), seed
-            for page in pages + joiners:
+            for page in [*pages, *joiners]:
                 page.do("sync")
                 assert page.results["box"] == result(new), seed
             for reader in readers:
@@ -92,23 +92,19 @@ def leave_while_a_crowd_has_all_the_memory(editor, leave):
     """Fills the broker, and takes what's left for several seconds. Only editors can, since their
     requests don't wait for memory. Returns how many shapes were still open just after the call of
     `leave`."""
-    crowd = [new_editor() for _ in range(480)]
+    crowd = Crowd(480, receive_buffer=None, connect=new_editor)
     fill_memory(editor)
 
     def keep_busy(seconds):
         for _ in range(int(seconds * 4)):
-            for client in crowd:
-                with contextlib.suppress(ConnectionError):
-                    client.send(f"get r {{ {long_names(200)} }}")
-            time.sleep(0.25)
+            crowd.stall_on(f"get r {{ {long_names(200)} }}", 0.25)
 
     keep_busy(1)
     leave()
     keep_busy(0.5)
     still_open = editor.query("stats")["shapes"]
     keep_busy(5.5)
-    for client in crowd:
-        client.close()
+    crowd.close()
     return still_open
 
 

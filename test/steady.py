@@ -3,6 +3,7 @@
 import collections
 import time
 from concurrent.futures import ThreadPoolExecutor
+from functools import partial
 
 from harness import (
     Client,
@@ -41,13 +42,12 @@ def read_among_stalled_clients(readers):
         reading = pool.submit(read_steadily, readers)
         while not reading.done():
             crowds.append((time.monotonic() + 8, Crowd(100)))
-            crowds[-1][1].send(LARGE_GET)
-            time.sleep(0.5)
+            crowds[-1][1].stall_on(LARGE_GET, 0.5)
             while crowds and crowds[0][0] < time.monotonic():
-                crowds.popleft()[1].__exit__()
+                crowds.popleft()[1].close()
         reading.result()
     for _, crowd in crowds:
-        crowd.__exit__()
+        crowd.close()
 
 
 def seven_pages_read_one_large_update(receive_buffer):
@@ -68,7 +68,7 @@ def seven_pages_read_one_large_update(receive_buffer):
 
 
 def steady_pages_among_stalled_clients():
-    side_by_side(seven_pages_read_one_large_update, [[None], [4 << 20]])
+    side_by_side(partial(seven_pages_read_one_large_update, size) for size in [None, 4 << 20])
 
 
 run(steady_pages_among_stalled_clients)

@@ -1,7 +1,6 @@
 #!/usr/bin/env python3
 """Takes a story down from a full broker while hundreds of clients stall."""
 import json
-import time
 
 from harness import (
     FRONT_BODIES,
@@ -41,8 +40,7 @@ def take_down_the_lead(removal, deleted_share=0, trickles=False):
         pages = pages_that_show_the_lead()
         nearly_fill(editor, deleted=0, deleted_share=deleted_share)
         with Crowd(450) as crowd:
-            crowd.send(f"get {FRONT_BODIES}")
-            crowd.wait(4, trickles)
+            crowd.stall_on(f"get {FRONT_BODIES}", 4, trickles)
             editor.do(removal)
             assert_told(pages, "/lead/title")
 
@@ -69,8 +67,7 @@ def take_down_every_shape(request, seconds):
         assert Client().ask("subscribe box r { all[499] { x } }").startswith("error full")
         fill_memory(editor)
         with Crowd(450) as crowd:
-            crowd.send(request)
-            crowd.wait(seconds)
+            crowd.stall_on(request, seconds)
             editor.do("delete front")
             assert_told(pages, "/lead")
 
@@ -107,8 +104,7 @@ def a_takedown_brings_another_story_into_view():
         fill_memory(editor)
         assert editor.ask('publish front {"latest":{"insert":"s3","at":0}}') == SHORT_OF_MEMORY
         with Crowd(450) as crowd:
-            crowd.send(f"get {large}")
-            crowd.wait(2)
+            crowd.stall_on(f"get {large}", 2)
             editor.publish("front", {"latest": {"remove": "s1"}})
             for i, page in enumerate(pages):
                 story = {"@id": "s2", "related": [{f"f{i}": None}] * 400}
@@ -175,14 +171,11 @@ def a_few_readers_may_stall_on_a_full_broker():
         publish_front_page(editor)
         pages = pages_that_show_the_lead()
         fill_memory(editor)
-        readers = [Client(receive_buffer=4096) for _ in range(4)]
-        for reader in readers:
-            reader.send(f"get {FRONT_BODIES}")
-        time.sleep(10)
+        readers = Crowd(4).stall_on(f"get {FRONT_BODIES}", 10)
         for reader in readers:
             result = json.loads(reader.reply().removeprefix("result "))
             assert result == {"latest": [{"body": "x" * 15_000}] * 400}
-        for client in readers + pages:
+        for client in [*readers, *pages]:
             client.do("sync")
 
 

@@ -4,6 +4,7 @@ import contextlib
 import random
 import time
 from concurrent.futures import ThreadPoolExecutor
+from functools import partial
 
 from harness import (
     Client,
@@ -129,16 +130,11 @@ def hear_small_updates_in_a_crowd(seed):
 
 
 def whatever_the_crowd_reads_small_updates_go_first():
-    side_by_side(hear_small_updates_in_a_crowd, [[seed] for seed in range(3)])
-
-
-def call(check):
-    check()
+    side_by_side(partial(hear_small_updates_in_a_crowd, seed) for seed in range(3))
 
 
 def nobody_is_reset_and_nothing_small_waits():
-    checks = [a_small_page_hears_of_a_takedown, an_editor_who_subscribes_removes_a_field]
-    side_by_side(call, [[check] for check in checks])
+    side_by_side([a_small_page_hears_of_a_takedown, an_editor_who_subscribes_removes_a_field])
 
 
 run(nobody_is_reset_and_nothing_small_waits, whatever_the_crowd_reads_small_updates_go_first)
