@@ -1,26 +1,21 @@
 #!/usr/bin/env python3
-"""Deletes scattered records from the built broker, to see that their room comes back."""
+"""Rule 12: deleting records gives their room back, however they were scattered."""
 import json
 import random
-from concurrent.futures import ThreadPoolExecutor, wait
 from functools import partial
 
 from harness import (
+    LONG_STORY,
     Client,
     broker,
     do_all,
     headline,
     headlines_from,
-    new_editor,
     numbered_publishes,
     run,
     send_until_full,
     side_by_side,
-    update_line,
-    within_a_second,
 )
-
-LONG_STORY = {"body": "x" * 15_000}
 
 
 def long_stories_that_fit(editor):
@@ -61,7 +56,7 @@ def headlines_make_way_for_long_stories_on_a_broker_that_never_filled():
 
 
 def a_few_deletes_make_room_for_more_of_their_kind():
-    """Even when there are too few for tidying to help, and long stories have taken what they can."""
+    """Even when they're too few for tidying to help, and long stories have taken what they can."""
     for step in [100, 12]:
         with broker("64M") as editor:
             count = send_until_full(editor, headlines_from(0))
@@ -71,38 +66,6 @@ def a_few_deletes_make_room_for_more_of_their_kind():
             again = send_until_full(editor, headlines_from(count))
             print(f"  {len(deletes)} made way for {long_stories} long stories and {again} more")
             assert long_stories * 16_384 + again * 400 >= len(deletes) * 400 * 0.75
-
-
-def an_editor_who_waits_for_tidying_is_still_sent_updates():
-    """A removal goes ahead meanwhile, and tidying itself sends nothing and counts no evaluation."""
-    with ThreadPoolExecutor(1) as pool, broker("64M") as editor:
-        waiter, page = new_editor(), Client()
-        waiter.subscribe("own", "s0 { title }")
-        page.subscribe("box", "s10 { title }")
-        count = send_until_full(editor, headlines_from(0))
-        do_all(editor, [f"delete s{number}" for number in range(count) if number % 10])
-        for client, name, number in [(waiter, "own", 0), (page, "box", 10)]:
-            title = f"Headline number {number} of the day"
-            assert client.lines.readline().encode() == update_line(name, "/title", title)
-        assert editor.query("stats")["evaluations"] == 4
-
-        has_waited = False
-        for i in range(1000):
-            waiter.send(f"publish long{i} {json.dumps(LONG_STORY)}\nget long{i} {{ @id }}")
-            line = pool.submit(waiter.lines.readline)
-            if not has_waited and wait([line], timeout=0.5).not_done:
-                has_waited = True
-                with within_a_second():
-                    editor.do("delete s0")
-                assert line.result().encode() == update_line("own", "/title", None)
-                line = pool.submit(waiter.lines.readline)
-            assert line.result() == "ok\n"
-            assert waiter.lines.readline() == f'result {{"@id":"long{i}"}}\n'
-
-        assert has_waited
-        page.send("sync")
-        assert page.lines.readline() == "ok\n"
-        assert editor.query("stats")["evaluations"] == 5
 
 
 def draw_story(rng, lengths):
@@ -179,6 +142,5 @@ run(
     every_other_longer_story_is_deleted,
     headlines_make_way_for_long_stories_on_a_broker_that_never_filled,
     a_few_deletes_make_room_for_more_of_their_kind,
-    an_editor_who_waits_for_tidying_is_still_sent_updates,
     whichever_records_go_their_room_comes_back,
 )

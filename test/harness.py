@@ -17,6 +17,8 @@ TIMEOUT = 60
 MAX_TEXT = 16 * 1024 - 2  # The quotes count too.
 SHORT_OF_MEMORY = "error full the broker is short of memory"
 FRONT_BODIES = "front { latest[400] { body } }"
+LIST_BODIES = "list { all[400] { body } }"
+LONG_STORY = {"body": "y" * 15_000}
 
 port = None  # Where the latest broker is listening.
 
@@ -246,6 +248,21 @@ def publish_front_page(editor):
     editor.publish("front", {"lead": {"link": "s0"}, "latest": {"links": stories}})
 
 
+def pages_that_show_the_lead():
+    pages = [Client() for _ in range(40)]
+    for page in pages:
+        page.subscribe("box", "front { lead { title } }")
+    return pages
+
+
+def publish_large_updates(editor):
+    """Gives LIST_BODIES 400 links to `story`. A second edit follows at once, so a subscriber to
+    `label` has two to catch up on."""
+    links = json.dumps({"first": {"link": "story"}, "all": {"links": ["story"] * 400}})
+    replies = editor.ask_all([f"publish list {links}", 'publish list {"label":null}'])
+    assert replies == ["ok", "ok"], replies
+
+
 def numbered_publishes(prefix, fields):
     text = json.dumps(fields)
     return (f"publish {prefix}{number} {text}" for number in itertools.count())
@@ -294,6 +311,15 @@ def nearly_fill(editor, deleted=60, deleted_share=0):
 def do_all(editor, requests):
     done = send_until_full(editor, requests)
     assert done == len(requests), f"{done} of {len(requests)} went through"
+
+
+def first_answer_to_a_newcomer(request):
+    """Tries again while the broker is full, since a crowd's memory takes a moment to come back."""
+    deadline = time.monotonic() + 10
+    while (reply := Client().ask(request)) in ["bye full", SHORT_OF_MEMORY]:
+        assert time.monotonic() < deadline, reply
+        time.sleep(0.2)
+    return reply
 
 
 def wait_for_shapes(client, count):

@@ -1,5 +1,6 @@
 #!/usr/bin/env python3
-"""Subscribers that have fallen behind keep old values in memory, but stop nobody publishing."""
+"""Rule 13: subscribers that have fallen behind keep old values in memory, but stop nobody
+publishing."""
 import contextlib
 import random
 import time
@@ -23,7 +24,7 @@ from harness import (
 
 @contextlib.contextmanager
 def reading_slowly(clients, kib_per_second):
-    readers = [Reader(client, kib_per_second, lines=1 << 30) for client in clients if kib_per_second]
+    readers = [Reader(each, kib_per_second, lines=1 << 30) for each in clients if kib_per_second]
     is_over = False
     with ThreadPoolExecutor(1) as pool:
         pool.submit(read_steadily, readers, lambda: is_over)

@@ -1,7 +1,6 @@
 #!/usr/bin/env python3
 """Runs the built broker at its limits, for what a simulation can't show: real sockets and speed."""
 import json
-import socket
 import time
 from concurrent.futures import ThreadPoolExecutor
 
@@ -130,13 +129,19 @@ def subscribers_cannot_crowd_out_an_editor():
     one_link_moves_a_full_broker(memory="256M", shapes=26)
 
 
-def a_page_closes_its_sending_side():
+def a_link_moves_beside_the_last_in_every_list_of_the_largest_record():
+    names, ids = [f"f{i}" for i in range(256)], [f"{i:0128}" for i in range(1000)]
     with broker("64M") as editor:
-        page = Client()
-        page.subscribe("box", "r { x }")
-        page.socket.shutdown(socket.SHUT_WR)
-        assert page.lines.read() == ""
-        assert editor.query("stats")["shapes"] == 0
+        for name in names:
+            editor.publish("r", {name: {"links": ids}})
+        editor.publish("r", dict.fromkeys(names, {"insert": ids[0], "after": ids[-1]}))
+        editor.publish("r", dict.fromkeys(names, {"insert": ids[1], "before": ids[0]}))
+
+        # Only the start of a list can be read, so bring the end there.
+        for taken in ids[2:-1]:
+            editor.publish("r", {names[-1]: {"remove": taken}})
+        result = editor.query(f"get r {{ {names[-1]}[9] {{ @id }} }}")
+        assert result == {names[-1]: [{"@id": each} for each in [ids[-1], ids[1], ids[0]]]}
 
 
 run(
@@ -146,5 +151,5 @@ run(
     the_longest_list_is_reordered_in_every_shape,
     one_link_moves_a_full_broker,
     subscribers_cannot_crowd_out_an_editor,
-    a_page_closes_its_sending_side,
+    a_link_moves_beside_the_last_in_every_list_of_the_largest_record,
 )

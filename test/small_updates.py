@@ -1,5 +1,6 @@
 #!/usr/bin/env python3
-"""Hundreds of pages all keep up with more than there's memory to send at once."""
+"""Rule 8: while hundreds of pages keep up with more than there's memory to send at once, none is
+cut off, and small updates don't wait behind theirs."""
 import contextlib
 import random
 import time
@@ -137,4 +138,4 @@ def nobody_is_reset_and_nothing_small_waits():
     side_by_side([a_small_page_hears_of_a_takedown, an_editor_who_subscribes_removes_a_field])
 
 
-run(nobody_is_reset_and_nothing_small_waits, whatever_the_crowd_reads_small_updates_go_first)
+run(whatever_the_crowd_reads_small_updates_go_first, nobody_is_reset_and_nothing_small_waits)

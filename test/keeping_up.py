@@ -1,16 +1,18 @@
 #!/usr/bin/env python3
-"""Pages that keep up are never cut off, however many others stall."""
+"""Rule 8: a page that keeps up gets all of its updates, however many others stall."""
 import collections
 import time
 from concurrent.futures import ThreadPoolExecutor
 from functools import partial
 
 from harness import (
+    MAX_TEXT,
     Client,
     Crowd,
     Reader,
     broker,
     nearly_fill,
+    publish_long_list,
     read_steadily,
     run,
     side_by_side,
@@ -19,6 +21,17 @@ from harness import (
 
 BODY = "x" * 15_000
 LARGE_GET = "get other { all[499] { body } }"
+
+
+def a_large_update_arrives_when_memory_is_short():
+    with broker("64M") as editor:
+        page = Client()
+        page.subscribe("box", publish_long_list(editor))
+        editor.publish("other", {"body": "y" * MAX_TEXT})
+        nearly_fill(editor, deleted=20)
+        editor.publish("list", {"all": {"links": ["other"] * 125}})
+        page.do("sync")
+        assert page.results["box"] == {"all": [{"body": "y" * MAX_TEXT}] * 125}
 
 
 def publish_stories(editor):
@@ -71,4 +84,4 @@ def steady_pages_among_stalled_clients():
     side_by_side(partial(seven_pages_read_one_large_update, size) for size in [None, 4 << 20])
 
 
-run(steady_pages_among_stalled_clients)
+run(a_large_update_arrives_when_memory_is_short, steady_pages_among_stalled_clients)

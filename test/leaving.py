@@ -1,91 +1,29 @@
 #!/usr/bin/env python3
-"""Runs the built broker with clients that don't read, to see what they do to the others."""
+"""A shape closes when its last subscriber has left, however it left and however short memory is."""
 import contextlib
-import json
 import random
 import socket
 
 from harness import (
-    MAX_TEXT,
     Client,
     Crowd,
     broker,
     fill_memory,
     long_names,
-    nearly_fill,
     new_editor,
     pages_with_largest_shapes,
-    publish_long_list,
     run,
     wait_for_shapes,
 )
 
 
-def a_link_in_every_shape_is_removed_while_strangers_stall():
-    with broker("64M") as editor:
-        pages = pages_with_largest_shapes(6)
-        editor.publish("r", {"lead": {"link": "a" * 128}})
-        long_list = publish_long_list(editor)
-        strangers = Crowd(50, receive_buffer=None).stall_on(f"get {long_list}")
-        editor.do("delete r")
-        pages[0].do("sync")
-        assert all(result == {"lead": None} for result in pages[0].results.values())
-        assert all(stranger.reply().startswith("result") for stranger in strangers)
-
-
-def a_large_update_arrives_when_memory_is_short():
+def a_page_closes_its_sending_side():
     with broker("64M") as editor:
         page = Client()
-        page.subscribe("box", publish_long_list(editor))
-        editor.publish("other", {"body": "y" * MAX_TEXT})
-        nearly_fill(editor, deleted=20)
-        editor.publish("list", {"all": {"links": ["other"] * 125}})
-        page.do("sync")
-        assert page.results["box"] == {"all": [{"body": "y" * MAX_TEXT}] * 125}
-
-
-def draw_large_shape(rng, name):
-    """Returns a shape from r, whose links all lead back to r, and its result for each r.body."""
-    depth = rng.choice([0, 3, 30])
-    count = rng.choice([30, 200, 480])
-
-    def result(body):
-        inner = {"all": [{"body": body}] * count}
-        for _ in range(depth):
-            inner = {name: inner}
-        return inner
-
-    return f"r {{ {f'{name} {{ ' * depth}all[{count}] {{ body }} {'} ' * depth}}}", result
-
-
-def no_message_is_too_large_to_wait_for_its_client():
-    """Long values or long paths may make a snapshot, an update or a result large. Each can wait to
-    be read on a broker that's short of memory, and then arrives whole."""
-    for seed in range(12):
-        rng = random.Random(seed)
-        name = "n" * rng.choice([1, 64])
-        shape, result = draw_large_shape(rng, name)
-        old, new = (letter * rng.choice([1, 1000, MAX_TEXT]) for letter in "ab")
-        with broker("64M") as editor:
-            editor.publish("r", {name: {"link": "r"}, "all": {"links": ["r"] * 480}, "body": old})
-            pages = [Client() for _ in range(5)]
-            for page in pages:
-                page.subscribe("box", shape)
-            joiners = Crowd(4, receive_buffer=None).stall_on(f"subscribe box {shape}")
-            for joiner in joiners:
-                joiner.socket.recv(1, socket.MSG_PEEK)  # It has subscribed while there's room.
-            nearly_fill(editor, deleted=20)
-            editor.publish("r", {"body": new})
-            readers = Crowd(4, receive_buffer=None).stall_on(f"get {shape}")
-
-            for joiner in joiners:
-                joiner.results["box"] = json.loads(joiner.reply().removeprefix("snapshot box "))
-                assert joiner.results["box"] == result(old), seed
-            for page in [*pages, *joiners]:
-                page.do("sync")
-                assert page.results["box"] == result(new), seed
-            for reader in readers:
-                assert json.loads(reader.reply().removeprefix("result ")) == result(new), seed
+        page.subscribe("box", "r { x }")
+        page.socket.shutdown(socket.SHUT_WR)
+        assert page.lines.read() == ""
+        assert editor.query("stats")["shapes"] == 0
 
 
 def leave_while_a_crowd_has_all_the_memory(editor, leave):
@@ -171,9 +109,7 @@ def only_the_shapes_of_those_who_stay_are_left():
 
 
 run(
-    a_link_in_every_shape_is_removed_while_strangers_stall,
-    a_large_update_arrives_when_memory_is_short,
-    no_message_is_too_large_to_wait_for_its_client,
+    a_page_closes_its_sending_side,
     a_page_leaves_while_a_crowd_has_all_the_memory,
     only_the_shapes_of_those_who_stay_are_left,
 )

@@ -1,29 +1,29 @@
 #!/usr/bin/env python3
-"""Whatever a crowd stalls on, a removal goes through, and the pages that keep up are served."""
+"""Rule 7: a removal goes through, whatever filled the broker and whatever a crowd stalls on.
+These cases are drawn, and removals.py has the chosen ones."""
 import contextlib
-import json
 import random
-import resource
-import time
 from concurrent.futures import ThreadPoolExecutor
 
 from harness import (
     FRONT_BODIES,
-    SHORT_OF_MEMORY,
+    LIST_BODIES,
+    LONG_STORY,
     Client,
     Crowd,
     broker,
     busy_pages,
     fill_memory,
+    first_answer_to_a_newcomer,
     long_names,
     nearly_fill,
+    pages_with_largest_shapes,
     publish_front_page,
+    publish_large_updates,
+    publish_long_list,
     run,
     wait_for_shapes,
 )
-
-LONG_LIST = "list { all[400] { body } }"
-BODY = "y" * 15_000
 
 
 def wide_request(fields):
@@ -37,7 +37,7 @@ STALLS = {
     "the widest result": ([], wide_request(800)),
     "many results": ([], "\n".join(["get s1 { body }"] * 5000)),
     "a snapshot": ([], f"subscribe box {FRONT_BODIES}"),
-    "an update": ([LONG_LIST], "sync"),
+    "an update": ([LIST_BODIES], "sync"),
     "many updates": (["list { first { body } }"] * 30, "sync"),
     "updates for several edits": (["list { label all[400] { body } }"] * 20, "sync"),
 }
@@ -50,26 +50,10 @@ def subscribe_all(crowd, shapes):
             assert reply.startswith("snapshot"), reply
 
 
-def publish_large_updates(editor):
-    """The second edit follows at once, so a subscriber to `label` has two to catch up on."""
-    links = json.dumps({"first": {"link": "story"}, "all": {"links": ["story"] * 400}})
-    replies = editor.ask_all([f"publish list {links}", 'publish list {"label":null}'])
-    assert replies == ["ok", "ok"], replies
-
-
 def follow_until_told(page):
     """Reads updates as they come, until one takes the lead or its title away."""
     while (page.results["box"]["lead"] or {}).get("title"):
         page.apply(page.lines.readline())
-
-
-def first_answer_to_a_newcomer(request):
-    """Tries again while the broker is full, since a crowd's memory takes a moment to come back."""
-    deadline = time.monotonic() + 10
-    while (reply := Client().ask(request)) in ["bye full", SHORT_OF_MEMORY]:
-        assert time.monotonic() < deadline, reply
-        time.sleep(0.2)
-    return reply
 
 
 def a_removal_goes_through(stall, rng):
@@ -77,12 +61,12 @@ def a_removal_goes_through(stall, rng):
     wide_shapes, comes_early = rng.choice([0, 2, 5]), shapes or rng.choice([False, True])
     with ThreadPoolExecutor(20) as pool, broker("64M") as editor, contextlib.ExitStack() as stack:
         publish_front_page(editor)
-        editor.publish("story", {"body": BODY})
+        editor.publish("story", LONG_STORY)
         editor.publish("list", {"label": "Latest"})
         pages = [Client() for _ in range(10 + wide_shapes)]
         for page in pages[wide_shapes:]:
             page.subscribe("box", "front { lead { title } }")
-        pages[-1].subscribe("large", LONG_LIST)
+        pages[-1].subscribe("large", LIST_BODIES)
 
         slots = 512 - 1 - len(pages)
         if comes_early:
@@ -102,7 +86,7 @@ def a_removal_goes_through(stall, rng):
         for page, reading in zip(pages, told):
             reading.result()
             page.do("sync")
-        assert pages[-1].results["large"] == {"all": [{"body": BODY}] * 400}
+        assert pages[-1].results["large"] == {"all": [LONG_STORY] * 400}
 
         stack.close()
         wait_for_shapes(editor, wide_shapes + 2)
@@ -116,41 +100,30 @@ def whatever_a_crowd_stalls_on_a_removal_goes_through():
             a_removal_goes_through(stall, random.Random(f"{stall} {seed}"))
 
 
-def no_more_are_cut_off_than_memory_calls_for():
-    """About a quarter of the crowd has to go. Each has a shape that ends with it."""
-    with broker("64M") as editor:
-        editor.publish("story", {"body": BODY})
-        pages = Crowd(480)
-        for i, page in enumerate(pages):
-            page.subscribe("large", LONG_LIST)
-            page.subscribe("own", f"page{i} {{ title }}")
-        time.sleep(2)  # The runtime reclaims what those requests took.
-        nearly_fill(editor)
-        publish_large_updates(editor)
-        time.sleep(4)
-        left = editor.query("stats")["shapes"] - 1
-        assert 200 < left < 480, left
-        pages.close()
-
-
-def nobody_is_shut_out_once_a_flood_has_gone():
-    """The runtime keeps some memory for each connection that it has had, even one it refused."""
-    _, most_files = resource.getrlimit(resource.RLIMIT_NOFILE)
-    resource.setrlimit(resource.RLIMIT_NOFILE, (most_files, most_files))
-    with broker("64M") as editor:
-        publish_front_page(editor)
-        pages = busy_pages(200, 1, lambda _: "subscribe box front { lead { title } }")
-        fill_memory(editor)
-        with Crowd(3000) as crowd:
-            crowd.stall_on(f"get {FRONT_BODIES}", 2)
-        time.sleep(2)
-        assert first_answer_to_a_newcomer("get s1 { title }") == 'result {"title":"Rain"}'
-        for page in pages:
-            page.do("sync")
+def whatever_filled_the_broker_a_removal_goes_through():
+    """Records fill what drawn crowds of subscribers and of slow readers have left."""
+    for seed in range(6):
+        rng = random.Random(seed)
+        name_size, distinct = rng.choice([3, 64]), rng.choice([1, 256])
+        with broker("64M") as editor:
+            pages = pages_with_largest_shapes(5)
+            editor.publish("r", {"lead": {"link": "a" * 128}})
+            long_list = publish_long_list(editor, 499)
+            pages += busy_pages(
+                rng.choice([30, 250]),
+                rng.choice([1, 100, 256]),
+                lambda i: f"subscribe {i:0{name_size}} story{i % distinct} {{ title }}",
+            )
+            pages += Crowd(rng.choice([0, 100]), receive_buffer=None).stall_on(f"get {long_list}")
+            fill_memory(editor)
+            editor.do(rng.choice(["delete r", 'publish r {"lead":null}']))
+            pages[0].do("sync")
+            assert all(result == {"lead": None} for result in pages[0].results.values()), seed
+            for page in pages:
+                page.close()  # Or the broker would wait for the slow ones as it stops.
 
 
 run(
     whatever_a_crowd_stalls_on_a_removal_goes_through,
-    no_more_are_cut_off_than_memory_calls_for,
-    nobody_is_shut_out_once_a_flood_has_gone,
+    whatever_filled_the_broker_a_removal_goes_through,
 )

@@ -1,192 +1,0 @@
-#!/usr/bin/env python3
-"""Takes a story down from a full broker while hundreds of clients stall."""
-import json
-
-from harness import (
-    FRONT_BODIES,
-    SHORT_OF_MEMORY,
-    Client,
-    Crowd,
-    broker,
-    fill_memory,
-    locate,
-    long_names,
-    nearly_fill,
-    publish_front_page,
-    publish_long_list,
-    run,
-)
-
-NO_ROOM = "error full the broker has no room for a new shape"
-
-
-def pages_that_show_the_lead():
-    pages = [Client() for _ in range(40)]
-    for page in pages:
-        page.subscribe("box", "front { lead { title } }")
-    return pages
-
-
-def assert_told(pages, path):
-    for page in pages:
-        update = page.lines.readline()
-        assert update == f'update box [{{"op":"replace","path":"{path}","value":null}}]\n', update
-        page.do("sync")
-
-
-def take_down_the_lead(removal, deleted_share=0, trickles=False):
-    with broker("64M") as editor:
-        publish_front_page(editor)
-        pages = pages_that_show_the_lead()
-        nearly_fill(editor, deleted=0, deleted_share=deleted_share)
-        with Crowd(450) as crowd:
-            crowd.stall_on(f"get {FRONT_BODIES}", 4, trickles)
-            editor.do(removal)
-            assert_told(pages, "/lead/title")
-
-
-def readers_stall_on_a_full_broker():
-    take_down_the_lead("delete s0")
-
-
-def readers_stall_on_a_half_full_broker():
-    take_down_the_lead("delete s0", deleted_share=0.5)
-
-
-def readers_trickle():
-    take_down_the_lead('publish s0 {"title":null}', trickles=True)
-
-
-def take_down_every_shape(request, seconds):
-    with broker("64M") as editor:
-        publish_front_page(editor)
-        pages = pages_that_show_the_lead()
-        for i in range(6):
-            pages.append(Client())
-            pages[-1].subscribe("box", f"front {{ lead {{ {long_names(998, i)} }} }}")
-        assert Client().ask("subscribe box r { all[499] { x } }").startswith("error full")
-        fill_memory(editor)
-        with Crowd(450) as crowd:
-            crowd.stall_on(request, seconds)
-            editor.do("delete front")
-            assert_told(pages, "/lead")
-
-
-def readers_stall_and_the_removal_touches_every_shape():
-    take_down_every_shape(f"get {FRONT_BODIES}", 4)
-
-
-def the_removal_comes_before_any_reader_has_fallen_behind():
-    shape = f"front {{ latest[90] {{ body }} lead {{ {long_names(150)} }} }}"
-    take_down_every_shape(f"get {shape}", 0.5)
-
-
-def pages_in_all_the_room(shape):
-    """Returns a page for each i, for as long as there's room for shape(i)."""
-    pages = []
-    while (reply := (page := Client()).ask(f"subscribe box {shape(len(pages))}")) != NO_ROOM:
-        page.results["box"] = json.loads(reply.removeprefix("snapshot box "))
-        pages.append(page)
-    page.close()
-    return pages
-
-
-def a_takedown_brings_another_story_into_view():
-    related = [f"story{i}" for i in range(400)]
-    with broker("64M") as editor:
-        large = publish_long_list(editor, 400)
-        editor.publish("front", {"latest": {"links": ["s1", "s2"]}})
-        editor.publish("s2", {"related": {"links": related}})
-        pages = pages_in_all_the_room(
-            lambda i: f"front {{ latest[1] {{ @id related[400] {{ f{i} }} }} }}"
-        )
-        assert len(pages) == 8
-        fill_memory(editor)
-        assert editor.ask('publish front {"latest":{"insert":"s3","at":0}}') == SHORT_OF_MEMORY
-        with Crowd(450) as crowd:
-            crowd.stall_on(f"get {large}", 2)
-            editor.publish("front", {"latest": {"remove": "s1"}})
-            for i, page in enumerate(pages):
-                story = {"@id": "s2", "related": [{f"f{i}": None}] * 400}
-                assert json.loads(page.lines.readline().removeprefix("update box ")) == [
-                    {"op": "remove", "path": "/latest/0"},
-                    {"op": "add", "path": "/latest/0", "value": story},
-                ]
-                page.send("sync")
-                assert page.lines.readline() == "ok\n"
-
-
-def as_many_idle_clients_as_fit():
-    """They hold memory, but have read all that they were sent, so nobody cuts them off."""
-    clients = []
-    while (client := Client()).ask("sync") == "ok":
-        clients.append(client)
-    return clients
-
-
-def takedowns_fill_every_shape_and_then_move_all_its_interests():
-    """With the longest ids and names, that's the most memory that removals can need."""
-    stories = [f"s{i}" for i in range(6)]
-    with broker("32M") as editor:
-        for story in stories[1:]:
-            editor.publish(story, {"lead": {"link": story.ljust(128, "x")}})
-        editor.publish("front", {"latest": {"links": stories}})
-        pages = pages_in_all_the_room(
-            lambda i: f"front {{ latest[1] {{ @id lead {{ {long_names(995, i)} }} }} }}"
-        )
-        fill_memory(editor)
-        idlers = as_many_idle_clients_as_fit()
-        for story, following in zip(stories, stories[1:]):
-            editor.publish("front", {"latest": {"remove": story}})
-            for page in pages:
-                page.do("sync")
-                [shown] = page.results["box"]["latest"]
-                assert shown["@id"] == following and len(shown["lead"]) == 995
-        for client in idlers:
-            client.close()
-
-
-def takedowns_change_every_value_at_the_longest_paths():
-    """The list links to each story many times, so taking one out changes all of its items."""
-    with broker("32M") as editor:
-        links = ["a"] * 466 + ["b"] * 466 + ["c"] * 68
-        editor.publish("r", {"down": {"links": ["r"]}, "all": {"links": links}})
-        pages = pages_in_all_the_room(
-            lambda i: f"r {{ own{i} {'down[1] { ' * 30} all[466] {{ @id }} {'} ' * 30}}}"
-        )
-        fill_memory(editor)
-        idlers = as_many_idle_clients_as_fit()
-        for story, left in [("a", ["b"] * 466), ("b", ["c"] * 68), ("c", [])]:
-            editor.publish("r", {"all": {"remove": story}})
-            for page in pages:
-                page.do("sync")
-                items, _ = locate(page.results["box"], "/down/0" * 30 + "/all/0")
-                assert items == [{"@id": each} for each in left]
-        for client in idlers:
-            client.close()
-
-
-def a_few_readers_may_stall_on_a_full_broker():
-    with broker("64M") as editor:
-        publish_front_page(editor)
-        pages = pages_that_show_the_lead()
-        fill_memory(editor)
-        readers = Crowd(4).stall_on(f"get {FRONT_BODIES}", 10)
-        for reader in readers:
-            result = json.loads(reader.reply().removeprefix("result "))
-            assert result == {"latest": [{"body": "x" * 15_000}] * 400}
-        for client in [*readers, *pages]:
-            client.do("sync")
-
-
-run(
-    readers_stall_on_a_full_broker,
-    readers_stall_on_a_half_full_broker,
-    readers_trickle,
-    readers_stall_and_the_removal_touches_every_shape,
-    the_removal_comes_before_any_reader_has_fallen_behind,
-    a_takedown_brings_another_story_into_view,
-    takedowns_fill_every_shape_and_then_move_all_its_interests,
-    takedowns_change_every_value_at_the_longest_paths,
-    a_few_readers_may_stall_on_a_full_broker,
-)
