@@ -1,7 +1,7 @@
-import ./samples { id }
+import ./samples { id, parse_publish }
 
 fn edit_for(value: Str) -> Edit {
-  :publish(_, edits) = parse("publish s \{\"f\": {value}}") else panic("it's a publish")
+  (_, edits) = parse_publish("s \{\"f\": {value}}")
   edits["f"]
 }
 

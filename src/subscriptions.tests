@@ -6,7 +6,7 @@ import ./newsroom { Wanted, names, one_of }
 import ./records { Worklist }
 import ./reference { Page, Pick, Published, parse_json }
 import ./requests
-import ./samples { line_of }
+import ./samples { line_of, parse_publish }
 import ./selection
 
 type Client {
@@ -163,7 +163,7 @@ test "catching up only takes memory for the shapes whose revisions were missed"
   _ = subscriptions.add("x", selection.parse(`r { x a[10] { b } }`))
   _ = subscriptions.add("y", selection.parse(`r { y }`))
   for (fields, values) in [(`{"x":1,"y":1}`, 0), (`{"x":2}`, 23), (`{"y":2}`, 25)] {
-    :publish(id, edits) = requests.parse("publish r {fields}") else panic("it's a publish")
+    (id, edits) = parse_publish("r {fields}")
     shared_state.change(Shared, (broker, tx) => broker.publish(edit tx, id, edits))
     expect subscriptions.memory_to_catch_up() == values * 400
   }
