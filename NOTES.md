@@ -8,7 +8,7 @@
 5. Components that ask for the same shape share one evaluation.
 6. Only an editor changes a record, and a publish happens whole or not at all.
 7. However many clients stall, a signed-in editor's removal gets `ok` the first time, even if it brings another story into view.
-8. I'm not disturbed when another component leaves or stalls: if I keep up, I'm never cut off, whether others stall or keep up too, and I'm told of each removal. A small update doesn't wait behind other pages' large ones. README.md gives the limit under [Keeping up](README.md#keeping-up).
+8. I'm not disturbed when another component leaves or stalls: if I keep up, I'm never cut off, whether others stall or keep up too, and I'm told of that removal. A small update doesn't wait behind other pages' large ones. README.md gives the limit under [Keeping up](README.md#keeping-up).
 9. In a list with `@id`, a story that stays in view is never sent again. I'm sent only its moves, and what changed in it. README.md gives the limit, a list without `@id` around it that's replaced whole, under [Updates that follow stories](README.md#updates-that-follow-stories).
 10. However editors race, an insert or a remove never reorders the other links, or loses any but those that `keep` drops. Sending it, or any other publish, twice in a row is the same as once.
 11. When both stories are in the list after my insert, mine is right beside the one that I named, on the side that I asked for, whatever other editors did since I last looked.
