@@ -19,6 +19,9 @@ const max_tries = 1_200
 pub type Shortage { need: Need, reserved: Int }
 
 pub fn admit_publish(edits: Edits) {
+  // So the claim on `wait_for_room` covers every publish that's refused here.
+  claim succeeds or fails Shortage { need: :publish, .. }
+
   admit(:publish, 0, broker => broker.catalog.records.gaps.can_hold(edits))
 }
 
