@@ -45,6 +45,7 @@ fn remove_unplaced(places: [Size?]) -> (List<Step>, List<Size>) {
       replayed(places, steps, size) == places[..at] + placed(stayed)
     }
 
+    // Only items that went are removed.
     invariant every step in steps { step is :remove(i) and i < places.size and places[i] is none }
     invariant every each: Size { stayed.has(each) == places[at..].has(each) }
     invariant every size: Size {
@@ -82,6 +83,7 @@ fn sort_by_moves(places: [Size]) -> (List<Step>, List<Size>) {
 
     var to = 0
     while to < order.size and not (is_settled[to] and order[to] > place) {
+      // The item goes after only those settled ones that belong before it.
       invariant to <= order.size and every i in 0..to { not is_settled[i] or order[i] < place }
 
       to += 1
@@ -116,6 +118,7 @@ fn add_missing(sorted: [Size], new_size: Size) -> List<Step> {
         list[i] == if i < at { i } else { sorted[next + i - at] }
       }
 
+    // Only items that are new are added.
     invariant every step in steps { step is :add(i) and i < new_size and not sorted.has(i) }
 
     if sorted.get(next) == at {
